@@ -1,0 +1,24 @@
+// The results of a proof library, which don't change as they move between files. The code calls
+// every result a lemma, whether it's a lemma, a theorem or a definition.
+
+// A position in `Library.lemmas`.
+pub type LemmaId = Size
+
+// How long something takes to check, in microseconds.
+pub type Micros = Int where it >= 0
+
+pub data Lemma { name: Text, time: Micros, needs: List<LemmaId> }
+
+pub type Library { pub readonly lemmas: List<Lemma> }
+  // So a file is in a valid order whenever it lists its lemmas by id.
+  claim every id, lemma in @lemmas {
+    every used in lemma.needs { used < id }
+  }
+
+pub fn Library.new(take lemmas: List<Lemma>) -> Library {
+  require every id, lemma in lemmas {
+    every used in lemma.needs { used < id }
+  }
+
+  Library { lemmas }
+}
