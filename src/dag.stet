@@ -1,4 +1,5 @@
 // A directed graph that has no cycles. Its nodes are numbered from 0.
+import bitset { BitSet }
 import graph { Graph }
 
 pub type Dag {
@@ -70,4 +71,117 @@ pub proof fn no_path_returns(dag: Dag, path: [Size]) {
   claim every at in 1..path.size { path[at] != path[0] }
 
   prove every at in 1..path.size { dag.ranks[path[at]] < dag.ranks[path[0]] }
+}
+
+// Whether a path of one edge or more leads from `from` to `to`. The test of the ranks is true of
+// every edge, and is only there to show that the recursion ends.
+pub spec fn Dag.reaches(self, from: Size, to: Size) -> Bool {
+  decreases @ranks.get(from) else 0
+
+  from < @edges.size and any next in @edges[from] {
+    next == to or (@ranks[next] < @ranks[from] and @reaches(next, to))
+  }
+}
+
+// Returns the nodes that each node reaches.
+pub fn Dag.reachable(self) -> List<BitSet> {
+  claim result.size == @edges.size
+  claim every from, set in result {
+    every to: Size { set.has(to) == @reaches(from, to) }
+  }
+
+  var sets = List.filled(@edges.size, BitSet.new())
+  for rank, node in @order {
+    invariant sets.size == @edges.size
+    invariant every from, set in sets {
+      if @ranks[from] < rank {
+        every to: Size { set.has(to) == @reaches(from, to) }
+      }
+    }
+
+    sets[node] = gather(@edges[node], sets)
+  }
+
+  sets
+}
+
+// Returns the `nodes`, together with all that's in their `sets`.
+fn gather(nodes: [Size], sets: [BitSet]) -> BitSet {
+  require every node in nodes { node < sets.size }
+  claim every to: Size {
+    result.has(to) == any node in nodes { node == to or sets[node].has(to) }
+  }
+
+  var gathered = BitSet.new()
+  for node in nodes {
+    gathered.add(node)
+    gathered.add_all(sets[node])
+  }
+
+  gathered
+}
+
+// The same graph with every edge turned round.
+pub fn Dag.reversed(self) -> Dag {
+  claim is_reverse(result, self)
+
+  var edges = List.filled(@edges.size, List<Size>())
+  for node, targets in @edges {
+    invariant edges.size == @edges.size
+    invariant every target, sources in edges {
+      every source: Size {
+        sources.has(source) == (source < node and @edges[source].has(target))
+      }
+    }
+
+    for at, each in targets {
+      invariant edges.size == @edges.size
+      invariant every target, sources in edges {
+        every source: Size {
+          sources.has(source)
+            == ((source < node and @edges[source].has(target))
+              or (source == node and targets[..at].has(target)))
+        }
+      }
+
+      edges[each].push(node)
+    }
+  }
+
+  Dag { edges, order: @order.reversed(), ranks: @ranks.map(rank => Size(@order.size - 1 - rank)) }
+}
+
+pub spec fn is_reverse(back: Dag, dag: Dag) -> Bool {
+  back.edges.size == dag.edges.size and every from in 0..dag.edges.size {
+    every to in 0..dag.edges.size { back.edges[to].has(from) == dag.edges[from].has(to) }
+  }
+}
+
+pub proof fn reversal_keeps_paths(back: Dag, dag: Dag, from: Size, to: Size) {
+  require is_reverse(back, dag), from < dag.edges.size, to < dag.edges.size
+  claim back.reaches(to, from) == dag.reaches(from, to)
+
+  path_reverses(back, dag, from, to)
+  path_reverses(dag, back, to, from)
+}
+
+proof fn path_reverses(back: Dag, dag: Dag, from: Size, to: Size) {
+  require is_reverse(back, dag), from < dag.edges.size, to < dag.edges.size
+  decreases dag.ranks[from]
+  claim if dag.reaches(from, to) { back.reaches(to, from) }
+
+  if dag.edges[from].first_where(next => dag.reaches(next, to)) is some(next) {
+    path_reverses(back, dag, next, to)
+    path_extends(back, to, next, from)
+  }
+}
+
+proof fn path_extends(dag: Dag, from: Size, middle: Size, to: Size) {
+  require from < dag.edges.size, middle < dag.edges.size, dag.edges[middle].has(to)
+  decreases dag.ranks[from]
+  claim if dag.reaches(from, middle) { dag.reaches(from, to) }
+
+  if dag.edges[from].first_where(next => dag.reaches(next, middle)) is some(next) {
+    path_extends(dag, next, middle, to)
+  }
 }

@@ -15,3 +15,16 @@ test "a cycle is refused" {
 test "the cycle that's reported takes the short way round" {
   expect Dag.of([[1, 3], [2], [3], [0]]) fails Cycle { nodes: [0, 3] }
 }
+
+// Node 0 reaches node 3 by two routes, and node 4 stands alone.
+fn diamond() -> Dag {
+  Dag.of([[1, 2], [3], [3], [], []]) catch _ { panic("it has no cycle") }
+}
+
+test "a node reaches others indirectly too" {
+  expect diamond().reachable().map(set => set.list()) == [[1, 2, 3], [3], [3], [], []]
+}
+
+test "in the reversed graph, a node reaches those that reached it" {
+  expect diamond().reversed().reachable().map(set => set.list()) == [[], [0], [0], [0, 1, 2], []]
+}
