@@ -20,6 +20,8 @@ pub type Dag {
 // Each node points to the next, and the last points to the first.
 pub data Cycle { nodes: List<Size> }
 
+pub type Weight = Int where it >= 0
+
 pub fn Dag.of(take edges: List<List<Size>>) -> Dag {
   claim if succeeds { result.edges == old edges }
 
@@ -149,6 +151,77 @@ pub fn Dag.reversed(self) -> Dag {
   }
 
   Dag { edges, order: @order.reversed(), ranks: @ranks.map(rank => Size(@order.size - 1 - rank)) }
+}
+
+// Returns a path whose nodes' weights have the largest sum.
+pub fn Dag.heaviest_path(self, weights: [Weight]) -> List<Size> {
+  require weights.size == @edges.size
+  claim @is_path(result)
+  claim every other: List<Size> {
+    if @is_path(other) { weight_of(other, weights) <= weight_of(result, weights) }
+  }
+
+  heaviest = @heaviest_from_each(weights)
+  prove every other: List<Size> {
+    if @is_path(other) and other.size > 0 { weight_of(other, weights) <= heaviest[other[0]] }
+  } by {
+    no_path_is_heavier(self, weights, heaviest, other)
+  }
+
+  start = heaviest.find_max_by(weight => weight) else return []
+  var path: List<Size> = [start], node: Size = start
+  loop {
+    invariant @is_path(path) and path.last() == node
+    invariant weight_of(path, weights) - weights[node] + heaviest[node] == heaviest[start]
+
+    next = heaviest_of(@edges[node], heaviest) else return path
+    path.push(next)
+    node = next
+  }
+}
+
+// Returns the weight of the heaviest path that starts at each node.
+pub fn Dag.heaviest_from_each(self, weights: [Weight]) -> List<Weight> {
+  require weights.size == @edges.size
+  claim result.size == @edges.size
+  claim every node in 0..@edges.size { @is_heaviest_from(node, weights, result) }
+
+  var heaviest = List<Weight>.filled(@edges.size, 0)
+  for rank, node in @order {
+    invariant heaviest.size == @edges.size
+    invariant every done in 0..@edges.size {
+      if @ranks[done] < rank { @is_heaviest_from(done, weights, heaviest) }
+    }
+
+    rest = if heaviest_of(@edges[node], heaviest) is some(next) { heaviest[next] } else { 0 }
+    heaviest[node] = weights[node] + rest
+  }
+
+  heaviest
+}
+
+fn heaviest_of(nodes: [Size], heaviest: [Weight]) -> Size? { nodes.max_by(node => heaviest[node]) }
+
+pub spec fn weight_of(path: [Size], weights: [Weight]) -> Int {
+  path.sum(node => weights.get(node) else 0)
+}
+
+pub spec fn Dag.is_heaviest_from(self, node: Int, weights: [Weight], heaviest: [Weight]) -> Bool {
+  (every next in @edges[node] { heaviest[node] >= weights[node] + heaviest[next] })
+    and if @edges[node].is_empty() {
+      heaviest[node] == weights[node]
+    } else {
+      any next in @edges[node] { heaviest[node] == weights[node] + heaviest[next] }
+    }
+}
+
+proof fn no_path_is_heavier(dag: Dag, weights: [Weight], heaviest: [Weight], path: [Size]) {
+  require weights.size == dag.edges.size, heaviest.size == dag.edges.size
+  require every node in 0..dag.edges.size { dag.is_heaviest_from(node, weights, heaviest) }
+  require dag.is_path(path), path.size > 0
+  claim weight_of(path, weights) <= heaviest[path[0]]
+
+  if path.size > 1 { no_path_is_heavier(dag, weights, heaviest, path[1..]) }
 }
 
 pub spec fn is_reverse(back: Dag, dag: Dag) -> Bool {

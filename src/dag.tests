@@ -28,3 +28,9 @@ test "a node reaches others indirectly too" {
 test "in the reversed graph, a node reaches those that reached it" {
   expect diamond().reversed().reachable().map(set => set.list()) == [[], [0], [0], [0, 1, 2], []]
 }
+
+test "the heaviest path goes by weight, and not by length" {
+  expect diamond().heaviest_path([1, 2, 5, 1, 0]) == [0, 2, 3]
+  expect diamond().heaviest_path([1, 2, 5, 1, 8]) == [4]
+  expect Dag.of([]).heaviest_path([]).is_empty()
+}
