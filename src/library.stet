@@ -1,11 +1,12 @@
 // The results of a proof library, which don't change as they move between files. The code calls
 // every result a lemma, whether it's a lemma, a theorem or a definition.
+import ./dag
 
 // A position in `Library.lemmas`.
 pub type LemmaId = Size
 
 // How long something takes to check, in microseconds.
-pub type Micros = Int where it >= 0
+pub type Micros = dag.Weight
 
 pub data Lemma { name: Text, time: Micros, needs: List<LemmaId> }
 
