@@ -68,6 +68,10 @@ pub fn Layout.lemma(self, id: LemmaId) -> read Lemma { @library.lemmas[id] }
 
 pub fn Layout.find_file(self, name: Str) -> FileId? { @file_names.find_where(each => each == name) }
 
+pub fn Layout.files_by_name(self) -> List<FileId> {
+  List.filled_by(@file_names.size, file => FileId(file)).sorted_by(file => @file_names[file][..])
+}
+
 // Returns the layout with these lemmas in `destination`, which is a new file if none has that name.
 // It fails with a Circle if the files would import each other.
 pub fn Layout.with_moved(self, moved: [LemmaId], destination: Str) -> Layout {

@@ -1,0 +1,19 @@
+// How times and changes are written for a reader.
+
+// Writes a time to about three digits, such as 12ms, 4.2s, 3m05s or 2h10m.
+pub fn time(micros: F64) -> Text {
+  // Each unit is chosen after rounding, so that 59.99 seconds isn't written as 60.0s.
+  if 0.0 < micros < 999.5 { return "{micros.to_fixed(0)}µs" }
+  if 0.0 < micros < 99_500.0 { return "{(micros / 1e3).to_fixed(0)}ms" }
+  if micros < 59.95e6 { return "{(micros / 1e6).to_fixed(1)}s" }
+  seconds = (micros / 1e6).round().to_int() else panic("a time is a whole Int of microseconds")
+  if seconds < 3600 { return "{seconds / 60}m{(seconds % 60).zero_pad(2)}s" }
+  minutes = (seconds + 30) / 60
+  "{minutes / 60}h{(minutes % 60).zero_pad(2)}m"
+}
+
+expect [0.0, 40.0, 999.6, 12e3, 99.6e3, 4.24e6].map(micros => time(micros))
+  == ["0.0s", "40µs", "1ms", "12ms", "0.1s", "4.2s"]
+
+expect [59.99e6, 185e6, 3599.7e6, 7800e6].map(micros => time(micros))
+  == ["1m00s", "3m05s", "1h00m", "2h10m"]
