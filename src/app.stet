@@ -4,7 +4,12 @@ import ./layout { Layout }
 import ./outline { Outline }
 
 // The large parts are frozen because an App is copied for every key.
-pub data App { layout: Frozen<Layout>, costs: Frozen<Costs>, outline: Outline }
+pub data App {
+  layout: Frozen<Layout>,
+  costs: Frozen<Costs>,
+  outline: Outline,
+  detail_position: Size = 0,
+}
 
 pub fn App.new(layout: Layout) -> App {
   App {

@@ -72,6 +72,16 @@ pub fn Layout.files_by_name(self) -> List<FileId> {
   List.filled_by(@file_names.size, file => FileId(file)).sorted_by(file => @file_names[file][..])
 }
 
+// Returns the lemmas of `imported` that `importer` uses, from top to bottom.
+pub fn Layout.used_from(self, importer: FileId, imported: FileId) -> List<LemmaId> {
+  var found = Set<LemmaId>()
+  for id in @contents[importer] {
+    found.extend(@lemma(id).needs.filter(used => @homes[used] == imported))
+  }
+
+  found.keys().sorted()
+}
+
 // Returns the layout with these lemmas in `destination`, which is a new file if none has that name.
 // It fails with a Circle if the files would import each other.
 pub fn Layout.with_moved(self, moved: [LemmaId], destination: Str) -> Layout {

@@ -12,6 +12,13 @@ pub fn Row.home(self, layout: Layout) -> FileId {
   }
 }
 
+pub fn Row.name(self, layout: Layout) -> Text {
+  match self {
+    :file(file) => layout.file_names[file]
+    :lemma(id) => layout.lemma(id).name
+  }
+}
+
 // `rows` is frozen because the screen's state is copied for every key.
 pub type Outline {
   open_files: Set<FileId> = Set(),

@@ -2,6 +2,7 @@
 import extra/term_ui as ui
 import extra/tui { Style }
 import ./app { App }
+import ./details
 import ./outline { Row }
 import ./words
 
@@ -12,9 +13,23 @@ const outline_columns = [
   ui.TableColumn { title: "Recheck", width: :fixed(7), align: :right },
 ]
 
+// On a screen this wide, the details go beside the outline and not below it.
+const wide_screen = 120
+
 // This runs again after every key, so it changes the state only inside a handler.
 pub fn show(edit app: App) {
-  outline_panel(edit app)
+  ui.with_size((columns, _) => {
+    if columns >= wide_screen {
+      ui.row(() => {
+        outline_panel(edit app)
+        details_panel(edit app, width: :percent(50), height: :fill)
+      })
+    } else {
+      outline_panel(edit app)
+      details_panel(edit app, width: :fill, height: :percent(40))
+    }
+  })
+
   if ui.is_pressed(:char('q'), help: "quit") { ui.quit() }
   ui.key_help()
 }
@@ -31,6 +46,7 @@ fn outline_panel(edit app: App) {
     if ui.is_pressed(:enter) or ui.is_pressed(:char(' ')) { app.outline.toggle(app.layout.value) }
     if ui.is_pressed(:right, help: "open") { app.outline.open(app.layout.value) }
     if ui.is_pressed(:left) { app.outline.close(app.layout.value) }
+    if ui.is_pressed(:tab, help: "details") { ui.focus("details") }
   })
 }
 
@@ -51,4 +67,23 @@ fn outline_cell(app: App, row: Row, column: Size) {
   }
 
   ui.label(text, style: style, align: outline_columns[column].align)
+}
+
+fn details_panel(edit app: App, width: ui.Length, height: ui.Length) {
+  row = app.outline.selected()
+  title = row.name(app.layout.value)
+  if ui.has_changed("subject", "{row}") { app.detail_position = 0 }
+  ui.panel(title, width: width, height: height, () => {
+    lines = details.of_row(row, app.layout.value, app.costs.value)
+    app.detail_position = ui.list("details", lines.size, app.detail_position, at => {
+      lines[at].draw(app.layout.value)
+    })
+
+    if ui.is_pressed(:enter, help: "go to it") {
+      if lines[app.detail_position].target(app.layout.value) is some(target) {
+        app.outline.go_to(app.layout.value, target)
+        ui.focus("outline")
+      }
+    }
+  })
 }

@@ -1,4 +1,4 @@
-// How times and changes are written for a reader.
+// How times, counts and changes are written for a reader.
 
 // Writes a time to about three digits, such as 12ms, 4.2s, 3m05s or 2h10m.
 pub fn time(micros: F64) -> Text {
@@ -17,3 +17,7 @@ expect [0.0, 40.0, 999.6, 12e3, 99.6e3, 4.24e6].map(micros => time(micros))
 
 expect [59.99e6, 185e6, 3599.7e6, 7800e6].map(micros => time(micros))
   == ["1m00s", "3m05s", "1h00m", "2h10m"]
+
+pub fn files(count: Int) -> Text { count.with_noun("file", "files") }
+
+pub fn results(count: Int) -> Text { count.with_noun("result", "results") }
