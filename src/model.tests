@@ -98,3 +98,14 @@ fn Model.finish_seconds(self, file: Str) -> Int {
 }
 
 pub fn Model.chain_seconds(self) -> Int { @files().map(file => @finish_seconds(file)).max() else 0 }
+
+// A move of one or two lemmas, to a file that may be new.
+pub data Step { lemma: u8, companion: u8?, file: Small }
+
+pub fn Step.names(self, model: Model) -> List<Text> {
+  var picked: List<u8> = [@lemma]
+  if @companion is some(companion) { picked.push(companion) }
+  Set.of(picked.map(pick => model.entries[pick % model.entries.size].name)).keys()
+}
+
+pub fn Step.destination(self) -> Text { "F{@file}" }
