@@ -11,12 +11,15 @@ pub type Micros = dag.Weight
 pub data Lemma { name: Text, time: Micros, needs: List<LemmaId> }
 
 pub type Library { pub readonly lemmas: List<Lemma> }
+  // An average over no lemmas would have no value.
+  claim not @lemmas.is_empty()
   // So a file is in a valid order whenever it lists its lemmas by id.
   claim every id, lemma in @lemmas {
     every used in lemma.needs { used < id }
   }
 
 pub fn Library.new(take lemmas: List<Lemma>) -> Library {
+  require not lemmas.is_empty()
   require every id, lemma in lemmas {
     every used in lemma.needs { used < id }
   }
