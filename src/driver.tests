@@ -8,6 +8,10 @@ pub const up = "\x1b[A"
 pub const down = "\x1b[B"
 pub const right = "\x1b[C"
 pub const left = "\x1b[D"
+pub const escape = "\x1b"
+
+// The keys that select `small` in the sample.
+pub const to_small = "{down}{down}{right}{down}{down}"
 
 // The helper `small` makes Polynomials and Galois wait for Limits, which they don't otherwise need.
 pub const sample = """

@@ -66,6 +66,12 @@ pub fn group_by_home(homes: [FileId], file_count: Size) -> List<List<LemmaId>> {
 
 pub fn Layout.lemma(self, id: LemmaId) -> read Lemma { @library.lemmas[id] }
 
+// Names some lemmas by the last of them, which is the one that the others help.
+pub fn Layout.describe(self, ids: [LemmaId]) -> Text {
+  name = @lemma(ids[ids.size - 1]).name
+  if ids.size == 1 { name } else { "{name} and {(ids.size - 1).with_noun("other", "others")}" }
+}
+
 pub fn Layout.find_file(self, name: Str) -> FileId? { @file_names.find_where(each => each == name) }
 
 pub fn Layout.files_by_name(self) -> List<FileId> {

@@ -6,7 +6,15 @@ import ./library { LemmaId }
 // Where a moved lemma came from, and the lemma that's now just above it, if there is one.
 pub data Placement { lemma: LemmaId, from: FileId, below: LemmaId? }
 
+pub fn Placement.position(self, layout: Layout) -> Text {
+  if @below is some(above) { "below {layout.lemma(above).name}" } else { "at the top" }
+}
+
 pub data Import { importer: FileId, imported: FileId }
+
+pub fn Import.describe(self, layout: Layout) -> Text {
+  "{layout.file_names[@importer]} imports {layout.file_names[@imported]}"
+}
 
 pub data Move {
   destination: Text,

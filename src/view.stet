@@ -3,6 +3,8 @@ import extra/term_ui as ui
 import extra/tui { Style }
 import ./app { App }
 import ./details
+import ./figures
+import ./move_dialogs
 import ./outline { Row }
 import ./words
 
@@ -18,6 +20,21 @@ const wide_screen = 120
 
 // This runs again after every key, so it changes the state only inside a handler.
 pub fn show(edit app: App) {
+  ui.intercept_keys(_ => {
+    app.notice.clear()
+    false
+  })
+
+  ui.column(padding: (1, 0), () => figures.compare(app.start, app.costs().summary))
+  panels(edit app)
+  ui.label(app.notice, style: Style { color: :cyan })
+  if ui.is_pressed(:char('m'), help: "move") { app.begin_move() }
+  if ui.is_pressed(:char('q'), help: "quit") { ui.quit() }
+  ui.key_help()
+  move_dialogs.show(edit app)
+}
+
+fn panels(edit app: App) {
   ui.with_size((columns, _) => {
     if columns >= wide_screen {
       ui.row(() => {
@@ -29,9 +46,6 @@ pub fn show(edit app: App) {
       details_panel(edit app, width: :fill, height: :percent(40))
     }
   })
-
-  if ui.is_pressed(:char('q'), help: "quit") { ui.quit() }
-  ui.key_help()
 }
 
 fn outline_panel(edit app: App) {
@@ -43,26 +57,29 @@ fn outline_panel(edit app: App) {
       app.outline.position,
       (row, column) => outline_cell(app, app.outline.rows.value[row], column),
     )
-    if ui.is_pressed(:enter) or ui.is_pressed(:char(' ')) { app.outline.toggle(app.layout.value) }
-    if ui.is_pressed(:right, help: "open") { app.outline.open(app.layout.value) }
-    if ui.is_pressed(:left) { app.outline.close(app.layout.value) }
+    if ui.is_pressed(:enter) or ui.is_pressed(:char(' ')) {
+      app.outline.toggle(app.current.plan.layout)
+    }
+
+    if ui.is_pressed(:right, help: "open") { app.outline.open(app.current.plan.layout) }
+    if ui.is_pressed(:left) { app.outline.close(app.current.plan.layout) }
     if ui.is_pressed(:tab, help: "details") { ui.focus("details") }
   })
 }
 
 fn outline_cell(app: App, row: Row, column: Size) {
-  is_on_chain = row is :file(file) and app.costs.chain.has(file)
+  is_on_chain = row is :file(file) and app.costs().chain.has(file)
   style = Style { color: if is_on_chain { :yellow } else { :usual }, bold: row is :file(_) }
   text = match (row, column) {
     (:file(file), 0) => {
       arrow = if app.outline.is_open(file) { "▾" } else { "▸" }
-      "{arrow} {app.layout.file_names[file]}{if is_on_chain { " ◆" } else { "" }}"
+      "{arrow} {app.layout().file_names[file]}{if is_on_chain { " ◆" } else { "" }}"
     }
-    (:file(file), 1) => words.time(F64(app.costs.times[file]))
-    (:file(file), 2) => app.costs.impacts[file].affected_count.with_commas()
-    (:file(file), _) => words.time(F64(app.costs.impacts[file].recheck_time))
-    (:lemma(id), 0) => "    {app.layout.lemma(id).name}"
-    (:lemma(id), 1) => words.time(F64(app.layout.lemma(id).time))
+    (:file(file), 1) => words.time(F64(app.costs().times[file]))
+    (:file(file), 2) => app.costs().impacts[file].affected_count.with_commas()
+    (:file(file), _) => words.time(F64(app.costs().impacts[file].recheck_time))
+    (:lemma(id), 0) => "    {app.layout().lemma(id).name}"
+    (:lemma(id), 1) => words.time(F64(app.layout().lemma(id).time))
     (:lemma(_), _) => ""
   }
 
@@ -71,17 +88,16 @@ fn outline_cell(app: App, row: Row, column: Size) {
 
 fn details_panel(edit app: App, width: ui.Length, height: ui.Length) {
   row = app.outline.selected()
-  title = row.name(app.layout.value)
+  title = row.name(app.layout())
   if ui.has_changed("subject", "{row}") { app.detail_position = 0 }
   ui.panel(title, width: width, height: height, () => {
-    lines = details.of_row(row, app.layout.value, app.costs.value)
-    app.detail_position = ui.list("details", lines.size, app.detail_position, at => {
-      lines[at].draw(app.layout.value)
-    })
+    lines = details.of_row(row, app.layout(), app.costs())
+    app.detail_position =
+      ui.list("details", lines.size, app.detail_position, at => { lines[at].draw(app.layout()) })
 
     if ui.is_pressed(:enter, help: "go to it") {
-      if lines[app.detail_position].target(app.layout.value) is some(target) {
-        app.outline.go_to(app.layout.value, target)
+      if lines[app.detail_position].target(app.layout()) is some(target) {
+        app.outline.go_to(app.current.plan.layout, target)
         ui.focus("outline")
       }
     }

@@ -21,3 +21,22 @@ expect [59.99e6, 185e6, 3599.7e6, 7800e6].map(micros => time(micros))
 pub fn files(count: Int) -> Text { count.with_noun("file", "files") }
 
 pub fn results(count: Int) -> Text { count.with_noun("result", "results") }
+
+// Writes how a figure has changed, such as −12% or +0.4%.
+pub fn change(before: F64, after: F64) -> Text {
+  if after == before { return "no change" }
+  if before == 0.0 { return "more" }
+  percent = 100.0 * (after - before).abs() / before
+  amount = if percent < 0.05 {
+    "<0.1"
+  } else {
+    percent.to_fixed(if 9.95 <= percent < 99.0 { 0 } else { 1 })
+  }
+
+  "{if after < before { "−" } else { "+" }}{amount}%"
+}
+
+expect [200.0, 150.0, 201.0, 199.99, 0.8].map(after => change(200.0, after))
+  == ["no change", "−25%", "+0.5%", "−<0.1%", "−99.6%"]
+
+expect change(0.0, 1.0) == "more"

@@ -1,0 +1,146 @@
+// The dialogs of a move: where to, and then what would come of it.
+import extra/term_ui as ui
+import extra/tui { Run, Style }
+import ./app { App, Review }
+import ./figures
+import ./frame
+import ./imports { Circle }
+import ./layout { Layout }
+import ./offers { Offer, Outcome }
+import ./picker { Destination, Picker }
+import ./plan { Import, Move }
+import ./words
+
+pub fn show(edit app: App) {
+  picker = app.picker else return
+  if app.review is some(review) {
+    review_dialog(edit app, picker, review)
+  } else {
+    picker_dialog(edit app, picker)
+  }
+}
+
+fn picker_dialog(edit app: App, take picker: Picker) {
+  title = "Move {app.layout().describe(picker.lemmas)} to"
+  frame.dialog("picker", title, "up down choose  enter preview  esc cancel", () => {
+    is_chosen = ui.text_input(
+      "name",
+      edit picker.typed,
+      placeholder: "Type to find a file, or to name a new one",
+    )
+    if ui.has_changed("typed", picker.typed) { picker.position = 0 }
+    ui.separator()
+    found = picker.destinations(app.layout())
+    picker.position = ui.list("files", found.size, picker.position, takes_focus: false, at => {
+      draw_destination(found[at])
+    })
+
+    app.picker = picker
+    if is_chosen and found.get(picker.position) is some(chosen) {
+      app.review_move(picker, chosen.name)
+    }
+
+    if ui.is_pressed(:escape) { app.picker = none }
+  })
+}
+
+fn draw_destination(destination: Destination) {
+  note = if destination.is_new {
+    "new file"
+  } else if destination.is_imported {
+    "imported by its file"
+  } else {
+    ""
+  }
+
+  ui.styled_text(
+    [Run { text: "{destination.name}  " }, Run { text: note, style: ui.theme().muted }],
+    wraps: false,
+  )
+}
+
+fn review_dialog(edit app: App, picker: Picker, take review: Review) {
+  title = "Move {app.layout().describe(picker.lemmas)} to {review.destination}"
+  frame.dialog("review", title, "up down choose  tab scroll  enter move  esc back", () => {
+    count = review.offers.size
+    review.position = ui.list("offers", count, review.position, height: :fixed(count), at => {
+      draw_choice(app, offer_title(review.offers[at], count), review.offers[at].outcome)
+    })
+
+    app.review = review
+    outcome = review.offers[review.position].outcome
+    ui.separator()
+    ui.component("{review.position}", () => preview(app, outcome))
+    if ui.is_pressed(:enter) { app.accept(outcome) }
+    if ui.is_pressed(:escape) { app.review = none }
+  })
+}
+
+fn offer_title(offer: Offer, offer_count: Size) -> Text {
+  if not offer.helpers.is_empty() {
+    return "Carry {offer.helpers.size.with_noun("helper", "helpers")} along"
+  }
+
+  if offer_count > 1 { "Leave the helpers behind" } else { "Move, with no helpers to carry" }
+}
+
+// Draws one line of a list of possible moves.
+pub fn draw_choice(app: App, title: Str, outcome: Outcome) {
+  verdict = match outcome {
+    :allowed(after) => figures.change(
+      app.costs().summary.average_recheck_time,
+      after.costs.summary.average_recheck_time,
+    )
+    :refused(_) => Run { text: "refused", style: ui.theme().error }
+  }
+
+  ui.row(gap: 2, () => {
+    ui.label(title, width: :fill)
+    ui.styled_text([verdict], wraps: false)
+  })
+}
+
+// Shows what a move would do, or why it's refused. Tab reaches it, so that a long one can scroll.
+pub fn preview(app: App, outcome: Outcome) {
+  lines = match outcome {
+    :allowed(after) => {
+      figures.compare(app.costs().summary, after.costs.summary)
+      ui.separator()
+      move = after.plan.moves.last() else panic("an offer makes a move")
+      move_lines(move.value, after.plan.layout)
+    }
+    :refused(circle) => circle_lines(circle)
+  }
+
+  ui.scroll_list("preview", lines.size, at => ui.styled_text([lines[at]]))
+}
+
+fn move_lines(move: Move, layout: Layout) -> List<Run> {
+  moved = move.placements.map(placement => Run {
+    text: "  {layout.lemma(placement.lemma).name} from {layout.file_names[placement.from]}, {placement.position(layout)}",
+  })
+
+  section("Moves {words.results(moved.size)} to {move.destination}", moved)
+    + import_lines("Drops", move.dropped_imports, layout, Style { color: :green })
+    + import_lines("Adds", move.added_imports, layout, Style { color: :yellow })
+}
+
+fn import_lines(verb: Str, changed: [Import], layout: Layout, style: Style) -> List<Run> {
+  section("{verb} {changed.size.with_noun("import", "imports")}", changed.map(each => Run {
+    text: "  {each.describe(layout)}",
+    style,
+  }))
+}
+
+fn section(title: Str, lines: [Run]) -> List<Run> {
+  [Run { text: title, style: Style { bold: true } }] + lines
+}
+
+fn circle_lines(circle: Circle) -> List<Run> {
+  files = circle.links.map(link => link.importer) + [circle.links[0].importer]
+  heading: List<Run> = [
+    Run { text: "Refused, because these files would import each other:", style: ui.theme().error },
+    Run { text: files.join(" → "), style: Style { bold: true } },
+  ]
+  heading + circle.links.map(link => Run { text: "  {link}" })
+}
