@@ -4,7 +4,7 @@ import ./layout { Layout }
 import ./offers { MeasuredPlan, Offer, Outcome }
 import ./outline { Outline }
 import ./picker { Picker }
-import ./plan { Plan }
+import ./plan { Move, Plan }
 
 // The offers for one destination, while the user chooses among them.
 pub data Review { destination: Text, offers: List<Offer>, position: Size }
@@ -14,6 +14,8 @@ pub data App {
   // The figures of the library as it was loaded, before any move.
   start: Summary,
   current: Frozen<MeasuredPlan>,
+  // The moves that can be redone, the next one last.
+  undone: List<Frozen<Move>> = [],
   outline: Outline,
   detail_position: Size = 0,
   notice: Text = "",
@@ -46,11 +48,38 @@ pub fn App.review_move(edit self, picker: Picker, destination: Str) {
 // Makes a move that was offered. One that's refused changes nothing.
 pub fn App.accept(edit self, outcome: Outcome) {
   :allowed(after) = outcome else return
-  @current = after
   @picker = none
   @review = none
-  move = after.plan.moves.last() else panic("an offer makes a move")
+  @undone.clear()
+  @switch_to(after, after.plan.last_move(), "Moved")
+}
+
+pub fn App.undo(edit self) {
+  move = @current.plan.moves.last() else {
+    @notice = "There's no move to undo."
+    return
+  }
+
+  @undone.push(move)
+  earlier = MeasuredPlan.of(@current.plan.without_last_move())
+  @switch_to(Frozen.of(earlier), move.value, "Undid the move of")
+}
+
+pub fn App.redo(edit self) {
+  move = @undone.pop() else {
+    @notice = "There's no move to redo."
+    return
+  }
+
+  :allowed(after) = @current.try_move(move.value.lemmas(), move.destination)
+    else panic("this move was allowed from the same layout before")
+  @switch_to(after, move.value, "Moved")
+}
+
+// Shows another plan, with the selection on the lemmas that `move` names.
+fn App.switch_to(edit self, next: Frozen<MeasuredPlan>, move: Move, verb: Str) {
   moved = move.lemmas()
-  @outline.go_to(after.plan.layout, :lemma(moved[moved.size - 1]))
-  @notice = "Moved {@layout().describe(moved)} to {move.destination}."
+  @current = next
+  @outline.go_to(next.plan.layout, :lemma(moved[moved.size - 1]))
+  @notice = "{verb} {@layout().describe(moved)} to {move.destination}."
 }

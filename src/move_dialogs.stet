@@ -106,8 +106,7 @@ pub fn preview(app: App, outcome: Outcome) {
     :allowed(after) => {
       figures.compare(app.costs().summary, after.costs.summary)
       ui.separator()
-      move = after.plan.moves.last() else panic("an offer makes a move")
-      move_lines(move.value, after.plan.layout)
+      move_lines(after.plan.last_move(), after.plan.layout)
     }
     :refused(circle) => circle_lines(circle)
   }

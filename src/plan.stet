@@ -31,6 +31,12 @@ pub type Plan { pub readonly layout: Layout, pub readonly moves: List<Frozen<Mov
 
 pub fn Plan.new(take start: Layout) -> Plan { Plan { layout: start, moves: [] } }
 
+pub fn Plan.last_move(self) -> read Move {
+  require not @moves.is_empty()
+
+  @moves[@moves.size - 1].value
+}
+
 // Returns the plan with one more move. It fails with a Circle if files would import each other.
 pub fn Plan.with_move(self, lemmas: [LemmaId], destination: Str) -> Plan {
   claim if succeeds { result.layout.library == @layout.library }
@@ -84,7 +90,7 @@ fn imports_only_in(this: Layout, other: Layout) -> List<Import> {
 pub fn Plan.without_last_move(self) -> Plan {
   require not @moves.is_empty()
 
-  last = @moves[@moves.size - 1]
+  last = @last_move()
   var file_names = @layout.file_names, homes = @layout.homes
   for placement in last.placements { homes[placement.lemma] = placement.from }
   if last.makes_file { _ = file_names.pop() }

@@ -29,6 +29,8 @@ pub fn show(edit app: App) {
   panels(edit app)
   ui.label(app.notice, style: Style { color: :cyan })
   if ui.is_pressed(:char('m'), help: "move") { app.begin_move() }
+  if ui.is_pressed(:char('u'), help: "undo") { app.undo() }
+  if ui.is_pressed(:char('r'), help: if app.undone.is_empty() { "" } else { "redo" }) { app.redo() }
   if ui.is_pressed(:char('q'), help: "quit") { ui.quit() }
   ui.key_help()
   move_dialogs.show(edit app)

@@ -1,4 +1,4 @@
-import ./driver { Driver, down, left, right }
+import ./driver { Driver, down, left, right, to_small }
 
 test "the outline lists each file with its time, the files that it affects and their time" {
   user = Driver.new()
@@ -14,4 +14,24 @@ test "a file opens to show its results, and closes from any of them" {
   expect user.selection.starts_with("▸ Limits") and not user.shows("squeeze")
   user.press("\r")
   expect user.shows("squeeze")
+}
+
+test "a move can be undone, with the file that it made, and redone" {
+  var user = Driver.new()
+  before = user.app.current
+  user.press("{to_small}mSmall\r\r")
+  after = user.app.current
+  user.press("u")
+  expect user.app.current == before and user.selection == "small 1.0s" and not user.shows("▾ Small")
+  user.press("u")
+  expect user.shows("There's no move to undo.")
+  user.press("r")
+  expect user.app.current == after and user.shows("▾ Small")
+}
+
+test "a new move replaces the ones that were undone" {
+  var user = Driver.new()
+  user.press("{to_small}mSmall\r\rumBase\r\rr")
+  expect user.shows("There's no move to redo.")
+  expect user.app.current.plan.moves.map(move => move.destination) == ["Base"]
 }
