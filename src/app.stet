@@ -79,7 +79,7 @@ pub fn App.redo(edit self) {
 // Shows another plan, with the selection on the lemmas that `move` names.
 fn App.switch_to(edit self, next: Frozen<MeasuredPlan>, move: Move, verb: Str) {
   moved = move.lemmas()
-  @current = next
+  @current = copy next
   @outline.go_to(next.plan.layout, :lemma(moved[moved.size - 1]))
   @notice = "{verb} {@layout().describe(moved)} to {move.destination}."
 }

@@ -19,6 +19,11 @@ pub Link is Shown {
   fn text(self) -> Text { "{@importer} imports {@imported}, as {@user} uses {@used}" }
 }
 
+// Each link goes on a new, indented line.
+pub Circle is Shown {
+  fn text(self) -> Text { @links.map(link => "\n  {link}").join("") }
+}
+
 // Whether one of the first `count` lemmas is in `importer` and uses one in another file,
 // `imported`.
 pub spec fn calls_for_import(

@@ -16,8 +16,7 @@ pub fn parse(text: Str) -> Layout {
   }
 
   listing.renumbered(listing.checking_order()) catch imports.Circle(circle) {
-    steps = circle.links.map(link => "\n  {link}").join("")
-    fail Mistake { line_number: none, reason: "its files import each other:{steps}" }
+    fail Mistake { line_number: none, reason: "its files import each other:{circle}" }
   }
 }
 

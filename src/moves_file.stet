@@ -1,0 +1,57 @@
+// Writes the list of moves, for a maintainer to follow, and reads it back to carry on from.
+import ./layout { Layout }
+import ./library { LemmaId }
+import ./lines { Line, Section }
+import ./plan { Move, Plan }
+
+const preamble = "# Make these moves in order. Saving again replaces any comments that you add.\n"
+
+pub fn write(plan: Plan) -> Text {
+  preamble + plan.moves.map(move => "\n{write_move(move.value, plan.layout)}").join("")
+}
+
+// All but the names of the lemmas and their files is in comments, as reading works it out again.
+fn write_move(move: Move, layout: Layout) -> Text {
+  var text = "move to {move.destination}{if move.makes_file { "  # a new file" } else { "" }}\n"
+  for placement in move.placements {
+    name = layout.lemma(placement.lemma).name
+    text.add("  {name} from {layout.file_names[placement.from]}  # {placement.position(layout)}\n")
+  }
+
+  for dropped in move.dropped_imports { text.add("  # drop: {dropped.describe(layout)}\n") }
+  for added in move.added_imports { text.add("  # add: {added.describe(layout)}\n") }
+  text
+}
+
+// Makes the moves in `text`, from the layout that the library was loaded with. It fails with a
+// Mistake at the first that can't be made.
+pub fn replay(text: Str, start: Layout) -> Plan {
+  var ids = Map<Text, LemmaId>()
+  for id, lemma in start.library.lemmas { ids[lemma.name] = id }
+
+  var replayed = Plan.new(start)
+  for section in lines.sections(text) { replayed = replay_move(section, replayed, ids) }
+  replayed
+}
+
+fn replay_move(section: Section, before: Plan, ids: Map<Text, LemmaId>) -> Plan {
+  heading = section.heading
+  ["move", "to", destination] = heading.words else fail heading.mistake("expected `move to FILE`")
+  if section.items.is_empty() { fail heading.mistake("no results are listed below it") }
+  lemmas = section.items.map(line => read_item(line, before.layout, ids, destination))
+  before.with_move(lemmas, destination) catch circle {
+    fail heading.mistake("files would import each other:{circle}")
+  }
+}
+
+fn read_item(line: Line, layout: Layout, ids: Map<Text, LemmaId>, destination: Str) -> LemmaId {
+  [name, "from", source] = line.words else fail line.mistake("expected `RESULT from FILE`")
+  id = ids.get(name) else fail line.mistake("the library has no result named {name}")
+  home = layout.file_names[layout.homes[id]]
+  if home == destination { fail line.mistake("{name} is already in {destination}") }
+  if home != source {
+    fail line.mistake("{name} is in {home}, and not in {source}")
+  }
+
+  id
+}

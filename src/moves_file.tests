@@ -1,0 +1,63 @@
+import ./driver { sample }
+import ./library_file
+import ./model { Model, Sketch, Step }
+
+fn mistake_in(text: Str) -> Text {
+  _ = replay(text, library_file.parse(sample)) catch mistake { return "{mistake}" }
+  "none"
+}
+
+test "the list says where each result goes, and which imports change" {
+  moves = "move to Base\n tiny from Limits\nmove to Small\n small from Limits"
+  expect write(replay(moves, library_file.parse(sample))) == """
+    # Make these moves in order. Saving again replaces any comments that you add.
+
+    move to Base
+      tiny from Limits  # below zero
+
+    move to Small  # a new file
+      small from Limits  # at the top
+      # drop: Limits imports Base
+      # drop: Polynomials imports Limits
+      # add: Limits imports Small
+      # add: Polynomials imports Small
+      # add: Small imports Base
+
+    """
+}
+
+test "a move that doesn't fit the library is refused" {
+  expect mistake_in("shopping list") == "line 1: expected `move to FILE`"
+  expect mistake_in("move to Base") == "line 1: no results are listed below it"
+  expect mistake_in("move to Base\n tiny") == "line 2: expected `RESULT from FILE`"
+  expect mistake_in("move to Base\n huge from Limits")
+    == "line 2: the library has no result named huge"
+  expect mistake_in("move to Base\n zero from Limits") == "line 2: zero is already in Base"
+  expect mistake_in("move to Base\n tiny from Galois")
+    == "line 2: tiny is in Limits, and not in Galois"
+  expect mistake_in("move to Base\n small from Limits") == """
+    line 1: files would import each other:
+      Base imports Limits, as small uses tiny
+      Limits imports Base, as tiny uses zero
+    """
+}
+
+test "any saved list gives back the same plan" (
+  sketches: List<Sketch>,
+  steps: List<Step>,
+  name: Text,
+) {
+  plain = Model.of(sketches)
+  start = library_file.parse(plain.text())
+  var made = Plan.new(start)
+  for at, step in steps.first_items(12) {
+    destination = if at % 4 == 0 and lines.is_name(name) { name } else { step.destination() }
+    id = step.lemma % plain.entries.size
+
+    // The picker never offers a lemma's own file.
+    if made.layout.find_file(destination) == made.layout.homes[id] { continue }
+    made = made.with_move([id], destination) catch _ { continue }
+  }
+
+  expect replay(write(made), start) == made
+}
