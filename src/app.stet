@@ -14,19 +14,27 @@ pub data App {
   // The figures of the library as it was loaded, before any move.
   start: Summary,
   current: Frozen<MeasuredPlan>,
+  // Goes up whenever the plan changes.
+  revision: Int = 0,
   // The moves that can be redone, the next one last.
   undone: List<Frozen<Move>> = [],
   outline: Outline,
   detail_position: Size = 0,
+  // A notice lasts until the next key, and a save's failure until a save succeeds.
   notice: Text = "",
+  save_failure: Text? = none,
   // The open dialogs. A review opens on top of the picker, which Escape goes back to.
   picker: Picker? = none,
   review: Review? = none,
 }
 
-pub fn App.new(layout: Layout) -> App {
-  current = MeasuredPlan.of(Plan.new(layout))
-  App { start: current.costs.summary, current: Frozen.of(current), outline: Outline.new(layout) }
+// `resumed` has the moves from earlier sessions, made from `loaded`.
+pub fn App.new(loaded: Layout, resumed: Plan) -> App {
+  App {
+    start: costs.measure(loaded).summary,
+    current: Frozen.of(MeasuredPlan.of(resumed)),
+    outline: Outline.new(resumed.layout),
+  }
 }
 
 pub fn App.layout(self) -> read Layout { @current.plan.layout }
@@ -55,13 +63,14 @@ pub fn App.accept(edit self, outcome: Outcome) {
 }
 
 pub fn App.undo(edit self) {
-  move = @current.plan.moves.last() else {
+  before = copy @current
+  move = before.plan.moves.last() else {
     @notice = "There's no move to undo."
     return
   }
 
   @undone.push(move)
-  earlier = MeasuredPlan.of(@current.plan.without_last_move())
+  earlier = MeasuredPlan.of(before.plan.without_last_move())
   @switch_to(Frozen.of(earlier), move.value, "Undid the move of")
 }
 
@@ -79,7 +88,8 @@ pub fn App.redo(edit self) {
 // Shows another plan, with the selection on the lemmas that `move` names.
 fn App.switch_to(edit self, next: Frozen<MeasuredPlan>, move: Move, verb: Str) {
   moved = move.lemmas()
-  @current = copy next
+  @current = next
+  @revision += 1
   @outline.go_to(next.plan.layout, :lemma(moved[moved.size - 1]))
   @notice = "{verb} {@layout().describe(moved)} to {move.destination}."
 }

@@ -2,6 +2,7 @@
 import extra/term_ui as ui
 import ./app { App }
 import ./library_file
+import ./plan { Plan }
 import ./view
 
 pub const up = "\x1b[A"
@@ -31,7 +32,7 @@ pub data Driver { app: App, session: ui.Session, screen: Text = "", selection: T
 
 pub fn Driver.new(library: Str = sample, size: (Int, Int) = (80, 30)) -> Driver {
   loaded = library_file.parse(library) catch mistake { panic("{mistake}") }
-  var driver = Driver { app: App.new(loaded), session: ui.Session.new(size) }
+  var driver = Driver { app: App.new(loaded, Plan.new(loaded)), session: ui.Session.new(size) }
   driver.press("")
   driver
 }

@@ -98,7 +98,7 @@ pub fn Layout.with_moved(self, moved: [LemmaId], destination: Str) -> Layout {
     }
   }
 
-  var file_names = @file_names, homes = @homes
+  var file_names = copy @file_names, homes = copy @homes
   target = @find_file(destination) else file_names.size
   if target == file_names.size { file_names.push(destination) }
   for id in moved { homes[id] = target }

@@ -1,6 +1,7 @@
-// homes LIBRARY
+// homes LIBRARY MOVES
 //
-// Shows an outline of a proof library's files, in which results can be moved.
+// Shows an outline of a proof library's files, in which results can be moved. The moves are
+// saved in MOVES as they're made, and if that's already there, the session carries on from it.
 import cli
 import io
 import screen_io { ScreenIo }
@@ -8,27 +9,78 @@ import system
 import terminal
 import extra/term_ui as ui
 import ./app { App }
-import ./layout { Layout }
 import ./library_file
+import ./moves_file
+import ./saver { Saver }
 import ./view
 
 // Finds better homes for the results of a proof library.
 data Options {
   library: cli.File,  // the files, their results, and what each result uses
+  moves: cli.File,    // where the list of moves is saved, and resumed from
 }
 
-Options is cli.Cli { library as "LIBRARY" }
+Options is cli.Cli { library as "LIBRARY", moves as "MOVES" }
 
 type Failure { message: Text }
 
 // How long the program has to finish after a signal such as SIGTERM.
 const time_to_stop = 5s
 
+const retry_interval = 2s
+
+// `tried_revision` is the app's revision when a save was last tried.
+type State { app: App, saver: Saver, tried_revision: Int = 0 }
+
+fn load(library_path: Path, moves_path: Path) -> State {
+  (library_text, (saver, moves_text)) = (
+    io.read_text(library_path),
+    Saver.open(moves_path),
+  ) catch e {
+    fail Failure { message: "can't read {e.unquoted()}" }
+  }
+
+  loaded = library_file.parse(library_text) catch mistake {
+    fail Failure { message: "{library_path.display()}: {mistake}" }
+  }
+
+  resumed = moves_file.replay(moves_text, loaded) catch mistake {
+    fail Failure { message: "{moves_path.display()}: {mistake}" }
+  }
+
+  State { app: App.new(loaded, resumed), saver }
+}
+
+fn State.has_new_moves(self) -> Bool { @tried_revision != @app.revision }
+
+fn State.save(edit self) {
+  @tried_revision = @app.revision
+  @app.save_failure = none
+  @saver.save(moves_file.write(@app.current.plan)) catch e { @app.save_failure = "{e}" }
+}
+
+// This comes before the view, so that the screen never says that a move is saved until it is.
+fn State.autosave(edit self) {
+  if @has_new_moves() or (@app.save_failure is not none and ui.every("retry", retry_interval)) {
+    @save()
+  }
+}
+
+// The last chance to keep the user's work, once the screen has closed.
+fn State.save_or_print(edit self) {
+  if @has_new_moves() or @app.save_failure is not none { @save() }
+  if @app.save_failure is some(reason) {
+    Console.print(moves_file.write(@app.current.plan))
+    fail Failure { message: "can't save the moves, so they're printed above: {reason}" }
+  }
+}
+
 // Takes over the terminal, runs the view until it ends, and then puts the terminal back.
-fn run_on_screen(edit app: App) -> ui.Ending {
+fn run_on_screen(edit state: State) -> ui.Ending {
   (ending, received) = terminal.full_screen(time_to_stop, screen => with ScreenIo = screen.io() {
-    ui.run(edit app, (edit draft, edit provider) => with ui.View = edit provider {
-      view.show(edit draft)
+    ui.run(edit state, (edit draft, edit provider) => with ui.View = edit provider {
+      draft.autosave()
+      view.show(edit draft.app)
     })
   })
 
@@ -37,14 +89,15 @@ fn run_on_screen(edit app: App) -> ui.Ending {
   ending
 }
 
-fn load_library(path: Path) -> Layout {
-  text = io.read_text(path) catch e { fail Failure { message: "can't read {e.unquoted()}" } }
-  library_file.parse(text) catch mistake { fail Failure { message: "{path.display()}: {mistake}" } }
-}
-
 fn run(options: Options) -> ui.Ending {
-  var app = App.new(load_library(options.library.path()))
-  run_on_screen(edit app) catch e { fail Failure { message: "can't use the terminal: {e}" } }
+  var state = load(options.library.path(), options.moves.path())
+  ending = run_on_screen(edit state) catch e {
+    state.save_or_print()
+    fail Failure { message: "can't use the terminal: {e}" }
+  }
+
+  state.save_or_print()
+  ending
 }
 
 fn main() -> u8 {

@@ -1,8 +1,9 @@
 // These tests run the real main on a fake terminal. Time is simulated, so waiting takes no time.
 import sockets { FakeSignals }
 import system { FakeDisk, FakeEnv, FakeLog, FakeStdin, FakeStdout }
+import tasks
 import unix { FakeStderr, FakeTerminal }
-import ./driver { sample }
+import ./driver { sample, to_small }
 
 fn disk_with_library() -> FakeDisk {
   var disk = FakeDisk.new()
@@ -10,7 +11,7 @@ fn disk_with_library() -> FakeDisk {
   disk
 }
 
-with Env = FakeEnv { vars: Map(), arguments: ["library.txt"] },
+with Env = FakeEnv { vars: Map(), arguments: ["library.txt", "moves.txt"] },
   Fs, Disk = disk_with_library(),
   Log = FakeLog.new(),
   Signals = FakeSignals.new(),
@@ -54,4 +55,76 @@ test "a mistake in the library is reported with its line" {
   Fs.files["library.txt"] = copy "A\n  a 1 b\n".bytes
   expect main() == 1
     and Stderr.bytes == "homes: library.txt: line 2: a uses b, which isn't listed\n"
+}
+
+const move_small = "{to_small}mBase\r\r"
+
+fn saved_moves() -> Text { Fs.files["moves.txt"].utf8_lossy() }
+
+test "a move is saved as soon as it's made" {
+  run_as_written()
+  Stdin.after(1s, move_small)
+  Stdin.after(3s, "q")
+  _ = tasks.all(
+    () => { expect main() == 0 },
+    () => {
+      _ = tasks.sleep(2s)
+      expect saved_moves().contains("move to Base\n  tiny from Limits")
+    },
+  )
+}
+
+test "a move is saved however the session ends" {
+  run_as_written()
+  Stdin.after(1s, move_small + each("q", "\x03", ""))
+  Signals.after(2s, :hup)
+  _ = main()
+  expect saved_moves().contains("small from Limits")
+}
+
+test "a later session carries on from the saved moves, and can undo them" {
+  run_as_written()
+  Fs.files["moves.txt"] = copy "move to Base\n tiny from Limits\n small from Limits\n".bytes
+  Stdin.after(1s, "uq")
+  expect main() == 0 and Stdout.out.contains("−32%") and Stdout.out.contains("1 move saved")
+  expect not saved_moves().contains("move to")
+}
+
+test "a session with no moves writes nothing" {
+  run_as_written()
+  Stdin.after(1s, "q")
+  expect main() == 0 and not Fs.files.has("moves.txt")
+}
+
+test "a file that isn't a list of moves is left alone, even if it's a library" {
+  contents = each("shopping list", sample)
+  Fs.files["moves.txt"] = copy contents.bytes
+  Stdin.after(1s, "{move_small}q")
+  expect main() == 1 and saved_moves() == contents
+  expect Stderr.bytes == "homes: moves.txt: line 1: expected `move to FILE`\n"
+}
+
+test "moves that can't be saved are printed at the end" {
+  run_as_written()
+  Fs.free_bytes = 0
+  Stdin.after(1s, move_small)
+  Stdin.after(2s, "q")
+  expect main() == 1
+  expect Stdout.out.contains("Not saved") and Stdout.out.contains("\n  small from Limits")
+}
+
+test "a save that failed is tried again while the screen is open" {
+  run_as_written()
+  Fs.free_bytes = 0
+  Stdin.after(1s, move_small)
+  Stdin.after(20s, "q")
+  _ = tasks.all(
+    () => { expect main() == 0 },
+    () => {
+      _ = tasks.sleep(5s)
+      Fs.free_bytes = 1_000_000
+      _ = tasks.sleep(5s)
+      expect saved_moves().contains("small from Limits") and Stdout.out.contains("1 move saved")
+    },
+  )
 }

@@ -48,7 +48,7 @@ pub fn Plan.with_move(self, lemmas: [LemmaId], destination: Str) -> Plan {
   }
 
   moved = @layout.with_moved(lemmas, destination)
-  Plan { layout: moved, moves: @moves + [Frozen.of(describe(@layout, moved, destination))] }
+  Plan { layout: moved, moves: copy @moves + [Frozen.of(describe(@layout, moved, destination))] }
 }
 
 fn describe(before: Layout, after: Layout, destination: Str) -> Move {

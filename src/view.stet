@@ -27,13 +27,27 @@ pub fn show(edit app: App) {
 
   ui.column(padding: (1, 0), () => figures.compare(app.start, app.costs().summary))
   panels(edit app)
-  ui.label(app.notice, style: Style { color: :cyan })
+  status_line(app)
   if ui.is_pressed(:char('m'), help: "move") { app.begin_move() }
   if ui.is_pressed(:char('u'), help: "undo") { app.undo() }
   if ui.is_pressed(:char('r'), help: if app.undone.is_empty() { "" } else { "redo" }) { app.redo() }
   if ui.is_pressed(:char('q'), help: "quit") { ui.quit() }
   ui.key_help()
   move_dialogs.show(edit app)
+}
+
+fn status_line(app: App) {
+  if app.save_failure is some(reason) {
+    return ui.text("Not saved: {reason}", style: Style { color: :red, bold: true })
+  }
+
+  count = app.current.plan.moves.size
+  ui.row(gap: 2, () => {
+    ui.label(app.notice, style: Style { color: :cyan }, width: :fill)
+    if count > 0 {
+      ui.label("{count.with_noun("move", "moves")} saved", style: ui.theme().muted)
+    }
+  })
 }
 
 fn panels(edit app: App) {

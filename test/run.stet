@@ -27,15 +27,19 @@ fn main() {
   }
 
   io.save("library.txt", "Base\n  zero 1\nLimits\n  small 1 zero\n  squeeze 20 small\n")
-  :started(child) = exec.start("{program} library.txt", options) else panic("it didn't start")
+  :started(child) =
+    exec.start("{program} library.txt moves.txt", options) else panic("it didn't start")
   terminal = Exec.stream(child, :input) else panic("it has no terminal")
   var screen = tui.Pane.new(80, 24, 0)
   wait_for(terminal, edit screen, "Limits")
   terminal.add("\r".bytes)
   wait_for(terminal, edit screen, "zero")
+  terminal.add("\x1b[BmLimits\r\r".bytes)
+  wait_for(terminal, edit screen, "1 move saved")
   terminal.add("q".bytes)
 
   // Read to the end, since it can't end while the terminal's buffer is full.
   while tasks.limit_waits(10s, () => terminal.next()) is not none {}
   if not exec.wait_for_end(child) is :exited(0) { panic("it didn't end cleanly") }
+  if not io.read_text("moves.txt").contains("zero from Base") { panic("the move wasn't saved") }
 }

@@ -1,0 +1,34 @@
+// Keeps the list of moves on disk, without ever replacing what somebody else put there.
+import io
+
+pub type Saver {
+  pub readonly path: Path,
+  // What the file may hold, as far as this run has read or written it. A save that failed may still
+  // have happened, so there can be several.
+  known: List<Text>,
+}
+
+pub data ChangedByAnother {}
+
+pub ChangedByAnother is Shown {
+  fn text(self) -> Text { "another program has changed the list of moves" }
+}
+
+// Returns the saver, and what the file holds. A file that's missing holds nothing.
+pub fn Saver.open(path: Path) -> (Saver, Text) {
+  text = io.read_text(path) catch io.Error { reason: :missing, .. } { "" }
+  (Saver { path, known: [text] }, text)
+}
+
+pub fn Saver.save(edit self, text: Str) {
+  @known.push_unique(text)
+  io.update(@path, contents => {
+    if contents is some(found) and not @known.any(each => each == found) {
+      fail ChangedByAnother {}
+    }
+
+    copy text.bytes
+  })
+
+  @known = [text]
+}
