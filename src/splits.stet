@@ -1,0 +1,197 @@
+// Suggests where to split a file in two.
+//
+// There are too many ways to try them all. So a file's lemmas are put in a few orders, in each of
+// which they come after what they use. Any cut in such an order leaves a lower part that doesn't
+// need the upper one, so it can't make a circle. The cuts are ranked by a quick estimate, and the
+// best are then measured like any other move.
+import bitset { BitSet }
+import ./costs { Costs }
+import ./dag { Weight }
+import ./imports { FileId }
+import ./layout { Layout }
+import ./library { LemmaId, Micros }
+import ./offers { MeasuredPlan }
+
+// Each suggestion costs a measurement of the whole library.
+const heavy_file_count = 6
+
+pub data Split { file: FileId, after: Frozen<MeasuredPlan> }
+
+// `saving` estimates the time that's saved by the cut, over one edit to each lemma.
+data Cut { file: FileId, lower: List<LemmaId>, upper: List<LemmaId>, saving: i128 }
+
+// What the estimates need to know about the whole library.
+data Survey {
+  layout: read Layout,
+  costs: read Costs,
+  // For each lemma, the other files that it uses, and those that use it.
+  used_files: List<List<FileId>>,
+  using_files: List<List<FileId>>,
+  // For each file, those that it waits for, when its check can end, and how many lemmas it has.
+  upstream: List<BitSet>,
+  finish_times: List<Micros>,
+  sizes: List<Weight>,
+}
+
+// Returns a few ways to split one file, the best first.
+pub fn of_file(current: MeasuredPlan, file: FileId) -> List<Split> {
+  measure(current, Survey.of(current).cuts(file))
+}
+
+// Returns a way to split each of the files for which that would save the most, the best first.
+pub fn of_heavy_files(current: MeasuredPlan) -> List<Split> {
+  survey = Survey.of(current)
+  var cuts = List<Cut>()
+  for file in 0..survey.sizes.size {
+    if survey.cuts(file).max_by(cut => cut.saving) is some(best) { cuts.push(best) }
+  }
+
+  cuts.sort_by(cut => -cut.saving)
+  measure(current, cuts.first_items(heavy_file_count))
+}
+
+// Moves the smaller part of each cut to a new file, and keeps the splits that save something.
+fn measure(current: MeasuredPlan, cuts: [Cut]) -> List<Split> {
+  var splits = List<Split>()
+  for cut in cuts {
+    (moved, suffix) = if cut.lower.size < cut.upper.size {
+      (cut.lower, "Base")
+    } else {
+      (cut.upper, "Extra")
+    }
+
+    name = free_name(current.plan.layout, "{current.plan.layout.file_names[cut.file]}.{suffix}")
+    :allowed(after) =
+      current.try_move(moved, name) else panic("a lower part doesn't need the upper")
+    if after.costs.summary.average_recheck_time < current.costs.summary.average_recheck_time {
+      splits.push(Split { file: cut.file, after })
+    }
+  }
+
+  splits.sorted_by(split => split.after.costs.summary.average_recheck_time)
+}
+
+fn free_name(layout: Layout, wanted: Str) -> Text {
+  var name: Text = wanted, number = 1
+  while layout.find_file(name) is not none {
+    number += 1
+    name = "{wanted}{number}"
+  }
+
+  name
+}
+
+fn Survey.of(current: MeasuredPlan) -> Survey {
+  layout = current.plan.layout
+  var used_files = List.filled(layout.homes.size, List<FileId>())
+  var using_files = List.filled(layout.homes.size, List<FileId>())
+  for id, lemma in layout.library.lemmas {
+    for used in lemma.needs {
+      if layout.homes[used] == layout.homes[id] { continue }
+      used_files[id].push(layout.homes[used])
+      using_files[used].push(layout.homes[id])
+    }
+  }
+
+  Survey {
+    layout,
+    costs: current.costs,
+    used_files,
+    using_files,
+    upstream: layout.imports.reachable(),
+    finish_times: layout.imports.heaviest_from_each(current.costs.times),
+    sizes: layout.contents.map(ids => Weight(ids.size)),
+  }
+}
+
+// Returns the best cut in each order, without repeats.
+fn Survey.cuts(self, file: FileId) -> List<Cut> {
+  ids = @layout.contents[file]
+  if ids.size < 2 { return [] }
+  var cuts = List<Cut>()
+  for order in [ids, @by_demand(ids), @by_readiness(ids)] {
+    cut = @best_cut(file, order)
+    if not cuts.any(other => other.lower == cut.lower or other.lower == cut.upper) {
+      cuts.push(cut)
+    }
+  }
+
+  cuts
+}
+
+// Puts first the lemmas that the costliest files need, so that those needn't wait for the rest.
+fn Survey.by_demand(self, ids: [LemmaId]) -> List<LemmaId> {
+  var demand = Map.of(ids, id => {
+    (id, @using_files[id].map(file => @costs.impacts[file].recheck_time).max() else 0)
+  })
+
+  for id in reverse ids {
+    passed_on = demand[id]
+    for used in @layout.lemma(id).needs {
+      if edit demand.get(used) is some(helper) { helper = max(helper, passed_on) }
+    }
+  }
+
+  ids.sorted_by(id => -demand[id])
+}
+
+// Puts first the lemmas whose imports are ready soonest, so that they needn't wait for the rest's.
+fn Survey.by_readiness(self, ids: [LemmaId]) -> List<LemmaId> {
+  var ready = Map<LemmaId, Micros>()
+  for id in ids {
+    ready[id] = @layout.lemma(id).needs
+        .map(used => ready.get(used) else @finish_times[@layout.homes[used]])
+        .max()
+      else 0
+  }
+
+  ids.sorted_by(id => ready[id])
+}
+
+// After a cut, an edit to the upper part, or to a file that only it waits for, no longer rechecks
+// the lower part, or the files that wait only for that.
+fn Survey.best_cut(self, file: FileId, order: [LemmaId]) -> Cut {
+  count = order.size
+  edits_below = weights_reached(order, @used_files, @upstream, @sizes)
+  times_above = weights_reached(order.reversed(), @using_files, @costs.affected, @costs.times)
+  var lower_time = 0, best_at = 1, best_saving: i128 = 0
+  for at in 1..count {
+    lower_time += @layout.lemma(order[at - 1]).time
+    edits = count - at + edits_below[count] - edits_below[at]
+    spared_time = lower_time + (times_above[count] - times_above[count - at])
+    saving = i128(edits) * spared_time
+    if saving > best_saving { (best_at, best_saving) = (at, saving) }
+  }
+
+  Cut {
+    file,
+    lower: order[..best_at].sorted(),
+    upper: order[best_at..].sorted(),
+    saving: best_saving,
+  }
+}
+
+// Item n of the result is the weight of all the files that the first n lemmas lead to. `direct` has
+// the files that each lemma leads to, and `onward` all those that each file leads to.
+fn weights_reached(
+  order: [LemmaId],
+  direct: [List<FileId>],
+  onward: [BitSet],
+  weights: [Weight],
+) -> List<Int> {
+  var reached = BitSet.new(), total = 0, totals: List<Int> = [0]
+  for id in order {
+    for file in direct[id] {
+      if reached.has(file) { continue }
+      var fresh = copy onward[file]
+      fresh.add(file)
+      fresh.remove_all(reached)
+      for each in fresh.iter() { total += weights[each] }
+      reached.add_all(fresh)
+    }
+
+    totals.push(total)
+  }
+
+  totals
+}
