@@ -5,9 +5,13 @@ import ./offers { MeasuredPlan, Offer, Outcome }
 import ./outline { Outline }
 import ./picker { Picker }
 import ./plan { Move, Plan }
+import ./splits { Split }
 
 // The offers for one destination, while the user chooses among them.
 pub data Review { destination: Text, offers: List<Offer>, position: Size }
+
+// There's at least one split.
+pub data Suggestions { splits: List<Split>, position: Size = 0 }
 
 // The large parts are frozen because an App is copied for every key.
 pub data App {
@@ -23,7 +27,8 @@ pub data App {
   // A notice lasts until the next key, and a save's failure until a save succeeds.
   notice: Text = "",
   save_failure: Text? = none,
-  // The open dialogs. A review opens on top of the picker, which Escape goes back to.
+  // The open dialogs. Each can open on top of the one before it, which Escape goes back to.
+  suggestions: Suggestions? = none,
   picker: Picker? = none,
   review: Review? = none,
 }
@@ -53,9 +58,33 @@ pub fn App.review_move(edit self, picker: Picker, destination: Str) {
   @review = Review { destination, position: offers.best(found), offers: found }
 }
 
+pub fn App.suggest_for_selected_file(edit self) {
+  file = @outline.selected().home(@layout())
+  @suggest(splits.of_file(@current.value, file), @layout().file_names[file])
+}
+
+pub fn App.suggest_for_heavy_files(edit self) {
+  @suggest(splits.of_heavy_files(@current.value), "any file")
+}
+
+fn App.suggest(edit self, take found: List<Split>, subject: Str) {
+  if found.is_empty() {
+    @notice = "No useful split of {subject} was found."
+  } else {
+    @suggestions = Suggestions { splits: found }
+  }
+}
+
+// Turns a suggestion into an ordinary move, so that the user can choose where it goes.
+pub fn App.rename_split(edit self, split: Split) {
+  move = split.after.plan.last_move()
+  @picker = Picker { lemmas: move.lemmas(), typed: move.destination }
+}
+
 // Makes a move that was offered. One that's refused changes nothing.
 pub fn App.accept(edit self, outcome: Outcome) {
   :allowed(after) = outcome else return
+  @suggestions = none
   @picker = none
   @review = none
   @undone.clear()

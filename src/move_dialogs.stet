@@ -11,8 +11,7 @@ import ./picker { Destination, Picker }
 import ./plan { Import, Move }
 import ./words
 
-pub fn show(edit app: App) {
-  picker = app.picker else return
+pub fn show(edit app: App, picker: Picker) {
   if app.review is some(review) {
     review_dialog(edit app, picker, review)
   } else {

@@ -6,6 +6,7 @@ import ./details
 import ./figures
 import ./move_dialogs
 import ./outline { Row }
+import ./split_dialog
 import ./words
 
 const outline_columns = [
@@ -29,11 +30,21 @@ pub fn show(edit app: App) {
   panels(edit app)
   status_line(app)
   if ui.is_pressed(:char('m'), help: "move") { app.begin_move() }
+  if ui.is_pressed(:char('s'), help: "split") { app.suggest_for_selected_file() }
+  if ui.is_pressed(:char('h'), help: "heavy files") { app.suggest_for_heavy_files() }
   if ui.is_pressed(:char('u'), help: "undo") { app.undo() }
   if ui.is_pressed(:char('r'), help: if app.undone.is_empty() { "" } else { "redo" }) { app.redo() }
   if ui.is_pressed(:char('q'), help: "quit") { ui.quit() }
   ui.key_help()
-  move_dialogs.show(edit app)
+  top_dialog(edit app)
+}
+
+fn top_dialog(edit app: App) {
+  if app.picker is some(picker) {
+    move_dialogs.show(edit app, picker)
+  } else if app.suggestions is some(suggestions) {
+    split_dialog.show(edit app, suggestions)
+  }
 }
 
 fn status_line(app: App) {

@@ -1,0 +1,38 @@
+// The dialog that lists suggested splits, with a preview of the highlighted one.
+import extra/term_ui as ui
+import ./app { App, Suggestions }
+import ./frame
+import ./move_dialogs
+import ./splits { Split }
+import ./words
+
+const keys = "up down choose  tab scroll  enter split  n name the new file  esc cancel"
+
+pub fn show(edit app: App, take suggestions: Suggestions) {
+  frame.dialog("splits", "Suggested splits", keys, () => {
+    count = suggestions.splits.size
+    suggestions.position = ui.list(
+      "splits",
+      count,
+      suggestions.position,
+      height: :fixed(count),
+      at => {
+        split = suggestions.splits[at]
+        move_dialogs.draw_choice(app, title(split), :allowed(split.after))
+      },
+    )
+    app.suggestions = suggestions
+    chosen = suggestions.splits[suggestions.position]
+    ui.separator()
+    ui.component("{suggestions.position}", () => move_dialogs.preview(app, :allowed(chosen.after)))
+    if ui.is_pressed(:enter) { app.accept(:allowed(chosen.after)) }
+    if ui.is_pressed(:char('n')) { app.rename_split(chosen) }
+    if ui.is_pressed(:escape) { app.suggestions = none }
+  })
+}
+
+fn title(split: Split) -> Text {
+  move = split.after.plan.last_move()
+  source = split.after.plan.layout.file_names[split.file]
+  "{source}: {words.results(move.placements.size)} to {move.destination}"
+}
