@@ -2,7 +2,7 @@
 import ./costs { Costs, Summary }
 import ./layout { Layout }
 import ./offers { MeasuredPlan, Offer, Outcome }
-import ./outline { Outline }
+import ./outline { Outline, Row }
 import ./picker { Picker }
 import ./plan { Move, Plan }
 import ./splits { Split }
@@ -31,6 +31,8 @@ pub data App {
   suggestions: Suggestions? = none,
   picker: Picker? = none,
   review: Review? = none,
+  // These only open from the main screen.
+  chain_position: Size? = none,
 }
 
 // `resumed` has the moves from earlier sessions, made from `loaded`.
@@ -45,6 +47,12 @@ pub fn App.new(loaded: Layout, resumed: Plan) -> App {
 pub fn App.layout(self) -> read Layout { @current.plan.layout }
 
 pub fn App.costs(self) -> read Costs { @current.costs }
+
+// Selects a row of the outline, and closes the dialog that led there.
+pub fn App.go_to(edit self, row: Row) {
+  @outline.go_to(@current.plan.layout, row)
+  @chain_position = none
+}
 
 pub fn App.begin_move(edit self) {
   match @outline.selected() {

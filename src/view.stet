@@ -2,6 +2,7 @@
 import extra/term_ui as ui
 import extra/tui { Style }
 import ./app { App }
+import ./chain_dialog
 import ./details
 import ./figures
 import ./move_dialogs
@@ -32,6 +33,7 @@ pub fn show(edit app: App) {
   if ui.is_pressed(:char('m'), help: "move") { app.begin_move() }
   if ui.is_pressed(:char('s'), help: "split") { app.suggest_for_selected_file() }
   if ui.is_pressed(:char('h'), help: "heavy files") { app.suggest_for_heavy_files() }
+  if ui.is_pressed(:char('c'), help: "chain") { app.chain_position = 0 }
   if ui.is_pressed(:char('u'), help: "undo") { app.undo() }
   if ui.is_pressed(:char('r'), help: if app.undone.is_empty() { "" } else { "redo" }) { app.redo() }
   if ui.is_pressed(:char('q'), help: "quit") { ui.quit() }
@@ -44,6 +46,8 @@ fn top_dialog(edit app: App) {
     move_dialogs.show(edit app, picker)
   } else if app.suggestions is some(suggestions) {
     split_dialog.show(edit app, suggestions)
+  } else if app.chain_position is some(position) {
+    chain_dialog.show(edit app, position)
   }
 }
 
@@ -124,7 +128,7 @@ fn details_panel(edit app: App, width: ui.Length, height: ui.Length) {
 
     if ui.is_pressed(:enter, help: "go to it") {
       if lines[app.detail_position].target(app.layout()) is some(target) {
-        app.outline.go_to(app.current.plan.layout, target)
+        app.go_to(target)
         ui.focus("outline")
       }
     }

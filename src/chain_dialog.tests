@@ -1,0 +1,19 @@
+import ./driver { Driver, down, escape, to_small }
+
+test "the chain shows why each file waits, and leads to the result that's to blame" {
+  var user = Driver.new()
+  user.press("c")
+  expect user.shows("Longest chain: 1m03s, in 4 files") and user.selection == "30.0s Galois"
+  user.press("{down}{down}")
+  expect user.selection == "22.0s Limits only for small"
+  user.press("\r")
+  expect user.selection == "small 1.0s"
+}
+
+test "the chain is worked out again after a move" {
+  var user = Driver.new()
+  user.press("{to_small}mBase\r\rc")
+  expect user.shows("Longest chain: 43.0s, in 3 files") and user.shows("3.0s Base only for small")
+  user.press(escape)
+  expect not user.shows("in 3 files")
+}
