@@ -1,5 +1,6 @@
 // The state of the interface, and what the user can do to it. It knows nothing about the screen.
 import ./costs { Costs, Summary }
+import ./finder { Finder }
 import ./layout { Layout }
 import ./offers { MeasuredPlan, Offer, Outcome }
 import ./outline { Outline, Row }
@@ -33,6 +34,7 @@ pub data App {
   review: Review? = none,
   // These only open from the main screen.
   chain_position: Size? = none,
+  finder: Finder? = none,
 }
 
 // `resumed` has the moves from earlier sessions, made from `loaded`.
@@ -52,6 +54,7 @@ pub fn App.costs(self) -> read Costs { @current.costs }
 pub fn App.go_to(edit self, row: Row) {
   @outline.go_to(@current.plan.layout, row)
   @chain_position = none
+  @finder = none
 }
 
 pub fn App.begin_move(edit self) {

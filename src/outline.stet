@@ -12,7 +12,7 @@ pub fn Row.home(self, layout: Layout) -> FileId {
   }
 }
 
-pub fn Row.name(self, layout: Layout) -> Text {
+pub fn Row.name(self, layout: Layout) -> Str {
   match self {
     :file(file) => layout.file_names[file]
     :lemma(id) => layout.lemma(id).name

@@ -5,6 +5,8 @@ import ./app { App }
 import ./chain_dialog
 import ./details
 import ./figures
+import ./find_dialog
+import ./finder { Finder }
 import ./move_dialogs
 import ./outline { Row }
 import ./split_dialog
@@ -34,6 +36,7 @@ pub fn show(edit app: App) {
   if ui.is_pressed(:char('s'), help: "split") { app.suggest_for_selected_file() }
   if ui.is_pressed(:char('h'), help: "heavy files") { app.suggest_for_heavy_files() }
   if ui.is_pressed(:char('c'), help: "chain") { app.chain_position = 0 }
+  if ui.is_pressed(:char('/'), help: "find") { app.finder = Finder.new() }
   if ui.is_pressed(:char('u'), help: "undo") { app.undo() }
   if ui.is_pressed(:char('r'), help: if app.undone.is_empty() { "" } else { "redo" }) { app.redo() }
   if ui.is_pressed(:char('q'), help: "quit") { ui.quit() }
@@ -48,6 +51,8 @@ fn top_dialog(edit app: App) {
     split_dialog.show(edit app, suggestions)
   } else if app.chain_position is some(position) {
     chain_dialog.show(edit app, position)
+  } else if app.finder is some(search) {
+    find_dialog.show(edit app, search)
   }
 }
 
@@ -119,8 +124,14 @@ fn outline_cell(app: App, row: Row, column: Size) {
 
 fn details_panel(edit app: App, width: ui.Length, height: ui.Length) {
   row = app.outline.selected()
-  title = row.name(app.layout())
-  if ui.has_changed("subject", "{row}") { app.detail_position = 0 }
+  title = copy row.name(app.layout())
+
+  // Whatever moved the selection, the user carries on from there.
+  if ui.has_changed("subject", "{row}") {
+    app.detail_position = 0
+    ui.focus("outline")
+  }
+
   ui.panel(title, width: width, height: height, () => {
     lines = details.of_row(row, app.layout(), app.costs())
     app.detail_position =
