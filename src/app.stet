@@ -2,6 +2,7 @@
 import ./costs { Costs, Summary }
 import ./finder { Finder }
 import ./layout { Layout }
+import ./moves_file
 import ./offers { MeasuredPlan, Offer, Outcome }
 import ./outline { Outline, Row }
 import ./picker { Picker }
@@ -35,6 +36,7 @@ pub data App {
   // These only open from the main screen.
   chain_position: Size? = none,
   finder: Finder? = none,
+  listing: Frozen<List<Text>>? = none,
 }
 
 // `resumed` has the moves from earlier sessions, made from `loaded`.
@@ -100,6 +102,15 @@ pub fn App.accept(edit self, outcome: Outcome) {
   @review = none
   @undone.clear()
   @switch_to(after, after.plan.last_move(), "Moved")
+}
+
+pub fn App.list_moves(edit self) {
+  if @current.plan.moves.is_empty() {
+    @notice = "There are no moves yet."
+  } else {
+    text = moves_file.write(@current.plan)
+    @listing = Frozen.of(text.lines().map(line => copy line))
+  }
 }
 
 pub fn App.undo(edit self) {

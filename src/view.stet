@@ -7,6 +7,7 @@ import ./details
 import ./figures
 import ./find_dialog
 import ./finder { Finder }
+import ./list_dialog
 import ./move_dialogs
 import ./outline { Row }
 import ./split_dialog
@@ -37,6 +38,7 @@ pub fn show(edit app: App) {
   if ui.is_pressed(:char('h'), help: "heavy files") { app.suggest_for_heavy_files() }
   if ui.is_pressed(:char('c'), help: "chain") { app.chain_position = 0 }
   if ui.is_pressed(:char('/'), help: "find") { app.finder = Finder.new() }
+  if ui.is_pressed(:char('l'), help: "list moves") { app.list_moves() }
   if ui.is_pressed(:char('u'), help: "undo") { app.undo() }
   if ui.is_pressed(:char('r'), help: if app.undone.is_empty() { "" } else { "redo" }) { app.redo() }
   if ui.is_pressed(:char('q'), help: "quit") { ui.quit() }
@@ -53,6 +55,8 @@ fn top_dialog(edit app: App) {
     chain_dialog.show(edit app, position)
   } else if app.finder is some(search) {
     find_dialog.show(edit app, search)
+  } else if app.listing is some(lines) {
+    list_dialog.show(edit app, lines)
   }
 }
 
@@ -135,7 +139,7 @@ fn details_panel(edit app: App, width: ui.Length, height: ui.Length) {
   ui.panel(title, width: width, height: height, () => {
     lines = details.of_row(row, app.layout(), app.costs())
     app.detail_position =
-      ui.list("details", lines.size, app.detail_position, at => { lines[at].draw(app.layout()) })
+      ui.list("details", lines.size, app.detail_position, at => lines[at].draw(app.layout()))
 
     if ui.is_pressed(:enter, help: "go to it") {
       if lines[app.detail_position].target(app.layout()) is some(target) {
