@@ -1,4 +1,7 @@
-import ./driver { Driver, down, left, right, to_small }
+import ./driver { Driver, down, escape, left, right, to_small, up }
+import ./library_file
+import ./model { Model, Sketch, Small }
+import ./moves_file
 
 test "the outline lists each file with its time, the files that it affects and their time" {
   user = Driver.new()
@@ -34,4 +37,45 @@ test "a new move replaces the ones that were undone" {
   user.press("{to_small}mSmall\r\rumBase\r\rr")
   expect user.shows("There's no move to redo.")
   expect user.app.current.plan.moves.map(move => move.destination) == ["Base"]
+}
+
+// Whole moves are among these, as single random keys would seldom get through the dialogs.
+const gestures: List<Text> = [
+  up,
+  down,
+  left,
+  right,
+  escape,
+  "\r",
+  "\t",
+  "\x1b[F",
+  "m",
+  "s",
+  "h",
+  "n",
+  "c",
+  "l",
+  "u",
+  "r",
+  "F1",
+  "/r",
+  "/r\r",
+  "/r{down}{down}\r",
+  "m\r\r",
+  "m{down}\r\r",
+  "mNew\r\r",
+  "h\r",
+]
+
+test "whatever is pressed, on a screen of any size, the list of moves gives what's shown" (
+  sketches: List<Sketch>,
+  picks: List<u8>,
+  scale: Small,
+) {
+  text = Model.of(sketches).text()
+  var user = Driver.new(text, (1 + 25 * scale, 1 + 6 * scale))
+  for pick in picks.first_items(30) { user.press(gestures[pick % gestures.size]) }
+
+  shown = user.app.current.plan
+  expect moves_file.replay(moves_file.write(shown), library_file.parse(text)) == shown
 }
