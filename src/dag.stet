@@ -57,9 +57,13 @@ fn edge_pairs(edges: [List<Size>]) -> List<(Int, Int)> {
 // Returns the shortest cycle through any of these nodes. The first that a search meets can wander
 // through hundreds of nodes, which explains nothing to a reader.
 fn shortest_cycle(whole: Graph, nodes: [u32]) -> Cycle {
-  paths = nodes.filter_map(start => whole.shortest_path(start, node => node == start))
-  shortest = paths.min_by(path => path.size) else panic("these nodes are on a cycle")
-  Cycle { nodes: shortest[..shortest.size - 1].map(node => Size(node)) }
+  start = nodes.min_by(node => way_round(whole, node).size) else panic("a cycle has a node")
+  Cycle { nodes: way_round(whole, start).map(node => Size(node)) }
+}
+
+fn way_round(whole: Graph, start: u32) -> List<Int> {
+  path = whole.shortest_path(start, node => node == start) else panic("this node is on a cycle")
+  path[..path.size - 1]
 }
 
 // Whether each node of `path` points to the next.
