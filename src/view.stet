@@ -35,10 +35,10 @@ pub fn show(edit app: App) {
   status_line(app)
   if ui.is_pressed(:char('m'), help: "move") { app.begin_move() }
   if ui.is_pressed(:char('s'), help: "split") { app.suggest_for_selected_file() }
-  if ui.is_pressed(:char('h'), help: "heavy files") { app.suggest_for_heavy_files() }
+  if ui.is_pressed(:char('h'), help: "heavy") { app.suggest_for_heavy_files() }
   if ui.is_pressed(:char('c'), help: "chain") { app.chain_position = 0 }
   if ui.is_pressed(:char('/'), help: "find") { app.finder = Finder.new() }
-  if ui.is_pressed(:char('l'), help: "list moves") { app.list_moves() }
+  if ui.is_pressed(:char('l'), help: "list") { app.list_moves() }
   if ui.is_pressed(:char('u'), help: "undo") { app.undo() }
   if ui.is_pressed(:char('r'), help: if app.undone.is_empty() { "" } else { "redo" }) { app.redo() }
   if ui.is_pressed(:char('q'), help: "quit") { ui.quit() }
@@ -67,7 +67,18 @@ fn status_line(app: App) {
 
   count = app.current.plan.moves.size
   ui.row(gap: 2, () => {
-    ui.label(app.notice, style: Style { color: :cyan }, width: :fill)
+    if app.notice.is_empty() {
+      hint = if ui.has_focus("details") {
+        "enter go to it  tab outline"
+      } else {
+        "enter open or close  tab details"
+      }
+
+      ui.label(hint, style: ui.theme().muted, width: :fill)
+    } else {
+      ui.label(app.notice, style: Style { color: :cyan }, width: :fill)
+    }
+
     if count > 0 {
       ui.label("{count.with_noun("move", "moves")} saved", style: ui.theme().muted)
     }
@@ -101,9 +112,8 @@ fn outline_panel(edit app: App) {
       app.outline.toggle(app.current.plan.layout)
     }
 
-    if ui.is_pressed(:right, help: "open") { app.outline.open(app.current.plan.layout) }
+    if ui.is_pressed(:right) { app.outline.open(app.current.plan.layout) }
     if ui.is_pressed(:left) { app.outline.close(app.current.plan.layout) }
-    if ui.is_pressed(:tab, help: "details") { ui.focus("details") }
   })
 }
 
@@ -141,7 +151,7 @@ fn details_panel(edit app: App, width: ui.Length, height: ui.Length) {
     app.detail_position =
       ui.list("details", lines.size, app.detail_position, at => lines[at].draw(app.layout()))
 
-    if ui.is_pressed(:enter, help: "go to it") {
+    if ui.is_pressed(:enter) {
       if lines[app.detail_position].target(app.layout()) is some(target) {
         app.go_to(target)
         ui.focus("outline")

@@ -39,6 +39,15 @@ test "a new move replaces the ones that were undone" {
   expect user.app.current.plan.moves.map(move => move.destination) == ["Base"]
 }
 
+test "the keys fit in 80 columns, and the hint follows the focus" {
+  var user = Driver.new()
+  user.press("h\ru{down}")
+  expect user.shows("m move s split h heavy c chain / find l list u undo r redo q quit")
+  expect user.shows("tab details")
+  user.press("\t")
+  expect user.shows("tab outline")
+}
+
 // Whole moves are among these, as single random keys would seldom get through the dialogs.
 const gestures: List<Text> = [
   up,
