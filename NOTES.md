@@ -14,3 +14,17 @@
 5. The count of affected files includes indirect users, each once.
 6. The longest chain is a real chain of imports, and no chain takes longer.
 7. My saved list of moves gives back the layout that I saw, and saving it never destroys a file that held something else.
+
+## Other rules that a user would notice
+- A library may list its files and results in any order. A result that's listed above something that it uses in its file is shown below it, and the rest keep their order.
+- A library is refused, with the reason, if it has no results, names a file or a result twice, uses a result that it doesn't list, or already has a circle of files or of results. A result may use itself.
+- Times are rounded to the microsecond, and a file costs nothing beyond its results.
+- Imports are all the direct ones, even where another import would bring the same file in.
+- The program chooses where in its new file a result goes, and moving it back restores its place.
+- Helpers are carried all together or not at all. The choice that leaves less to recheck is highlighted first.
+- Of several circles, a refused move shows a shortest one.
+- A file that loses its last result stays in the outline. Undo removes a file that its move made.
+- A split moves the part with fewer results to FILE.Base, if that's the lower part, or else to FILE.Extra. Only splits that lower the average recheck are suggested.
+- The list of moves isn't written until the first change. Undo reaches into earlier sessions' moves, and redo lasts for one session.
+- A list of moves that doesn't fit the library is refused, with its line, and left alone. So after making the moves for real, start a new list.
+- If a save fails, or another program has changed the list, the screen says so and the save is tried again. If it still fails at the end, the moves are printed and the exit code is 1.
