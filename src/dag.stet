@@ -30,7 +30,6 @@ pub fn Dag.of(take edges: List<List<Size>>) -> Dag {
   sorted = whole.reverse_toposort() catch found { fail shortest_cycle(whole, found.nodes) }
   var ranks = List<Size>.filled(edges.size, 0)
   for rank, node in reverse sorted {
-    invariant ranks.size == edges.size
     invariant every later in rank..sorted.size {
       ranks[sorted[later]] <= later and sorted[ranks[sorted[later]]] == sorted[later]
     }
@@ -98,7 +97,6 @@ pub fn Dag.reachable(self) -> List<BitSet> {
 
   var sets = List.filled(@edges.size, BitSet.new())
   for rank, node in @order {
-    invariant sets.size == @edges.size
     invariant every from, set in sets {
       if @ranks[from] < rank {
         every to: Size { set.has(to) == @reaches(from, to) }
@@ -133,15 +131,7 @@ pub fn Dag.reversed(self) -> Dag {
 
   var edges = List.filled(@edges.size, List<Size>())
   for node, targets in @edges {
-    invariant edges.size == @edges.size
-    invariant every target, sources in edges {
-      every source: Size {
-        sources.has(source) == (source < node and @edges[source].has(target))
-      }
-    }
-
     for at, each in targets {
-      invariant edges.size == @edges.size
       invariant every target, sources in edges {
         every source: Size {
           sources.has(source)
@@ -192,7 +182,6 @@ pub fn Dag.heaviest_from_each(self, weights: [Weight]) -> List<Weight> {
 
   var heaviest = List<Weight>.filled(@edges.size, 0)
   for rank, node in @order {
-    invariant heaviest.size == @edges.size
     invariant every done in 0..@edges.size {
       if @ranks[done] < rank { @is_heaviest_from(done, weights, heaviest) }
     }
@@ -238,8 +227,9 @@ pub proof fn reversal_keeps_paths(back: Dag, dag: Dag, from: Size, to: Size) {
   require is_reverse(back, dag), from < dag.edges.size, to < dag.edges.size
   claim back.reaches(to, from) == dag.reaches(from, to)
 
+  // Each graph is the other's reverse, so one lemma gives both directions.
   path_reverses(back, dag, from, to)
-  path_reverses(dag, back, to, from)
+  path_reverses(dag, back, to, from)  // from `back` to `dag`
 }
 
 proof fn path_reverses(back: Dag, dag: Dag, from: Size, to: Size) {

@@ -53,7 +53,6 @@ pub fn derive(lemmas: [Lemma], homes: [FileId], file_names: [Text]) -> Dag {
 
   var sets = List.filled(file_names.size, BitSet.new())
   for id, lemma in lemmas {
-    invariant sets.size == file_names.size
     invariant every importer, set in sets {
       every file: FileId {
         set.has(file) == calls_for_import(lemmas, homes, id, importer, file)

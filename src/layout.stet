@@ -55,11 +55,7 @@ pub fn group_by_home(homes: [FileId], file_count: Size) -> List<List<LemmaId>> {
   claim result.size == file_count and are_contents(result, homes, homes.size)
 
   var contents = List.filled(file_count, List<LemmaId>())
-  for id, home in homes {
-    invariant contents.size == file_count and are_contents(contents, homes, id)
-
-    contents[home].push(id)
-  }
+  for id, home in homes { contents[home].push(id) }
 
   contents
 }
