@@ -16,10 +16,12 @@ pub Mistake is Shown {
 
 pub fn Line.mistake(self, reason: Str) -> Mistake { Mistake { line_number: @number, reason } }
 
+pub fn starts_comment(word: Str) -> Bool { word.starts_with("#") }
+
 // Whether this can be the name of a file or a lemma, so that it reads back as one word.
 pub fn is_name(text: Str) -> Bool {
   not text.is_empty()
-    and not text.starts_with("#")
+    and not starts_comment(text)
     and text.chars.all(char => char != ' ' and not char.is_unsafe_to_print())
 }
 
@@ -28,7 +30,7 @@ pub fn sections(text: Str) -> List<Section> {
   for index, content in text.lines() {
     var line = Line { number: index + 1, words: [] }
     for word in content.words() {
-      if word.starts_with("#") { break }
+      if starts_comment(word) { break }
       if not is_name(word) { fail line.mistake("it has a control character") }
       line.words.push(word)
     }

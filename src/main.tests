@@ -104,6 +104,70 @@ test "a file that isn't a list of moves is left alone, even if it's a library" {
   expect Stderr.bytes == "homes: moves.txt: line 1: expected `move to FILE`\n"
 }
 
+test "so is a file that has nothing but comments" {
+  notes = "# Ideas\n\n## Split Limits\n"
+  Fs.files["moves.txt"] = copy notes.bytes
+  Stdin.after(1s, "{move_small}q")
+  expect main() == 1 and saved_moves() == notes
+  expect Stderr.bytes.starts_with("homes: moves.txt: line 1: saving would replace this comment")
+}
+
+test "so is a file that isn't text" {
+  contents: List<u8> = ['#', 0xff, 0xfe]
+  Fs.files["moves.txt"] = contents
+  Stdin.after(1s, "{move_small}q")
+  expect main() == 1 and Fs.files["moves.txt"] == contents
+}
+
+// These make lists of moves, and files that only look like one.
+const pieces: List<Text> = [
+  "move to Base\n  tiny from Limits\n",
+  "move to New\n  squeeze from Limits",
+  "# notes\n",
+  " #!remark",
+  "\n",
+  "\r\n",
+  " ",
+  "\t",
+  "word",
+]
+
+test "whatever the file held, each of its words is still there after a session" (
+  picks: List<u8>,
+  tail: Text?,
+) {
+  run_as_written()
+  held = picks.first_items(4).map(pick => pieces[pick % pieces.size]).join("") + (tail else "")
+  Fs.files["moves.txt"] = copy held.bytes
+  Stdin.after(1s, "/galois\rmLast\r\rq")
+  if main() == 0 {
+    saved = saved_moves()
+    expect saved.contains("move to Last")
+    expect held.trim_prefix("\u{feff}").words().all(word => saved.words().has(word))
+  } else {
+    expect saved_moves() == held
+  }
+}
+
+test "what another program writes during a session is left alone, and the moves are printed" (
+  theirs: Text,
+) {
+  run_as_written()
+  Stdin.after(1s, move_small)
+  Stdin.after(3s, "mLater\r\r")
+  Stdin.after(9s, "q")
+  _ = tasks.all(
+    () => { expect main() == 1 },
+    () => {
+      _ = tasks.sleep(2s)
+      Fs.files["moves.txt"] = copy theirs.bytes
+    },
+  )
+
+  expect saved_moves() == theirs
+  expect Stdout.out.contains("Not saved") and Stdout.out.contains("\nmove to Later")
+}
+
 test "moves that can't be saved are printed at the end" {
   run_as_written()
   Fs.free_bytes = 0

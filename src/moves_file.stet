@@ -1,13 +1,13 @@
 // Writes the list of moves, for a maintainer to follow, and reads it back to carry on from.
 import ./layout { Layout }
 import ./library { LemmaId }
-import ./lines { Line, Section }
+import ./lines { Line, Mistake, Section }
 import ./plan { Move, Plan }
 
-const preamble = "# Make these moves in order. Saving again replaces any comments that you add.\n"
+const preamble = "# Make these moves in order. Saving again replaces any comments that you add."
 
 pub fn write(plan: Plan) -> Text {
-  preamble + plan.moves.map(move => "\n{write_move(move.value, plan.layout)}").join("")
+  "{preamble}\n" + plan.moves.map(move => "\n{write_move(move.value, plan.layout)}").join("")
 }
 
 // All but the names of the lemmas and their files is in comments, as reading works it out again.
@@ -24,14 +24,28 @@ fn write_move(move: Move, layout: Layout) -> Text {
 }
 
 // Makes the moves in `text`, from the layout that the library was loaded with. It fails with a
-// Mistake at the first that can't be made.
+// Mistake at the first that can't be made, or if a save would lose something else that's there.
 pub fn replay(text: Str, start: Layout) -> Plan {
   var ids = Map<Text, LemmaId>()
   for id, lemma in start.library.lemmas { ids[lemma.name] = id }
 
   var replayed = Plan.new(start)
   for section in lines.sections(text) { replayed = replay_move(section, replayed, ids) }
+  check_comments(text)
   replayed
+}
+
+// Only the preamble warns that comments are replaced. Without it they're somebody's notes, and a
+// file of headings in Markdown would even pass for an empty list.
+fn check_comments(text: Str) {
+  written = text.lines()
+  if written.has(preamble) { return }
+  if written.find_where(line => line.words().any(word => lines.starts_comment(word))) is some(at) {
+    fail Mistake {
+      line_number: at + 1,
+      reason: "saving would replace this comment, so remove it or choose another file",
+    }
+  }
 }
 
 fn replay_move(section: Section, before: Plan, ids: Map<Text, LemmaId>) -> Plan {

@@ -42,6 +42,14 @@ test "a move that doesn't fit the library is refused" {
     """
 }
 
+test "comments are only accepted in a list that says they'll be replaced" {
+  moves = "move to Base\n tiny from Limits  # ask Ann first"
+  expect mistake_in(moves)
+    == "line 2: saving would replace this comment, so remove it or choose another file"
+  expect mistake_in("{each("", "# mine\n", "\u{feff}")}{preamble}{each("\n", "\r\n")}{moves}")
+    == "none"
+}
+
 test "any saved list gives back the same plan" (
   sketches: List<Sketch>,
   steps: List<Step>,
