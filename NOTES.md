@@ -17,7 +17,7 @@
 7. My saved list of moves gives back the layout that I saw, and saving it never destroys a file that held something else.
 
 ## Other rules that a user would notice
-- A library may list its files and results in any order. A result that's listed above something that it uses in its file is shown below it, and the rest keep their order.
+- A library may list its files and results in any order. If a result is listed above something that it uses in its file, that is lifted above it, along with what it uses in turn. The rest keep their order.
 - A library is refused, with the reason, if it has no results, names a file or a result twice, uses a result that it doesn't list, or already has a circle of files or of results. A result may use itself.
 - Times are rounded to the microsecond, and a file costs nothing beyond its results.
 - Imports are all the direct ones, even where another import would bring the same file in.

@@ -1,3 +1,6 @@
+import random
+import ./model { Model }
+
 fn outline(text: Str) -> Text {
   parsed = parse(text)
   var files = List<Text>()
@@ -57,6 +60,43 @@ test "a library that already has a circle is refused, with the circle" {
   expect mistake_in("A\n a 1 b\n b 1 a") == "its results use each other: a uses b uses a"
   expect mistake_in("A\n a 1\n c 1 b\nB\n b 1 a")
     == "its files import each other:\n  A imports B, as c uses b\n  B imports A, as b uses a"
+}
+
+test "a library in any order is loaded with its files, times and uses" (seed: u64) {
+  var rng = random.new(seed)
+  plain = Model.drawn(edit rng)
+  loaded = parse(plain.text())
+  expect loaded.file_names == plain.files().reversed()
+  expect loaded.library.lemmas.map(lemma => lemma.name).sorted()
+    == plain.entries.map(entry => entry.name).sorted()
+  for id, lemma in loaded.library.lemmas {
+    entry = plain.entry(lemma.name)
+    expect loaded.file_names[loaded.homes[id]] == entry.file
+    expect lemma.time == entry.seconds * 1_000_000
+    expect lemma.needs.map(used => loaded.lemma(used).name) == Set.of(entry.needs).keys()
+  }
+}
+
+test "only what a result uses is moved up, and a file that's in order stays as it is" (seed: u64) {
+  var rng = random.new(seed)
+  plain = Model.drawn(edit rng)
+  loaded = parse(plain.text())
+  var in_order = ""
+  for file, name in loaded.file_names {
+    listed = plain.entries.filter(entry => entry.file == name).reversed()
+    shown = loaded.contents[file].map(id => loaded.lemma(id).name)
+    unused = listed
+      .map(entry => entry.name)
+      .filter(lemma => not listed.any(entry => entry.needs.has(lemma)))
+    expect shown.filter(lemma => unused.has(lemma)) == unused
+
+    in_order.add("{name}\n")
+    for lemma in shown {
+      in_order.add("  {lemma} 1 {plain.entry(lemma).needs.join(" ")}\n")
+    }
+  }
+
+  expect outline(in_order) == outline(plain.text())
 }
 
 type Token = a | b | c | seconds | space | new_line | indented_line

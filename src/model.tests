@@ -1,5 +1,6 @@
 // A slow, plain version of the spec's rules, and small generated libraries to try them on. It calls
 // none of the program's code.
+import random { Rng }
 
 pub type Small = Int where 0 <= it < 6
 
@@ -23,6 +24,28 @@ pub fn Model.of(sketches: [Sketch]) -> Model {
   }
 
   Model { entries }
+}
+
+// A larger library than sketches give, of up to 40 lemmas in 12 files, which are in no order. Each
+// lemma uses a few that are just before it, so that chains of imports, and circles, can be long.
+pub fn Model.drawn(edit rng: Rng) -> Model {
+  var entries = List<Entry>(), file = 0
+  for id in 0..rng.between(1, 40) {
+    if file < 11 and rng.chance(0.3) { file += 1 }
+    var needs = List<Text>()
+    for _ in 0..min(id, rng.below(3)) { needs.push("r{id - rng.between(1, min(id, 6))}") }
+    entries.push(Entry { name: "r{id}", file: "F{file}", seconds: rng.below(6), needs })
+  }
+
+  rng.shuffle(edit entries)
+  Model { entries }
+}
+
+// One lemma, and another file for it, which may be new.
+pub fn Model.draw_move(self, edit rng: Rng) -> (Text, Text) {
+  entry = @entries[rng.below(@entries.size)]
+  others = List.filled_by(14, file => "F{file}").filter(file => file != entry.file)
+  (entry.name, others[rng.below(others.size)])
 }
 
 // The library's file. Everything is listed backward, so the reader has to put it in order.
@@ -75,6 +98,20 @@ pub fn Model.upstream(self, file: Str) -> Set<Text> {
 }
 
 pub fn Model.has_circle(self) -> Bool { @files().any(file => @upstream(file).has(file)) }
+
+// The fewest imports that lead from a file back to itself, if any do.
+pub fn Model.shortest_circle(self) -> Int? {
+  files = @files()
+  var ends = files.map(file => Set.of([file]))
+  for length in 1..=files.size {
+    ends = ends.map(set => Set.of(set.keys().flat_map(file => @imports(file).keys())))
+    for at, file in files {
+      if ends[at].has(file) { return length }
+    }
+  }
+
+  none
+}
 
 pub fn Model.affected(self, file: Str) -> List<Text> {
   @files().filter(other => @upstream(other).has(file))

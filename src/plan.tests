@@ -1,3 +1,4 @@
+import random
 import ./driver { sample }
 import ./imports { Circle }
 import ./library_file
@@ -74,4 +75,24 @@ test "moves agree with the model's, and can all be undone" (
     current = current.without_last_move()
     expect current == before
   }
+}
+
+test "in a larger library, a refused move shows a shortest circle" (seed: u64) {
+  var rng = random.new(seed)
+  var plain = Model.drawn(edit rng)
+  var current = Plan.new(library_file.parse(plain.text()))
+  for _ in 0..8 {
+    (name, destination) = plain.draw_move(edit rng)
+    wanted = plain.with_moved([name], destination)
+    current = current.with_move(current.ids([name]), destination) catch circle {
+      expect_real(circle, wanted)
+      expect circle.links.size == wanted.shortest_circle()
+      continue
+    }
+
+    plain = wanted
+    expect not plain.has_circle()
+  }
+
+  expect_same(current.layout, plain)
 }
