@@ -117,6 +117,22 @@ pub fn Model.affected(self, file: Str) -> List<Text> {
   @files().filter(other => @upstream(other).has(file))
 }
 
+// What the lemmas use, directly or through other helpers, that's in the file that they leave or in
+// one that waits on their destination.
+pub fn Model.helpers(self, names: [Text], destination: Str) -> List<Text> {
+  behind = names.map(name => @entry(name).file) + @affected(destination)
+  var carried = copy names, done = 0
+  while done < carried.size {
+    for used in @entry(carried[done]).needs {
+      if behind.has(@entry(used).file) { carried.push_unique(used) }
+    }
+
+    done += 1
+  }
+
+  carried[names.size..].sorted()
+}
+
 pub fn Model.seconds(self, file: Str) -> Int {
   @entries.filter(entry => entry.file == file).sum(entry => entry.seconds)
 }

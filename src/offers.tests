@@ -1,3 +1,4 @@
+import random
 import ./driver { sample }
 import ./library_file
 import ./model { Model, Sketch, Small }
@@ -56,4 +57,52 @@ test "with its helpers, a lemma can go to any file that doesn't wait for its own
   // Nor does the destination then wait for the file that the lemma left.
   moved = after.plan.moves[0].lemmas().map(id => after.plan.layout.lemma(id).name)
   expect not plain.with_moved(moved, destination).upstream(destination).has(entry.file)
+}
+
+test "the helpers that are offered are just the needed ones, and the cheaper offer is first" (
+  seed: u64,
+) {
+  var rng = random.new(seed)
+  plain = Model.drawn(edit rng)
+  (name, destination) = plain.draw_move(edit rng)
+  start = loaded(plain.text())
+  found = start.offers_for(name, destination)
+  needed = plain.helpers([name], destination)
+  carried: List<List<Text>> = if needed.is_empty() { [[]] } else { [needed, []] }
+  expect found.map(offer => offer.helpers.map(id => start.plan.layout.lemma(id).name).sorted())
+    == carried
+
+  results = carried.map(helpers => plain.with_moved(helpers + [name], destination))
+  expect found.map(offer => offer.outcome is :refused(_)) == results.map(each => each.has_circle())
+  chosen = results[best(found)]
+  for other in results.filter(each => not each.has_circle()) {
+    expect not chosen.has_circle()
+    expect chosen.total_recheck_seconds() <= other.total_recheck_seconds()
+  }
+}
+
+// This doesn't use the rule for helpers. It asks what would happen without each of them.
+test "no helper could stay, without a circle or a wait for the file that's left" (seed: u64) {
+  var rng = random.new(seed)
+  plain = Model.drawn(edit rng)
+  (name, destination) = plain.draw_move(edit rng)
+  start = loaded(plain.text())
+  helpers =
+    start.offers_for(name, destination)[0].helpers.map(id => start.plan.layout.lemma(id).name)
+  for helper in helpers {
+    after = plain.with_moved(helpers.filter(other => other != helper) + [name], destination)
+    home = plain.entry(helper).file
+    has_stopped_waiting =
+      plain.upstream(home).has(destination) and not after.upstream(home).has(destination)
+    if has_stopped_waiting { continue }  // as in the next test
+    expect after.has_circle() or after.imports(destination).has(plain.entry(name).file)
+  }
+}
+
+// `spare` could stay, since Middle only waits on Base for `link`. See the open questions in
+// NOTES.md.
+test "a file's helpers are carried if it waits on the destination before the move" {
+  start = loaded("Base\n zero 1\nMiddle\n link 1 zero\n spare 1\nTop\n top 1 link spare")
+  expect start.offers_for("top", "Base")[0].helpers.map(id => start.plan.layout.lemma(id).name)
+    == ["link", "spare"]
 }
