@@ -2,6 +2,7 @@
 import extra/term_ui as ui
 import ./app { App }
 import ./library_file
+import ./maintainer { Source, Sources }
 import ./plan { Plan }
 import ./view
 
@@ -9,6 +10,7 @@ pub const up = "\x1b[A"
 pub const down = "\x1b[B"
 pub const right = "\x1b[C"
 pub const left = "\x1b[D"
+pub const home = "\x1b[H"
 pub const escape = "\x1b"
 
 // The keys that select `small` in the sample.
@@ -44,7 +46,39 @@ pub fn Driver.press(edit self, keys: Str) {
   @selection = squeezed(ui.highlighted_text(frame))
 }
 
+pub fn Driver.close_dialogs(edit self) {
+  while @shows("esc ") { @press(escape) }
+}
+
 // Returns the line with one space between its words, so that tests don't depend on column widths.
 fn squeezed(line: Str) -> Text { line.words().list().join(" ") }
 
 pub fn Driver.shows(self, text: Str) -> Bool { @screen.contains(text) }
+
+// Goes down the whole outline in a tall window of its own, and reads each file's results and
+// imports off the screen.
+pub fn Driver.read_outline(self) -> Sources {
+  var reader = Driver { app: @app, session: ui.Session.new((60, 60)) }
+  var sources = Sources { files: Map() }, file = "", previous = ""
+  reader.press(home)
+  loop {
+    words = reader.selection.words().map(word => copy word)
+    if reader.selection == previous { return sources }
+    if words[0] is "▸" | "▾" {
+      file = words[1]
+      reader.press(right)
+      sources.files[file] = Source { imports: reader.shown_imports() }
+    } else {
+      sources.files[file].results.push(words[0])
+    }
+
+    previous = reader.selection
+    reader.press(down)
+  }
+}
+
+fn Driver.shown_imports(self) -> Set<Text> {
+  (_, some(details)) = @screen.cut_text("│Imports ") else panic("no file is selected")
+  lines = details.cut_text("\n│Imported by ").0.lines()
+  Set.of(lines[1..].map(line => copy line.words().list()[1]))
+}

@@ -1,4 +1,5 @@
-import ./driver { sample }
+import random
+import ./driver { Driver, down, sample }
 import ./library_file
 import ./model { Model, Sketch, Step }
 
@@ -68,4 +69,29 @@ test "any saved list gives back the same plan" (
   }
 
   expect replay(write(made), start) == made
+}
+
+test "following the list by hand gives the order and the imports that are on the screen" (
+  seed: u64,
+) {
+  var rng = random.new(seed)
+  plain = Model.drawn(edit rng)
+  var user = Driver.new(plain.text())
+  var by_hand = user.read_outline()
+  for name, source in by_hand.files { expect source.imports == plain.imports(name) }
+  for _ in 0..8 {
+    (name, destination) = plain.draw_move(edit rng)
+    match rng.below(8) {
+      0 => user.press("u")
+      1 => user.press("h")
+      2 => user.press("/{name}\rm{destination}\r{down}")
+      else => user.press("/{name}\rm{destination}\r")
+    }
+
+    user.press("\r")
+    user.close_dialogs()
+  }
+
+  by_hand.follow(write(user.app.current.plan), plain)
+  expect by_hand == user.read_outline()
 }
