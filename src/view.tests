@@ -1,3 +1,4 @@
+import random { Rng }
 import ./driver { Driver, down, escape, left, right, to_small, up }
 import ./library_file
 import ./model { Model, Sketch, Small }
@@ -46,6 +47,64 @@ test "the keys fit in 80 columns, and the hint follows the focus" {
   expect user.shows("tab details")
   user.press("\t")
   expect user.shows("tab outline")
+}
+
+// Previews a drawn move, with or without its helpers, and returns what should come of it.
+fn Driver.preview_move(edit self, plain: Model, edit rng: Rng) -> Model {
+  (name, typed) = plain.draw_move(edit rng)
+  @press("/{name}\rm{typed}\r")
+  destination = copy @app.review?.destination else panic("no preview opened")
+  is_carrying = rng.chance(0.7)
+  @press(if is_carrying { up } else { down })
+  moved = if is_carrying { plain.helpers([name], destination) + [name] } else { [name] }
+  wanted = plain.with_moved(moved, destination)
+  expect @shows(if wanted.has_circle() { "Refused" } else { "Moves {moved.size} result" })
+  wanted
+}
+
+fn Driver.expect_homes(self, plain: Model) {
+  layout = @app.layout()
+  for id, home in layout.homes {
+    expect layout.file_names[home] == plain.entry(layout.lemma(id).name).file
+  }
+}
+
+test "only what's previewed and accepted is moved, and undo and redo step through that" (
+  seed: u64,
+) {
+  var rng = random.new(seed)
+  var plain = Model.drawn(edit rng), earlier = List<Model>(), later = List<Model>()
+  var user = Driver.new(plain.text())
+  for _ in 0..12 {
+    match rng.below(6) {
+      0 | 1 => {
+        user.press("u")
+        if earlier.pop() is some(before) { later.push(replace(edit plain, before)) }
+      }
+      2 => {
+        user.press("r")
+        if later.pop() is some(after) { earlier.push(replace(edit plain, after)) }
+      }
+      else => {
+        wanted = user.preview_move(plain, edit rng)
+
+        // These keys mustn't change the layout beneath a preview.
+        user.press(if rng.chance(0.5) { "u" } else { "r" })
+        if rng.chance(0.8) {
+          user.press("\r")
+          if not wanted.has_circle() {
+            earlier.push(replace(edit plain, wanted))
+            later.clear()
+          }
+        }
+
+        user.close_dialogs()
+      }
+    }
+
+    user.expect_homes(plain)
+    expect user.app.current.plan.moves.size == earlier.size
+  }
 }
 
 // Whole moves are among these, as single random keys would seldom get through the dialogs.
