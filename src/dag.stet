@@ -1,6 +1,7 @@
 // A directed graph that has no cycles. Its nodes are numbered from 0.
 import bitset { BitSet }
 import graph { Graph }
+import ./sorting { Cycle, is_cycle }
 
 pub type Dag {
   // The nodes that each node points to.
@@ -17,59 +18,45 @@ pub type Dag {
     every target in targets { target < @ranks.size and @ranks[target] < @ranks[node] }
   }
 
-// Each node points to the next, and the last points to the first.
-pub data Cycle { nodes: List<Size> }
-
 pub type Weight = Int where it >= 0
 
+// Fails with a short Cycle if there's any.
 pub fn Dag.of(take edges: List<List<Size>>) -> Dag {
   claim if succeeds { result.edges == old edges }
+  claim if fails Cycle(cycle) { is_cycle(old edges, cycle.nodes) }
 
-  pairs = edge_pairs(edges)
-  whole = Graph.from_edges(edges.size, pairs) else panic("every edge leads to a node")
-  sorted = whole.reverse_toposort() catch found { fail shortest_cycle(whole, found.nodes) }
-  var ranks = List<Size>.filled(edges.size, 0)
-  for rank, node in reverse sorted {
-    invariant every later in rank..sorted.size {
-      ranks[sorted[later]] <= later and sorted[ranks[sorted[later]]] == sorted[later]
-    }
-
-    ranks[node] = rank
-  }
-
-  Dag { edges, order: sorted.map(node => Size(node)), ranks }
+  sorted = sorting.sort(edges) catch found { fail shortened(edges, found) }
+  Dag { edges, order: sorted.order, ranks: sorted.ranks }
 }
 
-fn edge_pairs(edges: [List<Size>]) -> List<(Int, Int)> {
-  claim every node, targets in edges {
-    every target in targets { result.has((node, target)) }
-  }
-
-  var pairs = List<(Int, Int)>()
-  for node, targets in edges {
-    for target in targets { pairs.push((node, target)) }
-  }
-
-  pairs
-}
-
-// Returns the shortest cycle through any of these nodes. The first that a search meets can wander
+// Returns the shortest cycle through any node of `found`. The first that a search meets can wander
 // through hundreds of nodes, which explains nothing to a reader.
-fn shortest_cycle(whole: Graph, nodes: [u32]) -> Cycle {
-  start = nodes.min_by(node => way_round(whole, node).size) else panic("a cycle has a node")
-  Cycle { nodes: way_round(whole, start).map(node => Size(node)) }
+fn shortened(edges: [List<Size>], found: Cycle) -> Cycle {
+  claim if is_cycle(edges, found.nodes) { is_cycle(edges, result.nodes) }
+
+  whole = Graph.of(edges, (edit builder, targets) => for target in targets { builder.add(target) })
+  start = found.nodes.min_by(node => way_round(whole, node).size) else panic("a cycle has a node")
+  nodes = way_round(whole, start).map(node => Size(node))
+
+  // The graph library claims nothing about its paths, so one is only used if it passes this test.
+  if leads_round(edges, nodes) { Cycle { nodes } } else { found }
 }
 
-fn way_round(whole: Graph, start: u32) -> List<Int> {
+fn way_round(whole: Graph, start: Size) -> List<Int> {
   path = whole.shortest_path(start, node => node == start) else panic("this node is on a cycle")
   path[..path.size - 1]
 }
 
-// Whether each node of `path` points to the next.
-pub spec fn Dag.is_path(self, path: [Size]) -> Bool {
-  (every node in path { node < @edges.size })
-    and every at in 1..path.size { @edges[path[at - 1]].has(path[at]) }
+fn leads_round(edges: [List<Size>], nodes: [Size]) -> Bool {
+  claim result == is_cycle(edges, nodes)
+
+  last = nodes.last() else return false
+  nodes.all(node => node < edges.size)
+    and edges[last].has(nodes[0])
+    and every at in 1..nodes.size { edges[nodes[at - 1]].has(nodes[at]) }
 }
+
+pub spec fn Dag.is_path(self, path: [Size]) -> Bool { sorting.is_path(@edges, path) }
 
 pub proof fn no_path_returns(dag: Dag, path: [Size]) {
   require dag.is_path(path)

@@ -2,6 +2,7 @@
 import bitset { BitSet }
 import ./dag { Dag }
 import ./library { Lemma, LemmaId }
+import ./sorting { Cycle }
 
 // A position in the list of a layout's files.
 pub type FileId = Size
@@ -77,7 +78,7 @@ fn add_imports(edit imported: BitSet, lemma: Lemma, home: FileId, homes: [FileId
   }
 }
 
-fn explain(cycle: dag.Cycle, lemmas: [Lemma], homes: [FileId], file_names: [Text]) -> Circle {
+fn explain(cycle: Cycle, lemmas: [Lemma], homes: [FileId], file_names: [Text]) -> Circle {
   var links = List<Link>()
   for at, importer in cycle.nodes {
     imported = cycle.nodes[(at + 1) % cycle.nodes.size]
