@@ -41,8 +41,35 @@ pub spec fn calls_for_import(
   }
 }
 
+// The name of each lemma's file.
+pub spec fn home_names(homes: [FileId], file_names: [Text]) -> [Text] {
+  homes.map(home => file_names.get(home) else "")
+}
+
+// Whether the two files differ, and each holds its lemma, and the one lemma does use the other.
+pub spec fn Link.is_real(self, lemmas: [Lemma], homes: [Text]) -> Bool {
+  @importer != @imported and any user, lemma in lemmas {
+    lemma.name == @user and homes.get(user) == @importer and any used in lemma.needs {
+      lemmas.get(used)?.name == @used and homes.get(used) == @imported
+    }
+  }
+}
+
+// Whether the files would import each other in this way, if the lemmas had these homes.
+pub spec fn Circle.is_real(self, lemmas: [Lemma], homes: [Text]) -> Bool {
+  not @links.is_empty() and every at, link in @links {
+    link.is_real(lemmas, homes) and link.imported == @links[next_around(at, @links.size)].importer
+  }
+}
+
+// The next position round a circle.
+pub spec fn next_around(at: Int, size: Int) -> Int {
+  if at + 1 < size { at + 1 } else { 0 }
+}
+
 // `homes` has each lemma's file. It fails with a Circle if the files would import each other.
 pub fn derive(lemmas: [Lemma], homes: [FileId], file_names: [Text]) -> Dag {
+  proved require file_names.all_distinct(name => name)
   claim if succeeds { result.edges.size == file_names.size }
   claim if succeeds {
     every importer, imported in result.edges {
@@ -51,6 +78,8 @@ pub fn derive(lemmas: [Lemma], homes: [FileId], file_names: [Text]) -> Dag {
       }
     }
   }
+
+  claim if fails Circle(circle) { circle.is_real(lemmas, home_names(homes, file_names)) }
 
   var sets = List.filled(file_names.size, BitSet.new())
   for id, lemma in lemmas {
@@ -79,10 +108,30 @@ fn add_imports(edit imported: BitSet, lemma: Lemma, home: FileId, homes: [FileId
 }
 
 fn explain(cycle: Cycle, lemmas: [Lemma], homes: [FileId], file_names: [Text]) -> Circle {
+  proved require file_names.all_distinct(name => name) and not cycle.nodes.is_empty()
+  proved require every at, importer in cycle.nodes {
+    importer < file_names.size
+      and calls_for_import(
+        lemmas,
+        homes,
+        lemmas.size,
+        importer,
+        cycle.nodes[next_around(at, cycle.nodes.size)],
+      )
+  }
+
+  claim result.is_real(lemmas, home_names(homes, file_names))
+
   var links = List<Link>()
   for at, importer in cycle.nodes {
+    invariant links.size == at and every done, link in links {
+      link.is_real(lemmas, home_names(homes, file_names))
+        and link.importer == file_names[cycle.nodes[done]]
+        and link.imported == file_names[cycle.nodes[next_around(done, cycle.nodes.size)]]
+    }
+
     imported = cycle.nodes[(at + 1) % cycle.nodes.size]
-    reason = first_use(lemmas, homes, importer, imported) else panic("each import has a reason")
+    reason = first_use(lemmas, homes, importer, imported)
     links.push(Link {
       importer: file_names[importer],
       imported: file_names[imported],
@@ -94,13 +143,18 @@ fn explain(cycle: Cycle, lemmas: [Lemma], homes: [FileId], file_names: [Text]) -
   Circle { links }
 }
 
-fn first_use(lemmas: [Lemma], homes: [FileId], importer: FileId, imported: FileId) -> Use? {
+fn first_use(lemmas: [Lemma], homes: [FileId], importer: FileId, imported: FileId) -> Use {
+  proved require calls_for_import(lemmas, homes, lemmas.size, importer, imported)
+  claim never panics
+  claim homes.get(result.user) == importer and homes.get(result.used) == imported
+  claim lemmas.get(result.user) is some(lemma) and lemma.needs.has(result.used)
+
   for user, lemma in lemmas {
-    if homes[user] != importer { continue }
-    if lemma.needs.first_where(id => homes[id] == imported) is some(used) {
+    if homes.get(user) != importer { continue }
+    if lemma.needs.first_where(id => homes.get(id) == imported) is some(used) {
       return Use { user, used }
     }
   }
 
-  none
+  panic("each import has a reason")
 }

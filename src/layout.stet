@@ -1,6 +1,6 @@
 // Which file each lemma lives in, and the imports that follow from that.
 import ./dag { Dag }
-import ./imports { FileId, calls_for_import }
+import ./imports { Circle, FileId, calls_for_import, home_names }
 import ./library { Lemma, LemmaId, Library }
 
 pub type Layout {
@@ -13,6 +13,8 @@ pub type Layout {
   // An edge leads from a file to one that it imports.
   pub readonly imports: Dag,
 }
+  // So a claim that speaks of a file by its name speaks of just one.
+  claim @file_names.all_distinct(name => name)
   claim @homes.size == @library.lemmas.size
   claim @contents.size == @file_names.size and @imports.edges.size == @file_names.size
   claim are_contents(@contents, @homes, @homes.size)
@@ -40,11 +42,15 @@ pub fn Layout.new(
   take homes: List<FileId>,
 ) -> Layout {
   require homes.size == library.lemmas.size
+  proved require file_names.all_distinct(name => name)
   claim if succeeds {
     result.homes == old homes and result.file_names == old file_names
   }
 
   claim if succeeds { result.library == old library }
+  claim if fails Circle(circle) {
+    circle.is_real(old library.lemmas, home_names(old homes, old file_names))
+  }
 
   derived = imports.derive(library.lemmas, homes, file_names)
   contents = group_by_home(homes, file_names.size)
@@ -84,6 +90,15 @@ pub fn Layout.used_from(self, importer: FileId, imported: FileId) -> List<LemmaI
   found.keys().sorted()
 }
 
+// The name of each lemma's file.
+pub spec fn Layout.home_names(self) -> [Text] { home_names(@homes, @file_names) }
+
+// What those names would be with these lemmas in `destination`.
+pub spec fn Layout.home_names_after(self, moved: [LemmaId], destination: Text) -> [Text] {
+  range_list(0, @homes.size)
+    .map(id => if moved.has(id) { destination } else { @file_names[@homes[id]] })
+}
+
 // Returns the layout with these lemmas in `destination`, which is a new file if none has that name.
 // It fails with a Circle if the files would import each other.
 pub fn Layout.with_moved(self, moved: [LemmaId], destination: Str) -> Layout {
@@ -94,10 +109,21 @@ pub fn Layout.with_moved(self, moved: [LemmaId], destination: Str) -> Layout {
     }
   }
 
+  // No file is lost or renamed, even if it's left empty.
+  claim if succeeds {
+    result.file_names
+      == if @file_names.has(destination) { @file_names } else { @file_names + [destination] }
+  }
+
+  claim if fails Circle(circle) {
+    circle.is_real(@library.lemmas, @home_names_after(moved, destination))
+  }
+
   var file_names = copy @file_names, homes = copy @homes
   target = @find_file(destination) else file_names.size
   if target == file_names.size { file_names.push(destination) }
   for id in moved { homes[id] = target }
+  prove home_names(homes, file_names) == @home_names_after(moved, destination)
   Layout.new(@library, file_names, homes)
 }
 
@@ -110,5 +136,39 @@ pub proof fn uses_are_in_scope(layout: Layout, file: FileId, at: Size, used: Lem
     layout.contents[file][..at].has(used)
   } else {
     layout.imports.edges[file].has(layout.homes[used])
+  }
+}
+
+// A real circle rules out every layout with those homes. So a move that's refused couldn't have
+// been made in any way, and one that succeeds has no circle.
+pub proof fn no_layout_has_a_circle(layout: Layout, circle: Circle) {
+  claim not circle.is_real(layout.library.lemmas, layout.home_names())
+
+  if circle.is_real(layout.library.lemmas, layout.home_names()) {
+    // The file that's checked first would have to import one that's checked before it.
+    if circle.links.find_min_by(link => layout.rank_of(link.importer)) is some(first) {
+      imports_come_first(layout, circle.links[first])
+      prove circle.links[first].imported
+        == circle.links[imports.next_around(first, circle.links.size)].importer
+    }
+  }
+}
+
+spec fn Layout.rank_of(self, name: Text) -> Int {
+  file = @file_names.find_where(each => each == name) else return 0
+  @imports.ranks[file]
+}
+
+proof fn imports_come_first(layout: Layout, link: imports.Link) {
+  require link.is_real(layout.library.lemmas, layout.home_names())
+  claim layout.rank_of(link.imported) < layout.rank_of(link.importer)
+
+  prove every file, name in layout.file_names { layout.rank_of(name) == layout.imports.ranks[file] }
+  prove every user, lemma in layout.library.lemmas {
+    every used in lemma.needs {
+      if layout.homes[user] != layout.homes[used] {
+        layout.imports.edges[layout.homes[user]].has(layout.homes[used])
+      }
+    }
   }
 }

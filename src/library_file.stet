@@ -8,6 +8,7 @@ import ./lines { Line, Mistake, Section }
 
 // The library as it was written. Its ids count the results from the top of the text.
 type Listing { file_names: List<Text>, lemmas: List<Lemma>, homes: List<FileId> }
+  claim @file_names.all_distinct(name => name)
 
 pub fn parse(text: Str) -> Layout {
   listing = read_listing(lines.sections(text))

@@ -1,5 +1,5 @@
 // The moves that have been made so far, and the layout that they lead to.
-import ./imports { FileId }
+import ./imports { Circle, FileId }
 import ./layout { Layout }
 import ./library { LemmaId }
 
@@ -45,6 +45,10 @@ pub fn Plan.with_move(self, lemmas: [LemmaId], destination: Str) -> Plan {
       result.layout.file_names[home]
         == if lemmas.has(id) { destination } else { @layout.file_names[@layout.homes[id]] }
     }
+  }
+
+  claim if fails Circle(circle) {
+    circle.is_real(@layout.library.lemmas, @layout.home_names_after(lemmas, destination))
   }
 
   moved = @layout.with_moved(lemmas, destination)
