@@ -1,6 +1,6 @@
 // What a layout costs: how long files wait for each other, and how much an edit rechecks.
 import bitset { BitSet }
-import ./dag { weight_of }
+import ./dag { Weight, weight_of }
 import ./imports { FileId }
 import ./layout { Layout }
 import ./library { Micros }
@@ -42,6 +42,21 @@ pub fn measure(layout: Layout) -> Costs {
       })
   }
 
+  claim result.affected.size == layout.file_names.size and every file, set in result.affected {
+    every other in 0..layout.file_names.size { set.has(other) == waits_on(layout, other, file) }
+  }
+
+  claim is_mean(
+    result.summary.average_recheck_time,
+    layout.homes.sum(home => result.impacts.get(home)?.recheck_time else 0),
+    layout.library.lemmas.size,
+  )
+  claim is_mean(
+    result.summary.average_affected_count,
+    layout.homes.sum(home => result.impacts.get(home)?.affected_count else 0),
+    layout.library.lemmas.size,
+  )
+
   claim layout.imports.is_path(result.chain)
   claim result.summary.chain_time == weight_of(result.chain, result.times)
   claim every chain: List<FileId> {
@@ -59,6 +74,11 @@ pub fn measure(layout: Layout) -> Costs {
   }
 
   Costs { times, affected, impacts, chain, summary }
+}
+
+// Whether `mean` is the exact `total` over `count`, as floats divide.
+pub spec fn is_mean(mean: F64, total: Int, count: Size) -> Bool {
+  0 <= total < 1 << 127 and identical(mean, F64(i128(total)) / F64(count))
 }
 
 // Whether `waiter` imports `file`, directly or not.
@@ -114,8 +134,8 @@ fn impact_of(file: FileId, affected: BitSet, times: [Micros]) -> Impact {
 }
 
 // The total is exact, so that layouts which cost the same have equal averages.
-fn average(layout: Layout, of_file: fn(FileId) -> Int) -> F64 {
+fn average(layout: Layout, of_file: fn(FileId) -> Weight) -> F64 {
   var total: i128 = 0
-  for file, ids in layout.contents { total += i128(ids.size) * of_file(file) }
+  for home in layout.homes { total += of_file(home) }
   F64(total) / F64(layout.homes.size)
 }
