@@ -27,6 +27,49 @@ pub data Move {
 
 pub fn Move.lemmas(self) -> List<LemmaId> { @placements.map(placement => placement.lemma) }
 
+// Whether this move is all that happened between two layouts, and says what to do to get there.
+pub spec fn Move.leads(self, before: Layout, after: Layout) -> Bool {
+  after.library == before.library
+    and @makes_file == not before.file_names.has(@destination)
+    and after.file_names
+      == (if @makes_file { before.file_names + [@destination] } else { before.file_names })
+    and @has_placements(before, after)
+    and are_only_in(@added_imports, after, before)
+    and are_only_in(@dropped_imports, before, after)
+}
+
+// Whether it places just the lemmas whose file changed, once each and from the top down.
+pub spec fn Move.has_placements(self, before: Layout, after: Layout) -> Bool {
+  (every id, home in after.homes {
+    before.homes.get(id) == home or any placement in @placements { placement.lemma == id }
+  })
+    and (every placement in @placements { placement.is_right(before, after, @destination) })
+    and every later, placement in @placements {
+      every at in 0..later { @placements[at].lemma < placement.lemma }
+    }
+}
+
+pub spec fn Placement.is_right(self, before: Layout, after: Layout, destination: Text) -> Bool {
+  before.homes.get(@lemma) == @from
+    and after.homes.get(@lemma) is some(home)
+    and home != @from
+    and after.file_names[home] == destination
+    and any at, id in after.contents[home] {
+      id == @lemma and @below == after.contents[home].get(at - 1)
+    }
+}
+
+// Whether these are just the imports that `this` has and `other` doesn't.
+pub spec fn are_only_in(listed: [Import], this: Layout, other: Layout) -> Bool {
+  every each: Import {
+    listed.has(each) == (each.is_in(this) and not each.is_in(other))
+  }
+}
+
+pub spec fn Import.is_in(self, layout: Layout) -> Bool {
+  layout.imports.edges.get(@importer) is some(files) and files.has(@imported)
+}
+
 pub type Plan { pub readonly layout: Layout, pub readonly moves: List<Frozen<Move>> }
 
 pub fn Plan.new(take start: Layout) -> Plan { Plan { layout: start, moves: [] } }
@@ -51,38 +94,90 @@ pub fn Plan.with_move(self, lemmas: [LemmaId], destination: Str) -> Plan {
     circle.is_real(@layout.library.lemmas, @layout.home_names_after(lemmas, destination))
   }
 
+  claim if succeeds {
+    result.moves.last() is some(move)
+      and move.destination == destination
+      and move.value.leads(@layout, result.layout)
+  }
+
   moved = @layout.with_moved(lemmas, destination)
   Plan { layout: moved, moves: copy @moves + [Frozen.of(describe(@layout, moved, destination))] }
 }
 
 fn describe(before: Layout, after: Layout, destination: Str) -> Move {
+  claim result.destination == destination
+  claim if is_move_to(destination, before, after) { result.leads(before, after) }
+
   target = after.find_file(destination) else panic("a move makes its destination")
+  Move {
+    destination,
+    makes_file: before.find_file(destination) is none,
+    placements: arrivals(before, after, target),
+    added_imports: imports_only_in(after, before),
+    dropped_imports: imports_only_in(before, after),
+  }
+}
+
+spec fn is_move_to(destination: Text, before: Layout, after: Layout) -> Bool {
+  after.library == before.library
+    and after.file_names
+      == (if before.file_names.has(destination) {
+        before.file_names
+      } else {
+        before.file_names + [destination]
+      })
+    and every id, home in after.homes {
+      before.homes.get(id) == home or after.file_names[home] == destination
+    }
+}
+
+// The lemmas that have come to `target` from other files.
+fn arrivals(before: Layout, after: Layout, target: FileId) -> List<Placement> {
+  claim every id in after.contents[target] {
+    before.homes.get(id) == target or any placement in result { placement.lemma == id }
+  }
+
+  claim every placement in result { placement.is_right(before, after, after.file_names[target]) }
+  claim every later, placement in result {
+    every at in 0..later { result[at].lemma < placement.lemma }
+  }
+
   ids = after.contents[target]
   var placements = List<Placement>()
   for at, lemma in ids {
+    invariant every placement in placements { ids[..at].has(placement.lemma) }
+
     from = before.homes[lemma]
     if from != target {
       placements.push(Placement { lemma, from, below: ids.get(at - 1) })
     }
   }
 
-  Move {
-    destination,
-    makes_file: before.find_file(destination) is none,
-    placements,
-    added_imports: imports_only_in(after, before),
-    dropped_imports: imports_only_in(before, after),
-  }
+  placements
 }
 
 fn imports_only_in(this: Layout, other: Layout) -> List<Import> {
+  claim are_only_in(result, this, other)
+
   var found = List<Import>()
   for importer, files in this.imports.edges {
+    invariant every each: Import {
+      found.has(each) == (each.importer < importer and each.is_in(this) and not each.is_in(other))
+    }
+
     // A file that the other layout doesn't have imports nothing there.
     others = other.imports.edges.get(importer) else []
     if files == others { continue }
     shared = Set.of(others)
-    for imported in files {
+    for at, imported in files {
+      invariant every each: Import {
+        found.has(each)
+          == ((each.importer < importer
+              or (each.importer == importer and files[..at].has(each.imported)))
+            and each.is_in(this)
+            and not each.is_in(other))
+      }
+
       if not shared.has(imported) { found.push(Import { importer, imported }) }
     }
   }
