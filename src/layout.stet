@@ -23,6 +23,9 @@ pub type Layout {
       imported.has(file) == calls_for_import(@library.lemmas, @homes, @homes.size, importer, file)
     }
   }
+  // So two layouts are equal if they have the same library, files and homes.
+  claim @contents == group_by_home(@homes, @file_names.size)
+  claim @imports == imports.derive(@library.lemmas, @homes, @file_names)
 
 // Whether each of the first `count` lemmas is listed in its home and nowhere else, in order of id.
 pub spec fn are_contents(contents: [List<LemmaId>], homes: [FileId], count: Int) -> Bool {

@@ -70,9 +70,33 @@ pub spec fn Import.is_in(self, layout: Layout) -> Bool {
   layout.imports.edges.get(@importer) is some(files) and files.has(@imported)
 }
 
-pub type Plan { pub readonly layout: Layout, pub readonly moves: List<Frozen<Move>> }
+pub type Plan {
+  pub readonly layout: Layout,
+  pub readonly moves: List<Frozen<Move>>,
+  // The layout before each move.
+  earlier: ProofOnly<List<Layout>>,
+}
+  claim @earlier.size == @moves.size
+  // So following the moves from the first layout leads to this one.
+  claim every at, move in @moves {
+    move.value.leads(@earlier[at], @earlier.get(at + 1) else @layout)
+  }
 
-pub fn Plan.new(take start: Layout) -> Plan { Plan { layout: start, moves: [] } }
+// `earlier` isn't there when the program runs, and follows from the other two.
+pub Plan is Equal {
+  fn equals(self, other: Plan) -> Bool { @layout == other.layout and @moves == other.moves }
+}
+
+pub fn Plan.new(take start: Layout) -> Plan {
+  claim result.layout == old start and result.moves.is_empty()
+
+  Plan { layout: start, moves: [], earlier: proof_only([]) }
+}
+
+// Whether this plan is `before` with one more move.
+pub spec fn Plan.follows(self, before: Plan) -> Bool {
+  @earlier == before.earlier + [before.layout] and before.moves.is_prefix_of(@moves)
+}
 
 pub fn Plan.last_move(self) -> read Move {
   require not @moves.is_empty()
@@ -95,13 +119,15 @@ pub fn Plan.with_move(self, lemmas: [LemmaId], destination: Str) -> Plan {
   }
 
   claim if succeeds {
-    result.moves.last() is some(move)
-      and move.destination == destination
-      and move.value.leads(@layout, result.layout)
+    result.follows(self) and result.moves[@moves.size].destination == destination
   }
 
   moved = @layout.with_moved(lemmas, destination)
-  Plan { layout: moved, moves: copy @moves + [Frozen.of(describe(@layout, moved, destination))] }
+  Plan {
+    layout: moved,
+    moves: copy @moves + [Frozen.of(describe(@layout, moved, destination))],
+    earlier: proof_only(@earlier + [@layout]),
+  }
 }
 
 fn describe(before: Layout, after: Layout, destination: Str) -> Move {
@@ -188,14 +214,32 @@ fn imports_only_in(this: Layout, other: Layout) -> List<Import> {
 // Returns the plan as it was before its last move.
 pub fn Plan.without_last_move(self) -> Plan {
   require not @moves.is_empty()
+  claim @follows(result)
 
   last = @last_move()
+  spec before = @earlier[@moves.size - 1]
+  prove last.leads(before, @layout)
   var file_names = @layout.file_names, homes = @layout.homes
-  for placement in last.placements { homes[placement.lemma] = placement.from }
+  for at, placement in last.placements {
+    invariant homes.size == before.homes.size and every id, home in homes {
+      home == before.homes[id] or any waiting in last.placements[at..] { waiting.lemma == id }
+    }
+
+    homes[placement.lemma] = placement.from
+  }
+
   if last.makes_file { _ = file_names.pop() }
-  earlier = Layout.new(@layout.library, file_names, homes) catch _ {
+  prove homes == before.homes and file_names == before.file_names
+  restored = Layout.new(@layout.library, file_names, homes) catch circle {
+    // This shows that the panic can't be reached.
+    prove false by { layout.no_layout_has_a_circle(before, circle) }
     panic("an earlier layout has no circle")
   }
 
-  Plan { layout: earlier, moves: @moves[..@moves.size - 1] }
+  prove restored == before
+  Plan {
+    layout: restored,
+    moves: @moves[..@moves.size - 1],
+    earlier: proof_only(@earlier[..@moves.size - 1]),
+  }
 }
