@@ -42,10 +42,7 @@ pub fn measure(layout: Layout) -> Costs {
       })
   }
 
-  claim result.affected.size == layout.file_names.size and every file, set in result.affected {
-    every other in 0..layout.file_names.size { set.has(other) == waits_on(layout, other, file) }
-  }
-
+  claim are_affected(result.affected, layout)
   claim is_mean(
     result.summary.average_recheck_time,
     layout.homes.sum(home => result.impacts.get(home)?.recheck_time else 0),
@@ -88,6 +85,13 @@ pub spec fn waits_on(layout: Layout, waiter: Int, file: Int) -> Bool {
     and layout.imports.reaches(waiter, file)
 }
 
+// Whether each file's set has the files that wait on it.
+pub spec fn are_affected(sets: [BitSet], layout: Layout) -> Bool {
+  sets.size == layout.file_names.size and every file, set in sets {
+    every other in 0..sets.size { set.has(other) == waits_on(layout, other, file) }
+  }
+}
+
 pub fn file_times(layout: Layout) -> List<Micros> {
   claim result.size == layout.contents.size
   claim every file, ids in layout.contents {
@@ -98,10 +102,7 @@ pub fn file_times(layout: Layout) -> List<Micros> {
 }
 
 fn affected_files(layout: Layout) -> List<BitSet> {
-  claim result.size == layout.file_names.size
-  claim every file, set in result {
-    every other in 0..result.size { set.has(other) == waits_on(layout, other, file) }
-  }
+  claim are_affected(result, layout)
 
   importers = layout.imports.reversed()
   prove every file in 0..layout.file_names.size {

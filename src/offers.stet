@@ -1,15 +1,19 @@
 // The ways in which a move could be made, each with what would come of it.
-import graph
+import bitset { BitSet }
 import ./costs { Costs }
-import ./imports { Circle }
+import ./imports { Circle, FileId }
+import ./layout { Layout }
 import ./library { LemmaId }
 import ./plan { Plan }
 
 pub type MeasuredPlan { pub readonly plan: Plan, pub readonly costs: Costs }
   // The figures on the screen are never those of an earlier layout.
   claim identical(@costs, costs.measure(@plan.layout))
+  claim costs.are_affected(@costs.affected, @plan.layout)
 
 pub fn MeasuredPlan.of(take plan: Plan) -> MeasuredPlan {
+  claim identical(result.plan, old plan)
+
   measured = costs.measure(plan.layout)
   MeasuredPlan { plan, costs: measured }
 }
@@ -18,13 +22,36 @@ pub type Outcome = allowed(Frozen<MeasuredPlan>) | refused(Circle)
 
 pub data Offer { helpers: List<LemmaId>, outcome: Outcome }
 
+// Whether this is what comes of moving just these lemmas.
+pub spec fn Outcome.is_of(self, before: Plan, lemmas: [LemmaId], destination: Text) -> Bool {
+  match self {
+    :allowed(after) => after.plan.follows_by(before, lemmas, destination)
+    :refused(circle) => {
+      circle.is_real(
+        before.layout.library.lemmas,
+        before.layout.home_names_after(lemmas, destination),
+      )
+    }
+  }
+}
+
 pub fn MeasuredPlan.try_move(self, lemmas: [LemmaId], destination: Str) -> Outcome {
+  claim result.is_of(@plan, lemmas, destination)
+
   moved = @plan.with_move(lemmas, destination) catch circle { return :refused(circle) }
   :allowed(Frozen.of(MeasuredPlan.of(moved)))
 }
 
 // Offers to move the lemmas with their helpers, if they need any, and then to move them alone.
 pub fn MeasuredPlan.offers(self, lemmas: [LemmaId], destination: Str) -> List<Offer> {
+  claim every offer in result {
+    offer.outcome.is_of(@plan, offer.helpers + lemmas, destination)
+  }
+
+  claim result.size == if result[0].helpers.is_empty() { 1 } else { 2 }
+  claim are_helpers(result[0].helpers, @plan.layout, lemmas, destination)
+  claim result[result.size - 1].helpers.is_empty()
+
   alone = Offer { helpers: [], outcome: @try_move(lemmas, destination) }
   helpers = @needed_helpers(lemmas, destination)
   if helpers.is_empty() { return [alone] }
@@ -35,17 +62,85 @@ pub fn MeasuredPlan.offers(self, lemmas: [LemmaId], destination: Str) -> List<Of
 // that stayed in their file would make the destination wait for that file, and one that stayed in a
 // file that waits for the destination would make a circle.
 fn MeasuredPlan.needed_helpers(self, lemmas: [LemmaId], destination: Str) -> List<LemmaId> {
+  claim are_helpers(result, @plan.layout, lemmas, destination)
+
   layout = @plan.layout
-  var unwanted_files = Set.of(lemmas.map(id => layout.homes[id]))
-  if layout.find_file(destination) is some(target) {
-    unwanted_files.extend(@costs.affected[target].list())
+  unwanted_files = @unwanted_files(lemmas, destination)
+  moved = Set.of(lemmas)
+  var helpers = BitSet.new()
+
+  // A lemma only uses those with lower ids, so one pass finds them all.
+  for user, lemma in reverse layout.library.lemmas {
+    invariant every id: LemmaId {
+      helpers.has(id)
+        == (not lemmas.has(id)
+          and layout.homes.get(id) is some(home)
+          and unwanted_files.has(home)
+          and any done in user..layout.library.lemmas.size {
+            (lemmas.has(done) or helpers.has(done)) and layout.library.lemmas[done].needs.has(id)
+          })
+    }
+
+    if not moved.has(user) and not helpers.has(user) { continue }
+    spec before = helpers
+    for at, used in lemma.needs {
+      invariant every id: LemmaId {
+        helpers.has(id)
+          == (before.has(id)
+            or (lemma.needs[..at].has(id)
+              and not lemmas.has(id)
+              and unwanted_files.has(layout.homes[id])))
+      }
+
+      if not moved.has(used) and unwanted_files.has(layout.homes[used]) { helpers.add(used) }
+    }
   }
 
-  carried = graph.reachable(lemmas, id => {
-    layout.lemma(id).needs.filter(used => unwanted_files.has(layout.homes[used]))
-  })
+  helpers.list()
+}
 
-  carried.difference(Set.of(lemmas)).keys().sorted()
+fn MeasuredPlan.unwanted_files(self, lemmas: [LemmaId], destination: Str) -> Set<FileId> {
+  claim every file in 0..@plan.layout.file_names.size {
+    result.has(file) == is_unwanted(file, @plan.layout, lemmas, destination)
+  }
+
+  var files = Set.of(lemmas.map(id => @plan.layout.homes[id]))
+  if @plan.layout.find_file(destination) is some(target) {
+    files.extend(@costs.affected[target].list())
+  }
+
+  files
+}
+
+// Whether `helpers` has just what's used by something that moves, and is in a file that's left or
+// in one that waits on the destination. No lemmas use each other, so only one set of them fits
+// this.
+pub spec fn are_helpers(
+  helpers: [LemmaId],
+  layout: Layout,
+  lemmas: [LemmaId],
+  destination: Text,
+) -> Bool {
+  every id: LemmaId {
+    helpers.has(id)
+      == (not lemmas.has(id)
+        and layout.homes.get(id) is some(home)
+        and is_unwanted(home, layout, lemmas, destination)
+        and any user, lemma in layout.library.lemmas {
+          (lemmas.has(user) or helpers.has(user)) and lemma.needs.has(id)
+        })
+  }
+}
+
+pub spec fn is_unwanted(
+  file: FileId,
+  layout: Layout,
+  lemmas: [LemmaId],
+  destination: Text,
+) -> Bool {
+  (any id in lemmas { layout.homes.get(id) == file }) or any target, name in layout.file_names {
+    name == destination and costs.waits_on(layout, file, target)
+  }
 }
 
 // Returns the position of the offer that leaves the least to recheck, or 0 if all are refused.

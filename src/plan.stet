@@ -98,6 +98,13 @@ pub spec fn Plan.follows(self, before: Plan) -> Bool {
   @earlier == before.earlier + [before.layout] and before.moves.is_prefix_of(@moves)
 }
 
+// Whether that move put just these lemmas in `destination`.
+pub spec fn Plan.follows_by(self, before: Plan, lemmas: [LemmaId], destination: Text) -> Bool {
+  @follows(before)
+    and @moves[before.moves.size].destination == destination
+    and @layout.home_names() == before.layout.home_names_after(lemmas, destination)
+}
+
 pub fn Plan.last_move(self) -> read Move {
   require not @moves.is_empty()
 
@@ -118,9 +125,7 @@ pub fn Plan.with_move(self, lemmas: [LemmaId], destination: Str) -> Plan {
     circle.is_real(@layout.library.lemmas, @layout.home_names_after(lemmas, destination))
   }
 
-  claim if succeeds {
-    result.follows(self) and result.moves[@moves.size].destination == destination
-  }
+  claim if succeeds { result.follows_by(self, lemmas, destination) }
 
   moved = @layout.with_moved(lemmas, destination)
   Plan {
