@@ -2,42 +2,60 @@
 import ./costs { Costs, Summary }
 import ./finder { Finder }
 import ./layout { Layout }
+import ./library { LemmaId }
 import ./moves_file
-import ./offers { MeasuredPlan, Offer, Outcome }
+import ./offers { MeasuredPlan, Offer }
 import ./outline { Outline, Row }
 import ./picker { Picker }
 import ./plan { Move, Plan }
 import ./splits { Split }
 
-// The offers for one destination, while the user chooses among them.
-pub data Review { destination: Text, offers: List<Offer>, position: Size }
+// The offers to move some lemmas to one destination, while the user chooses among them.
+pub data Review { lemmas: List<LemmaId>, destination: Text, offers: List<Offer>, position: Size }
 
 // There's at least one split.
 pub data Suggestions { splits: List<Split>, position: Size = 0 }
 
 // The large parts are frozen because an App is copied for every key.
-pub data App {
+pub type App {
   // The figures of the library as it was loaded, before any move.
-  start: Summary,
-  current: Frozen<MeasuredPlan>,
+  pub readonly start: Summary,
+  pub readonly current: Frozen<MeasuredPlan>,
   // Goes up whenever the plan changes.
-  revision: Int = 0,
+  pub readonly revision: Int = 0,
   // The moves that can be redone, the next one last.
-  undone: List<Frozen<Move>> = [],
-  outline: Outline,
-  detail_position: Size = 0,
+  pub readonly undone: List<Frozen<Move>> = [],
+  pub outline: Outline,
+  pub detail_position: Size = 0,
   // A notice lasts until the next key, and a save's failure until a save succeeds.
-  notice: Text = "",
-  save_failure: Text? = none,
+  pub notice: Text = "",
+  pub save_failure: Text? = none,
   // The open dialogs. Each can open on top of the one before it, which Escape goes back to.
-  suggestions: Suggestions? = none,
-  picker: Picker? = none,
-  review: Review? = none,
+  pub readonly suggestions: Suggestions? = none,
+  pub picker: Picker? = none,
+  pub readonly review: Review? = none,
   // These only open from the main screen.
-  chain_position: Size? = none,
-  finder: Finder? = none,
-  listing: Frozen<List<Text>>? = none,
+  pub chain_position: Size? = none,
+  pub finder: Finder? = none,
+  pub listing: Frozen<List<Text>>? = none,
 }
+  // What's on offer is one move from the current plan, and never from an earlier one.
+  claim if @review is some(review) {
+    every offer in review.offers {
+      offer.outcome.is_of(@current.plan, offer.helpers + review.lemmas, review.destination)
+    }
+  }
+  claim if @suggestions is some(suggestions) {
+    splits.all_follow(suggestions.splits, @current.plan)
+  }
+  // Nothing else changes the plan.
+  claim every method except [accept_offer, accept_split, accept, undo, redo, switch_to] {
+    identical(@current, old @current) and @undone == old @undone
+  }
+  // The moves are saved when the revision has changed, so no change is missed.
+  claim every method {
+    @revision > old @revision or (@revision == old @revision and identical(@current, old @current))
+  }
 
 // `resumed` has the moves from earlier sessions, made from `loaded`.
 pub fn App.new(loaded: Layout, resumed: Plan) -> App {
@@ -67,8 +85,17 @@ pub fn App.begin_move(edit self) {
 }
 
 pub fn App.review_move(edit self, picker: Picker, destination: Str) {
+  claim @review is some(review)
+    and review.lemmas == picker.lemmas
+    and review.destination == destination
+
   found = @current.offers(picker.lemmas, destination)
-  @review = Review { destination, position: offers.best(found), offers: found }
+  @review = Review {
+    lemmas: picker.lemmas,
+    destination,
+    position: offers.best(found),
+    offers: found,
+  }
 }
 
 pub fn App.suggest_for_selected_file(edit self) {
@@ -81,6 +108,8 @@ pub fn App.suggest_for_heavy_files(edit self) {
 }
 
 fn App.suggest(edit self, take found: List<Split>, subject: Str) {
+  proved require splits.all_follow(found, @current.plan)
+
   if found.is_empty() {
     @notice = "No useful split of {subject} was found."
   } else {
@@ -94,12 +123,47 @@ pub fn App.rename_split(edit self, split: Split) {
   @picker = Picker { lemmas: move.lemmas(), typed: move.destination }
 }
 
-// Makes a move that was offered. One that's refused changes nothing.
-pub fn App.accept(edit self, outcome: Outcome) {
-  :allowed(after) = outcome else return
-  @suggestions = none
-  @picker = none
-  @review = none
+pub fn App.highlight_offer(edit self, position: Size) {
+  if edit @review is some(review) { review.position = position }
+}
+
+pub fn App.highlight_split(edit self, position: Size) {
+  if edit @suggestions is some(suggestions) { suggestions.position = position }
+}
+
+pub fn App.close_review(edit self) { @review = none }
+
+pub fn App.close_suggestions(edit self) { @suggestions = none }
+
+// Makes the highlighted move. One that's refused changes nothing.
+pub fn App.accept_offer(edit self) {
+  claim if old @review is some(review) and review.offers.get(review.position) is some(offer) {
+    match offer.outcome {
+      :allowed(after) => identical(@current, after)
+        and @current.plan.follows_by(
+          old @current.plan,
+          offer.helpers + review.lemmas,
+          review.destination,
+        )
+      :refused(_) => identical(self, old self)
+    }
+  }
+
+  review = copy @review else panic("there's a review to accept")
+  if review.offers[review.position].outcome is :allowed(after) { @accept(after) }
+}
+
+pub fn App.accept_split(edit self) {
+  claim if old @suggestions is some(suggestions)
+      and suggestions.splits.get(suggestions.position) is some(split) {
+    identical(@current, split.after) and @current.plan.follows(old @current.plan)
+  }
+
+  suggestions = copy @suggestions else panic("there's a split to accept")
+  @accept(suggestions.splits[suggestions.position].after)
+}
+
+fn App.accept(edit self, after: Frozen<MeasuredPlan>) {
   @undone.clear()
   @switch_to(after, after.plan.last_move(), "Moved")
 }
@@ -139,6 +203,9 @@ pub fn App.redo(edit self) {
 // Shows another plan, with the selection on the lemmas that `move` names.
 fn App.switch_to(edit self, next: Frozen<MeasuredPlan>, move: Move, verb: Str) {
   moved = move.lemmas()
+  @suggestions = none
+  @picker = none
+  @review = none
   @current = next
   @revision += 1
   @outline.go_to(next.plan.layout, :lemma(moved[moved.size - 1]))

@@ -13,7 +13,7 @@ import ./words
 
 pub fn show(edit app: App, picker: Picker) {
   if app.review is some(review) {
-    review_dialog(edit app, picker, review)
+    review_dialog(edit app, review)
   } else {
     picker_dialog(edit app, picker)
   }
@@ -58,20 +58,20 @@ fn draw_destination(destination: Destination) {
   )
 }
 
-fn review_dialog(edit app: App, picker: Picker, take review: Review) {
-  title = "Move {app.layout().describe(picker.lemmas)} to {review.destination}"
+fn review_dialog(edit app: App, review: Review) {
+  title = "Move {app.layout().describe(review.lemmas)} to {review.destination}"
   frame.dialog("review", title, "up down choose  tab scroll  enter move  esc back", () => {
     count = review.offers.size
-    review.position = ui.list("offers", count, review.position, height: :fixed(count), at => {
+    position = ui.list("offers", count, review.position, height: :fixed(count), at => {
       draw_choice(app, offer_title(review.offers[at], count), review.offers[at].outcome)
     })
 
-    app.review = review
-    outcome = review.offers[review.position].outcome
+    app.highlight_offer(position)
+    outcome = review.offers[position].outcome
     ui.separator()
-    ui.component("{review.position}", () => preview(app, outcome))
-    if ui.is_pressed(:enter) { app.accept(outcome) }
-    if ui.is_pressed(:escape) { app.review = none }
+    ui.component("{position}", () => preview(app, outcome))
+    if ui.is_pressed(:enter) { app.accept_offer() }
+    if ui.is_pressed(:escape) { app.close_review() }
   })
 }
 

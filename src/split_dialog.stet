@@ -8,26 +8,21 @@ import ./words
 
 const keys = "up down choose  tab scroll  enter split  n name the new file  esc cancel"
 
-pub fn show(edit app: App, take suggestions: Suggestions) {
+pub fn show(edit app: App, suggestions: Suggestions) {
   frame.dialog("splits", "Suggested splits", keys, () => {
     count = suggestions.splits.size
-    suggestions.position = ui.list(
-      "splits",
-      count,
-      suggestions.position,
-      height: :fixed(count),
-      at => {
-        split = suggestions.splits[at]
-        move_dialogs.draw_choice(app, title(split), :allowed(split.after))
-      },
-    )
-    app.suggestions = suggestions
-    chosen = suggestions.splits[suggestions.position]
+    position = ui.list("splits", count, suggestions.position, height: :fixed(count), at => {
+      split = suggestions.splits[at]
+      move_dialogs.draw_choice(app, title(split), :allowed(split.after))
+    })
+
+    app.highlight_split(position)
+    chosen = suggestions.splits[position]
     ui.separator()
-    ui.component("{suggestions.position}", () => move_dialogs.preview(app, :allowed(chosen.after)))
-    if ui.is_pressed(:enter) { app.accept(:allowed(chosen.after)) }
+    ui.component("{position}", () => move_dialogs.preview(app, :allowed(chosen.after)))
+    if ui.is_pressed(:enter) { app.accept_split() }
     if ui.is_pressed(:char('n')) { app.rename_split(chosen) }
-    if ui.is_pressed(:escape) { app.suggestions = none }
+    if ui.is_pressed(:escape) { app.close_suggestions() }
   })
 }
 

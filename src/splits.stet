@@ -11,6 +11,7 @@ import ./imports { FileId }
 import ./layout { Layout }
 import ./library { LemmaId, Micros }
 import ./offers { MeasuredPlan }
+import ./plan { Plan }
 
 // Each suggestion costs a measurement of the whole library.
 const heavy_file_count = 6
@@ -33,13 +34,28 @@ data Survey {
   sizes: List<Weight>,
 }
 
+// Whether each split is one move from `plan`.
+pub spec fn all_follow(splits: [Split], plan: Plan) -> Bool {
+  every split in splits { split.after.plan.follows(plan) }
+}
+
 // Returns a few ways to split one file, the best first.
 pub fn of_file(current: MeasuredPlan, file: FileId) -> List<Split> {
+  claim all_follow(result, current.plan)
+  claim every split in result {
+    split.after.costs.summary.average_recheck_time < current.costs.summary.average_recheck_time
+  }
+
   measure(current, Survey.of(current).cuts(file))
 }
 
 // Returns a way to split each of the files for which that would save the most, the best first.
 pub fn of_heavy_files(current: MeasuredPlan) -> List<Split> {
+  claim all_follow(result, current.plan)
+  claim every split in result {
+    split.after.costs.summary.average_recheck_time < current.costs.summary.average_recheck_time
+  }
+
   survey = Survey.of(current)
   var cuts = List<Cut>()
   for file in 0..survey.sizes.size {
@@ -52,6 +68,11 @@ pub fn of_heavy_files(current: MeasuredPlan) -> List<Split> {
 
 // Moves the smaller part of each cut to a new file, and keeps the splits that save something.
 fn measure(current: MeasuredPlan, cuts: [Cut]) -> List<Split> {
+  claim all_follow(result, current.plan)
+  claim every split in result {
+    split.after.costs.summary.average_recheck_time < current.costs.summary.average_recheck_time
+  }
+
   var splits = List<Split>()
   for cut in cuts {
     (moved, suffix) = if cut.lower.size < cut.upper.size {

@@ -1,6 +1,5 @@
 import ./library_file
 import ./model { Model, Sketch }
-import ./plan { Plan }
 
 fn loaded(text: Str) -> MeasuredPlan { MeasuredPlan.of(Plan.new(library_file.parse(text))) }
 
