@@ -16,6 +16,17 @@ pub data Review { lemmas: List<LemmaId>, destination: Text, offers: List<Offer>,
 // There's at least one split.
 pub data Suggestions { splits: List<Split>, position: Size = 0 }
 
+// A move that can be redone, and the plan that it was undone from.
+pub data Undone { move: Frozen<Move>, plan: ProofOnly<Plan> }
+
+// Whether redoing these moves, from the last to the first, leads back through their plans.
+pub spec fn lead_back(undone: [Undone], from: Plan) -> Bool {
+  every at, each in undone {
+    each.plan.follows(if at + 1 < undone.size { undone[at + 1].plan } else { from })
+      and each.plan.moves.last() == each.move
+  }
+}
+
 // The large parts are frozen because an App is copied for every key.
 pub type App {
   // The figures of the library as it was loaded, before any move.
@@ -24,7 +35,7 @@ pub type App {
   // Goes up whenever the plan changes.
   pub readonly revision: Int = 0,
   // The moves that can be redone, the next one last.
-  pub readonly undone: List<Frozen<Move>> = [],
+  pub readonly undone: List<Undone> = [],
   pub outline: Outline,
   pub detail_position: Size = 0,
   // A notice lasts until the next key, and a save's failure until a save succeeds.
@@ -48,9 +59,10 @@ pub type App {
   claim if @suggestions is some(suggestions) {
     splits.all_follow(suggestions.splits, @current.plan)
   }
+  claim lead_back(@undone, @current.plan)
   // Nothing else changes the plan.
   claim every method except [accept_offer, accept_split, accept, undo, redo, switch_to] {
-    identical(@current, old @current) and @undone == old @undone
+    identical(@current, old @current) and identical(@undone, old @undone)
   }
   // The moves are saved when the revision has changed, so no change is missed.
   claim every method {
@@ -59,6 +71,9 @@ pub type App {
 
 // `resumed` has the moves from earlier sessions, made from `loaded`.
 pub fn App.new(loaded: Layout, resumed: Plan) -> App {
+  claim identical(result.current.plan, resumed)
+    and identical(result.start, costs.measure(loaded).summary)
+
   App {
     start: costs.measure(loaded).summary,
     current: Frozen.of(MeasuredPlan.of(resumed)),
@@ -164,8 +179,7 @@ pub fn App.accept_split(edit self) {
 }
 
 fn App.accept(edit self, after: Frozen<MeasuredPlan>) {
-  @undone.clear()
-  @switch_to(after, after.plan.last_move(), "Moved")
+  @switch_to(after, [], after.plan.last_move(), "Moved")
 }
 
 pub fn App.list_moves(edit self) {
@@ -178,35 +192,74 @@ pub fn App.list_moves(edit self) {
 }
 
 pub fn App.undo(edit self) {
+  claim if old @current.plan.moves.is_empty() {
+    identical(@current, old @current) and identical(@undone, old @undone)
+  } else {
+    (old @current.plan).follows(@current.plan)
+      and @undone.last() is some(last)
+      and identical(last.plan, old @current.plan)
+      and identical(@undone[..@undone.size - 1], old @undone)
+  }
+
   before = copy @current
   move = before.plan.moves.last() else {
     @notice = "There's no move to undo."
     return
   }
 
-  @undone.push(move)
+  undone = copy @undone + [Undone { move, plan: proof_only(before.plan) }]
   earlier = MeasuredPlan.of(before.plan.without_last_move())
-  @switch_to(Frozen.of(earlier), move.value, "Undid the move of")
+  @switch_to(Frozen.of(earlier), undone, move.value, "Undid the move of")
 }
 
 pub fn App.redo(edit self) {
-  move = @undone.pop() else {
+  claim if (old @undone).last() is some(last) {
+    identical(@current.plan, last.plan) and identical(@undone + [last], old @undone)
+  } else {
+    identical(@current, old @current) and @undone.is_empty()
+  }
+
+  var undone = copy @undone
+  last = undone.pop() else {
     @notice = "There's no move to redo."
     return
   }
 
-  :allowed(after) = @current.try_move(move.value.lemmas(), move.destination)
-    else panic("this move was allowed from the same layout before")
-  @switch_to(after, move.value, "Moved")
+  move = last.move.value
+  lemmas = move.lemmas()
+  prove last.plan.follows_by(@current.plan, lemmas, move.destination) by {
+    plan.a_move_lists_its_lemmas(@current.plan, last.plan, lemmas)
+  }
+
+  after = match @current.try_move(lemmas, move.destination) {
+    :allowed(redone) => redone
+    :refused(circle) => {
+      // This shows that the panic can't be reached.
+      prove false by { layout.no_layout_has_a_circle(last.plan.layout, circle) }
+      panic("this move was allowed from the same layout before")
+    }
+  }
+
+  proof plan.a_move_has_one_result(@current.plan, last.plan, after.plan, lemmas, move.destination)
+  @switch_to(after, undone, move, "Moved")
 }
 
 // Shows another plan, with the selection on the lemmas that `move` names.
-fn App.switch_to(edit self, next: Frozen<MeasuredPlan>, move: Move, verb: Str) {
+fn App.switch_to(
+  edit self,
+  next: Frozen<MeasuredPlan>,
+  take undone: List<Undone>,
+  move: Move,
+  verb: Str,
+) {
+  proved require lead_back(undone, next.plan)
+
   moved = move.lemmas()
   @suggestions = none
   @picker = none
   @review = none
   @current = next
+  @undone = undone
   @revision += 1
   @outline.go_to(next.plan.layout, :lemma(moved[moved.size - 1]))
   @notice = "{verb} {@layout().describe(moved)} to {move.destination}."

@@ -81,6 +81,9 @@ pub type Plan {
   claim every at, move in @moves {
     move.value.leads(@earlier[at], @earlier.get(at + 1) else @layout)
   }
+  claim every at, move in @moves {
+    move.value == describe(@earlier[at], @earlier.get(at + 1) else @layout, move.destination)
+  }
 
 // `earlier` isn't there when the program runs, and follows from the other two.
 pub Plan is Equal {
@@ -136,8 +139,8 @@ pub fn Plan.with_move(self, lemmas: [LemmaId], destination: Str) -> Plan {
 }
 
 fn describe(before: Layout, after: Layout, destination: Str) -> Move {
-  claim result.destination == destination
-  claim if is_move_to(destination, before, after) { result.leads(before, after) }
+  proved require is_move_to(destination, before, after)
+  claim result.destination == destination and result.leads(before, after)
 
   target = after.find_file(destination) else panic("a move makes its destination")
   Move {
@@ -247,4 +250,47 @@ pub fn Plan.without_last_move(self) -> Plan {
     moves: @moves[..@moves.size - 1],
     earlier: proof_only(@earlier[..@moves.size - 1]),
   }
+}
+
+// So a move can be made again from its record.
+pub proof fn a_move_lists_its_lemmas(before: Plan, after: Plan, lemmas: [LemmaId]) {
+  require after.follows(before)
+  require lemmas == after.moves[before.moves.size].placements.map(placement => placement.lemma)
+  claim after.follows_by(before, lemmas, after.moves[before.moves.size].destination)
+  claim after.layout.library == before.layout.library
+
+  move = after.moves[before.moves.size].value
+  prove move.leads(before.layout, after.layout)
+  prove every id, home in after.layout.homes {
+    after.layout.file_names[home]
+      == if lemmas.has(id) {
+        move.destination
+      } else {
+        before.layout.file_names[before.layout.homes[id]]
+      }
+  }
+}
+
+pub proof fn a_move_has_one_result(
+  before: Plan,
+  one: Plan,
+  other: Plan,
+  lemmas: [LemmaId],
+  destination: Text,
+) {
+  require one.follows_by(before, lemmas, destination), other.follows_by(before, lemmas, destination)
+  claim identical(one, other)
+
+  prove one.moves[before.moves.size].value.leads(before.layout, one.layout)
+  prove other.moves[before.moves.size].value.leads(before.layout, other.layout)
+  prove one.layout.file_names == other.layout.file_names
+  prove every id, home in one.layout.homes {
+    one.layout.home_names()[id] == one.layout.file_names[home]
+      and other.layout.home_names()[id] == one.layout.file_names[other.layout.homes[id]]
+  }
+
+  prove one.layout.homes == other.layout.homes
+  prove one.layout == other.layout
+  prove one.moves[before.moves.size] == other.moves[before.moves.size]
+  prove one.moves == other.moves
 }
