@@ -12,7 +12,7 @@ pub type Dag {
   pub readonly ranks: List<Size>,
 }
   claim @order.size == @edges.size and @ranks.size == @edges.size
-  claim every node in @order { node < @edges.size }
+  claim every rank, node in @order { @ranks.get(node) == rank }
   claim every node, rank in @ranks { rank < @order.size and @order[rank] == node }
   claim every node, targets in @edges {
     every target in targets { target < @ranks.size and @ranks[target] < @ranks[node] }

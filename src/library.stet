@@ -13,6 +13,8 @@ pub data Lemma { name: Text, time: Micros, needs: List<LemmaId> }
 pub type Library { pub readonly lemmas: List<Lemma> }
   // An average over no lemmas would have no value.
   claim not @lemmas.is_empty()
+  // So a line of the list of moves names just one.
+  claim @lemmas.all_distinct(lemma => lemma.name)
   // So a file is in a valid order whenever it lists its lemmas by id.
   claim every id, lemma in @lemmas {
     every used in lemma.needs { used < id }
@@ -23,6 +25,8 @@ pub fn Library.new(take lemmas: List<Lemma>) -> Library {
   require every id, lemma in lemmas {
     every used in lemma.needs { used < id }
   }
+
+  proved require lemmas.all_distinct(lemma => lemma.name)
 
   Library { lemmas }
 }

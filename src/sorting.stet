@@ -39,7 +39,7 @@ type Search {
     if mark == :on_path { @path.get(@places[node]) == node }
   }
   claim @order.size == @marks.count(mark => mark == :done)
-  claim every node in @order { node < @edges.size }
+  claim every at, node in @order { @marks.get(node) == :done and @places[node] == at }
   claim every node, targets in @edges {
     every at, target in targets {
       if at < @followed[node] { @marks[target] == :done }
@@ -66,7 +66,7 @@ pub fn sort(edges: [List<Size>]) -> Sorted {
   }
 
   claim if succeeds {
-    every node in result.order { node < edges.size }
+    every rank, node in result.order { result.ranks.get(node) == rank }
   }
 
   claim if succeeds {
