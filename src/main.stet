@@ -14,6 +14,9 @@ import ./moves_file
 import ./saver { Saver }
 import ./view
 
+// Nothing else writes to a file, so every save looks first at what it would replace.
+claim never uses files except [files.read, Saver.save]
+
 // Finds better homes for the results of a proof library.
 data Options {
   library: cli.File,  // the files, their results, and what each result uses
@@ -54,6 +57,11 @@ fn load(library_path: Path, moves_path: Path) -> State {
 fn State.has_new_moves(self) -> Bool { @tried_revision != @app.revision }
 
 fn State.save(edit self) {
+  // The screen only says that the moves are saved if those of the current plan were.
+  claim if @app.save_failure is none {
+    any Saver.save(_, text) returned _ { text == moves_file.write(@app.current.plan) }
+  }
+
   @tried_revision = @app.revision
   @app.save_failure = none
   @saver.save(moves_file.write(@app.current.plan)) catch e { @app.save_failure = "{e}" }

@@ -16,13 +16,33 @@ pub ChangedByAnother is Shown {
 
 // Returns the saver, and what the file holds. A file that's missing holds nothing.
 pub fn Saver.open(path: Path) -> (Saver, Text) {
+  claim if succeeds { result.0.known == [result.1] }
+  claim if succeeds {
+    result.1.is_empty() or any io.read_text(_, _) returned text { text == result.1 }
+  }
+
   text = io.read_text(path) catch io.Error { reason: :missing, .. } { "" }
   (Saver { path, known: [text] }, text)
 }
 
 pub fn Saver.save(edit self, text: Str) {
+  claim every each in @known { each == text or (old @known).has(each) }
+  claim never uses files except [io.update]
+  claim io.update.calls.size <= 1
+  claim if succeeds { io.update returned _ }
+
   @known.push_unique(text)
   io.update(@path, contents => {
+    // It replaces just a file that's missing, or that holds what this run has read or written.
+    claim succeeds
+      == if contents is some(found) {
+        any each in @known { each.bytes == found }
+      } else {
+        true
+      }
+
+    claim if succeeds { result == text.bytes }
+
     if contents is some(found) and not @known.any(each => each == found) {
       fail ChangedByAnother {}
     }

@@ -51,3 +51,12 @@ test "after a failing disk, the list is whole and the next save works" {
   saver.save("3")
   expect contents() == "3"
 }
+
+test "after a power cut, the list is whole, and a save that succeeded is kept" {
+  io.save("moves.txt", "old")
+  var saver = Saver.open("moves.txt").0, is_saved = true
+  Disk.power_loss_after = each(0..20)
+  saver.save("new") catch _ { is_saved = false }
+  Disk.restart(each(0..4))
+  if is_saved { expect contents() == "new" } else { expect contents() is "old" | "new" }
+}
