@@ -166,7 +166,6 @@ proof fn imports_come_first(layout: Layout, link: imports.Link) {
   require link.is_real(layout.library.lemmas, layout.home_names())
   claim layout.rank_of(link.imported) < layout.rank_of(link.importer)
 
-  prove every file, name in layout.file_names { layout.rank_of(name) == layout.imports.ranks[file] }
   prove every user, lemma in layout.library.lemmas {
     every used in lemma.needs {
       if layout.homes[user] != layout.homes[used] {

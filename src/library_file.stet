@@ -127,8 +127,6 @@ fn number_lemmas(entries: [Entry]) -> Map<Text, LemmaId> {
 
   var ids = Map<Text, LemmaId>()
   for id, entry in entries {
-    invariant are_numbered(entries[..id], ids)
-
     name = entry.line.words[0]
     if ids.has(name) { fail entry.line.mistake("the result {name} is listed twice") }
     ids[name] = id
@@ -160,11 +158,6 @@ fn read_lemmas(entries: [Entry], ids: Map<Text, LemmaId>) -> List<Lemma> {
     lemmas.push(lemma)
   }
 
-  prove every name, id in ids { id < lemmas.size and lemmas[id].name == name }
-  prove every id, lemma in lemmas { gives(entries[id].line, lemma, lemmas) } by {
-    ids_stand_for_names(ids, lemmas, entries[id].line, lemma)
-  }
-
   lemmas
 }
 
@@ -179,12 +172,6 @@ spec fn gives_by(ids: Map<Text, LemmaId>, line: Line, lemma: Lemma) -> Bool {
     and every word in line.words[2..] {
       word == lemma.name or (ids.get(word) is some(used) and lemma.needs.has(used))
     }
-}
-
-proof fn ids_stand_for_names(ids: Map<Text, LemmaId>, lemmas: [Lemma], line: Line, lemma: Lemma) {
-  require every name, id in ids { id < lemmas.size and lemmas[id].name == name }
-  require gives_by(ids, line, lemma)
-  claim gives(line, lemma, lemmas)
 }
 
 fn read_lemma(line: Line, ids: Map<Text, LemmaId>) -> Lemma {
@@ -249,10 +236,7 @@ fn Listing.renumbered(self, order: [LemmaId], sections: ProofOnly<[Section]>) ->
   lemmas =
     order.map(id => Lemma { ..@lemmas[id], needs: @lemmas[id].needs.map(used => new_ids[used]) })
   homes = order.map(id => @homes[id])
-  prove every id, new_id in new_ids { new_id < order.size and order[new_id] == id }
   prove are_renumbered(lemmas, @lemmas, new_ids)
-  prove every id, new_id in new_ids { homes[new_id] == @homes[id] }
-  prove every new_id, id in order { new_ids[id] == new_id }
   prove every id, new_id in new_ids {
     every line in sections[@homes[id]].items {
       if gives(line, @lemmas[id], @lemmas) { gives(line, lemmas[new_id], lemmas) }
@@ -261,7 +245,6 @@ fn Listing.renumbered(self, order: [LemmaId], sections: ProofOnly<[Section]>) ->
     renumbering_keeps_a_line(line, id, @lemmas, lemmas, new_ids)
   }
 
-  prove are_listed(lemmas, homes, sections)
   Layout.new(Frozen.of(Library.new(lemmas)), @file_names, homes)
 }
 

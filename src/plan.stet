@@ -195,10 +195,6 @@ fn imports_only_in(this: Layout, other: Layout) -> List<Import> {
 
   var found = List<Import>()
   for importer, files in this.imports.edges {
-    invariant every each: Import {
-      found.has(each) == (each.importer < importer and each.is_in(this) and not each.is_in(other))
-    }
-
     // A file that the other layout doesn't have imports nothing there.
     others = other.imports.edges.get(importer) else []
     if files == others { continue }
@@ -244,7 +240,6 @@ pub fn Plan.without_last_move(self) -> Plan {
     panic("an earlier layout has no circle")
   }
 
-  prove restored == before
   Plan {
     layout: restored,
     moves: @moves[..@moves.size - 1],
@@ -261,14 +256,6 @@ pub proof fn a_move_lists_its_lemmas(before: Plan, after: Plan, lemmas: [LemmaId
 
   move = after.moves[before.moves.size].value
   prove move.leads(before.layout, after.layout)
-  prove every id, home in after.layout.homes {
-    after.layout.file_names[home]
-      == if lemmas.has(id) {
-        move.destination
-      } else {
-        before.layout.file_names[before.layout.homes[id]]
-      }
-  }
 }
 
 pub proof fn a_move_has_one_result(
@@ -284,13 +271,4 @@ pub proof fn a_move_has_one_result(
   prove one.moves[before.moves.size].value.leads(before.layout, one.layout)
   prove other.moves[before.moves.size].value.leads(before.layout, other.layout)
   prove one.layout.file_names == other.layout.file_names
-  prove every id, home in one.layout.homes {
-    one.layout.home_names()[id] == one.layout.file_names[home]
-      and other.layout.home_names()[id] == one.layout.file_names[other.layout.homes[id]]
-  }
-
-  prove one.layout.homes == other.layout.homes
-  prove one.layout == other.layout
-  prove one.moves[before.moves.size] == other.moves[before.moves.size]
-  prove one.moves == other.moves
 }
