@@ -33,16 +33,41 @@ A line that isn't indented names a file. Each indented line below it has a resul
 With 5,000 files, 200,000 results and 2 million uses, loading takes about half a second and 130 MB, and a preview about a tenth of a second. Each saved move adds about 8 ms to loading.
 
 ## What's proved
-For every layout that the program can hold:
+The proofs hold for libraries of any size. They're about calls that return, so they don't rule out a panic, and they stop short of the screen and of the two files' text.
+
+**Loading.** If a library is accepted, it has just the files and results that its lines list, with their homes, times and uses. No two files share a name, and no two results do. This starts from lines that are already split into words, and from times that are already read as numbers.
+
+**Every layout:**
 - Each result is in exactly one file, and comes after the results that it uses in that file.
 - A file imports just the other files that hold something that its results use, and no chain of imports leads back to where it began.
-- A move that succeeds puts the results that it was given in their destination, and leaves every other result in its file.
+
+**Moves:**
+- A move that succeeds puts the results that it was given in their destination, and leaves every other result in its file. It adds a file only if none has that name, and removes none.
+- A move is refused only if it would make a circle. The circle that comes with the refusal is real: each of its imports has a use behind it, and it leads back to where it began.
+- The helpers on offer are just the needed ones, as NOTES.md defines them, and moving without them is always offered too.
+- Accepting an offer moves just its results and its helpers, starting from the current layout. Accepting a refused one changes nothing. A suggested split is also one move from the current layout, and lowers the average recheck.
+- Undo gives back exactly the layout and the moves from before the last move, and redo gives back exactly what was undone. Nothing but accepting, undo and redo changes them.
+- Each move's record has just the results that changed files, where each came from and what it's now below, and just the imports that were added and dropped. One after another, the records lead to the current layout.
+
+**Figures:**
 - The count of affected files includes indirect users, each once, and the recheck time adds up those files and the edited one.
+- Each of the two averages is the exact total over one edit to each result, divided in floating point by the number of results.
 - The longest chain is a real chain of imports, its time is that of its files, and no chain takes longer.
 - The figures that are kept with a layout are that layout's, and not an earlier one's.
 
+**Saving.** A save only replaces a file that holds what this session read at its start, or has tried to write since, and no other code writes a file. It only counts as done if the current list was written. This trusts the standard library's `io.update`, which can lose what another program writes in the instant before the file is replaced.
+
+## What's checked as it runs
+A slip in one of these would be a panic, and not a wrong answer.
+- That loading has put each result after all that it uses.
+- That a suggested split makes no circle.
+
 ## What's only tested
-- That a move is refused only if it would make a circle, and that the circle shown is real. These, the averages, undo and the savings of splits are compared with a plain model on generated libraries. That each import in a circle has a use behind it is also checked whenever one is shown.
-- Which helpers are offered, and which splits are suggested. Splits are found by an estimate, so a better one may exist, but the figures shown for them are exact.
-- Reading the library, and saving and resuming the list of moves, including with a failing disk and with two sessions at once.
-- The screen and the keys, including that the move that's made is the one that was previewed.
+Most of these are compared with a plain model, on generated libraries of up to 40 results.
+- Splitting the library's text into words, reading its times, that only a faulty library is refused, and that results keep the order that they were listed in.
+- That the circle shown is a shortest one, and that the cheaper offer is highlighted first.
+- Which splits are suggested. They're found by an estimate, so a better one may exist, but the figures shown for them are exact.
+- The text of the list of moves: that resuming from it gives the same layout, and that following its lines by hand gives the order and the imports on the screen.
+- That a file which isn't a list of moves is refused at the start, and so left alone.
+- That a save follows each change, and what happens with a failing disk, a power cut, or two sessions at once.
+- The screen and the keys, including that the offer that's previewed is the one that Enter accepts.

@@ -258,6 +258,7 @@ pub proof fn a_move_lists_its_lemmas(before: Plan, after: Plan, lemmas: [LemmaId
   prove move.leads(before.layout, after.layout)
 }
 
+// So a move that is made again leads to the very plan that it led to before.
 pub proof fn a_move_has_one_result(
   before: Plan,
   one: Plan,
