@@ -112,6 +112,17 @@ test "so is a file that has nothing but comments" {
   expect Stderr.bytes.starts_with("homes: moves.txt: line 1: saving would replace this comment")
 }
 
+const warning = "# Make these moves in order. Saving again replaces any comments that you add."
+
+test "so are notes that have a list of moves pasted below them" {
+  run_as_written()
+  notes = "# Ideas\n## Ask Ann about Limits\n\n{warning}\n\nmove to Base\n  tiny from Limits\n"
+  Fs.files["moves.txt"] = copy notes.bytes
+  Stdin.after(1s, "/galois\rmLast\r\rq")
+  expect main() == 1 and saved_moves() == notes
+  expect Stderr.bytes.starts_with("homes: moves.txt: line 1: saving would replace this comment")
+}
+
 test "so is a file that isn't text" {
   contents: List<u8> = ['#', 0xff, 0xfe]
   Fs.files["moves.txt"] = contents
