@@ -134,6 +134,7 @@ test "so is a file that isn't text" {
 const pieces: List<Text> = [
   "move to Base\n  tiny from Limits\n",
   "move to New\n  squeeze from Limits",
+  "{warning}\n",
   "# notes\n",
   " #!remark",
   "\n",
@@ -143,21 +144,44 @@ const pieces: List<Text> = [
   "word",
 ]
 
-test "whatever the file held, each of its words is still there after a session" (
-  picks: List<u8>,
-  tail: Text?,
-) {
+// The words of a file, but for the comments that come after the warning that they're replaced.
+fn words_to_keep(text: Str) -> List<Str> {
+  var kept = List<Str>(), is_warned = false
+  for line in text.lines() {
+    for word in line.words() {
+      if is_warned and word.starts_with("#") { break }
+      kept.push(word)
+    }
+
+    if line == warning { is_warned = true }
+  }
+
+  kept
+}
+
+fn expect_words_to_be_kept(held: Text) {
   run_as_written()
-  held = picks.first_items(4).map(pick => pieces[pick % pieces.size]).join("") + (tail else "")
   Fs.files["moves.txt"] = copy held.bytes
   Stdin.after(1s, "/galois\rmLast\r\rq")
   if main() == 0 {
     saved = saved_moves()
     expect saved.contains("move to Last")
-    expect held.trim_prefix("\u{feff}").words().all(word => saved.words().has(word))
+    expect words_to_keep(held).all(word => saved.words().has(word))
   } else {
     expect saved_moves() == held
   }
+}
+
+test "whatever the file held, a session only loses the comments that it has warned about" (
+  picks: List<u8>,
+  tail: Text?,
+) {
+  drawn = picks.first_items(4).map(pick => pieces[pick % pieces.size])
+  expect_words_to_be_kept(drawn.join("") + (tail else ""))
+}
+
+test "that holds for every three pieces, in every order" {
+  expect_words_to_be_kept("{each(pieces)}{each(pieces)}{each(pieces)}")
 }
 
 test "what another program writes during a session is left alone, and the moves are printed" (
