@@ -5,7 +5,7 @@
 - **Which edits?** The spec gives no history of edits, so the headline figure is an average in which every result is equally likely to be edited.
 - **Which helpers are "needed"?** Taken as those that the result uses, directly or through other such helpers, and that are in the file that it leaves or in a file that waits on the one that it goes to. That's judged before the move, so if carrying one helper ends a file's wait, the other helpers from that file are offered too, though they could have stayed.
 - **What's a "heavy" file?** Taken as one whose split would save the most rechecking, and not just one that's slow to check.
-- **Are comments in a list of moves "something else" (rule 7)?** Taken as yes, unless the list has the line that the program writes at its top, which warns that they're replaced. Any other file with a comment is refused and left alone.
+- **Are comments in a list of moves "something else" (rule 7)?** Taken as yes, unless they're below the line that the program writes at the top, which warns that they're replaced. Those are lost at the next save. A file with any other comment is refused and left alone.
 
 ## Rules that must always hold
 1. Every result comes after the ones that it uses within its file.

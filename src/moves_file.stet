@@ -35,12 +35,12 @@ pub fn replay(text: Str, start: Layout) -> Plan {
   replayed
 }
 
-// Only the preamble warns that comments are replaced. Without it they're somebody's notes, and a
-// file of headings in Markdown would even pass for an empty list.
+// The preamble warns that the comments below it are replaced. Any others are somebody's notes, and
+// a file of headings in Markdown would even pass for an empty list.
 fn check_comments(text: Str) {
   written = text.lines()
-  if written.has(preamble) { return }
-  if written.find_where(line => line.words().any(word => lines.starts_comment(word))) is some(at) {
+  unwarned = written[..(written.find(preamble) else written.size)]
+  if unwarned.find_where(line => line.words().any(word => lines.starts_comment(word))) is some(at) {
     fail Mistake {
       line_number: at + 1,
       reason: "saving would replace this comment, so remove it or choose another file",

@@ -43,12 +43,12 @@ test "a move that doesn't fit the library is refused" {
     """
 }
 
-test "comments are only accepted in a list that says they'll be replaced" {
+test "comments are only accepted below the line that says they'll be replaced" {
   moves = "move to Base\n tiny from Limits  # ask Ann first"
   expect mistake_in(moves)
     == "line 2: saving would replace this comment, so remove it or choose another file"
-  expect mistake_in("{each("", "# mine\n", "\u{feff}")}{preamble}{each("\n", "\r\n")}{moves}")
-    == "none"
+  expect mistake_in("{each("", "\n", "\u{feff}")}{preamble}{each("\n", "\r\n")}{moves}") == "none"
+  expect mistake_in("# mine\n{preamble}\n{moves}").starts_with("line 1: saving would replace")
 }
 
 test "any saved list gives back the same plan" (
