@@ -203,6 +203,28 @@ test "what another program writes during a session is left alone, and the moves 
   expect Stdout.out.contains("Not saved") and Stdout.out.contains("\nmove to Later")
 }
 
+test "moves aren't lost if their list is replaced or removed after the last save" {
+  run_as_written()
+  is_removed = each(false, true)
+  Stdin.after(1s, move_small)
+  Stdin.after(3s, "q")
+  (exit_code, _) = tasks.all(
+    () => main(),
+    () => {
+      _ = tasks.sleep(2900ms)
+      _ = Fs.files.swap_remove("moves.txt")
+      if not is_removed { Fs.files["moves.txt"] = copy "theirs".bytes }
+    },
+  )
+
+  if is_removed {
+    expect exit_code == 0 and saved_moves().contains("\n  small from Limits")
+  } else {
+    expect exit_code == 1 and Stdout.out.contains("\n  small from Limits")
+    expect saved_moves() == "theirs"
+  }
+}
+
 test "moves that can't be saved are printed at the end" {
   run_as_written()
   Fs.free_bytes = 0
