@@ -3,6 +3,7 @@ import sockets { FakeSignals }
 import system { FakeDisk, FakeEnv, FakeLog, FakeStdin, FakeStdout }
 import tasks
 import unix { FakeStderr, FakeTerminal }
+import extra/tui
 import ./driver { sample, to_small }
 
 fn disk_with_library() -> FakeDisk {
@@ -222,6 +223,69 @@ test "moves aren't lost if their list is replaced or removed after the last save
   } else {
     expect exit_code == 1 and Stdout.out.contains("\n  small from Limits")
     expect saved_moves() == "theirs"
+  }
+}
+
+fn screen() -> Text {
+  var pane = tui.Pane.new(80, 24, 0)
+  _ = pane.push(Stdout.out)
+  pane.frame(0).text()
+}
+
+fn destinations_in(list: [u8]) -> List<Text> {
+  list.utf8_lossy().lines().filter_map(line => copy (try line.strip_prefix("move to ")).cut(' ').0)
+}
+
+fn is_on_disk(destinations: [Text]) -> Bool {
+  Fs.files.get("moves.txt") is some(list) and destinations_in(list) == destinations
+}
+
+// The first two are the user's, and the rest are done to the list by another program.
+type Event = move | undo | remove | overwrite | cut_short
+
+fn Event.keys(self, at: Int) -> Text {
+  match self {
+    :move => "/galois\rmNew{at}\r\r"
+    :undo => "u"
+    else => ""
+  }
+}
+
+fn Event.happen(self, at: Int, edit destinations: List<Text>) {
+  match self {
+    :move => destinations.push("New{at}")
+    :undo => _ = destinations.pop()
+    :remove => _ = Fs.files.swap_remove("moves.txt")
+    :overwrite => Fs.files["moves.txt"] = copy "move to Theirs\n  galois from Galois\n".bytes
+    :cut_short => Fs.files["moves.txt"] = copy "{warning}\n".bytes
+  }
+}
+
+test "whatever happens to the list, moves that are called saved are on disk, and none is lost" (
+  drawn: List<Event>,
+) {
+  run_as_written()
+  events = [Event.move] + drawn.first_items(6)
+  for at, event in events { Stdin.after(10s * at + 1s, event.keys(at)) }
+  Stdin.after(10s * events.size, "q")
+  var destinations = List<Text>()
+  (_, exit_code) = tasks.all(
+    () => for at, event in events {
+      _ = tasks.sleep(2s)
+      event.happen(at, edit destinations)
+      _ = tasks.sleep(3s)
+      expect screen().contains("Not saved") or is_on_disk(destinations)
+      _ = tasks.sleep(5s)
+    },
+    () => main(),
+  )
+
+  if exit_code == 0 {
+    expect is_on_disk(destinations)
+  } else {
+    expect events.has(:overwrite) or events.has(:cut_short)
+    (_, some(printed)) = Stdout.out.cut_bytes(warning) else panic("the moves weren't printed")
+    expect destinations_in(printed) == destinations
   }
 }
 
