@@ -30,7 +30,8 @@ type Failure { message: Text }
 // How long the program has to finish after a signal such as SIGTERM.
 const time_to_stop = 5s
 
-const retry_interval = 2s
+// How often the list on disk is looked at, and a save that failed is tried again.
+const check_interval = 2s
 
 // `tried_revision` is the app's revision when a save was last tried.
 type State { app: App, saver: Saver, tried_revision: Int = 0 }
@@ -56,27 +57,37 @@ fn load(library_path: Path, moves_path: Path) -> State {
 
 fn State.has_new_moves(self) -> Bool { @tried_revision != @app.revision }
 
-fn State.save(edit self) {
-  // The screen only says that the moves are saved if those of the current plan were.
-  claim if @app.save_failure is none {
-    any Saver.save(_, text) returned _ { text == moves_file.write(@app.current.plan) }
+// Once the plan has changed, this saves it, unless its list is still on disk. Another program may
+// have removed or replaced that since the last save.
+fn State.keep_saved(edit self) {
+  // The moves only count as saved if those of the current plan were just written, or found there.
+  claim if @app.revision != 0 and @app.save_failure is none {
+    (any Saver.save(_, text) returned _ { text == moves_file.write(@app.current.plan) })
+      or any Saver.holds(_, text) returned true { text == moves_file.write(@app.current.plan) }
   }
 
+  if @app.revision == 0 { return }
+  list = moves_file.write(@app.current.plan)
+  if not @has_new_moves() and @app.save_failure is none and @saver.holds(list) { return }
   @tried_revision = @app.revision
   @app.save_failure = none
-  @saver.save(moves_file.write(@app.current.plan)) catch e { @app.save_failure = "{e}" }
+  @saver.save(list) catch e { @app.save_failure = "{e}" }
 }
 
 // This comes before the view, so that the screen never says that a move is saved until it is.
 fn State.autosave(edit self) {
-  if @has_new_moves() or (@app.save_failure is not none and ui.every("retry", retry_interval)) {
-    @save()
-  }
+  if ui.every("check", check_interval) or @has_new_moves() { @keep_saved() }
 }
 
 // The last chance to keep the user's work, once the screen has closed.
 fn State.save_or_print(edit self) {
-  if @has_new_moves() or @app.save_failure is not none { @save() }
+  // A session that has changed the plan only ends well if its list is on disk at the end.
+  claim if succeeds and @app.revision != 0 {
+    (any Saver.save(_, text) returned _ { text == moves_file.write(@app.current.plan) })
+      or any Saver.holds(_, text) returned true { text == moves_file.write(@app.current.plan) }
+  }
+
+  @keep_saved()
   if @app.save_failure is some(reason) {
     Console.print(moves_file.write(@app.current.plan))
     fail Failure { message: "can't save the moves, so they're printed above: {reason}" }

@@ -25,6 +25,16 @@ pub fn Saver.open(path: Path) -> (Saver, Text) {
   (Saver { path, known: [text] }, text)
 }
 
+// Whether the file has just this text now. If it can't be read, it can't be relied on to.
+pub fn Saver.holds(self, text: Str) -> Bool {
+  claim if result {
+    any io.read(_, _) returned found { found == text.bytes }
+  }
+
+  found = io.read(@path) catch _ { return false }
+  found == text.bytes
+}
+
 pub fn Saver.save(edit self, text: Str) {
   claim every each in @known { each == text or (old @known).has(each) }
   claim never uses files except [io.update]
