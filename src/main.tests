@@ -91,6 +91,19 @@ test "a later session carries on from the saved moves, and can undo them" {
   expect not saved_moves().contains("move to")
 }
 
+test "a list that was saved before the library changed isn't passed off as the current one" {
+  run_as_written()
+
+  // `squeeze` has gained a use of `zero` since, so Squeeze would have to import Base too.
+  list = "{warning}\n\nmove to Squeeze  # a new file\n  squeeze from Limits  # at the top\n"
+    + "  # add: Squeeze imports Limits\n"
+  Fs.files["moves.txt"] = copy list.bytes
+  Fs.files["library.txt"] = copy sample.replace("squeeze 20 small", "squeeze 20 small zero").bytes
+  Stdin.after(1s, "q")
+  expect main() == 0 and saved_moves() == list
+  expect not Stdout.out.contains("1 move saved")
+}
+
 test "a session with no moves writes nothing" {
   run_as_written()
   Stdin.after(1s, "q")
