@@ -1,10 +1,12 @@
 // These tests run the real main on a fake terminal. Time is simulated, so waiting takes no time.
+import random
 import sockets { FakeSignals }
 import system { FakeDisk, FakeEnv, FakeLog, FakeStdin, FakeStdout }
 import tasks
 import unix { FakeStderr, FakeTerminal }
 import extra/tui
-import ./driver { sample, to_small }
+import ./driver { Driver, sample, to_small }
+import ./model { Model }
 
 fn disk_with_library() -> FakeDisk {
   var disk = FakeDisk.new()
@@ -102,6 +104,54 @@ test "a list that was saved before the library changed isn't passed off as the c
   Stdin.after(1s, "q")
   expect main() == 0 and saved_moves() == list
   expect not Stdout.out.contains("1 move saved")
+}
+
+// Returns the list that a few drawn moves leave.
+fn drawn_list(plain: Model, edit rng: random.Rng) -> Text {
+  var user = Driver.new(plain.text())
+  for _ in 0..3 {
+    (name, destination) = plain.draw_move(edit rng)
+    user.press("/{name}\rm{destination}\r\r")
+    user.close_dialogs()
+  }
+
+  moves_file.write(user.app.current.plan)
+}
+
+test "whatever has changed since, a list is called saved just if it's the one for today's library" (
+  seed: u64,
+) {
+  run_as_written()
+  var rng = random.new(seed)
+  var plain = Model.drawn(edit rng)
+  var parts = drawn_list(plain, edit rng).split_text("\n\n").map(part => copy part.trim())
+  if parts.size < 2 { return }
+
+  // She may have cut a move out of the list, and the library may have gained or lost uses.
+  if parts.size > 2 and rng.chance(0.3) { _ = parts.remove(1) }
+  for edit entry in plain.entries {
+    if rng.chance(0.1) { _ = entry.needs.pop() }
+    if entry.name != "r0" and rng.chance(0.1) { entry.needs.push("r0") }
+  }
+
+  list = parts.join("\n\n") + "\n"
+  Fs.files["moves.txt"] = copy list.bytes
+  Fs.files["library.txt"] = copy plain.text().bytes
+  Stdin.after(1s, "q")
+  exit_code = main()
+  expect saved_moves() == list
+  if exit_code != 0 {
+    expect Stderr.bytes.starts_with("homes: moves.txt: line ")
+    return
+  }
+
+  current = moves_file.write(moves_file.replay(list, library_file.parse(plain.text())))
+  is_called_saved = Stdout.out.contains("move saved") or Stdout.out.contains("moves saved")
+  expect is_called_saved == (list == current)
+  if is_called_saved {
+    var by_hand = Driver.new(plain.text()).read_outline()
+    by_hand.follow(list, plain)
+  }
 }
 
 test "a session with no moves writes nothing" {
