@@ -26,7 +26,8 @@
 - Of several circles, a refused move shows a shortest one.
 - A file that loses its last result stays in the outline. Undo removes a file that its move made.
 - A split moves the part with fewer results to FILE.Base, if that's the lower part, or else to FILE.Extra. Only splits that lower the average recheck are suggested.
-- The list of moves isn't written until the first change. Undo reaches into earlier sessions' moves, and redo lasts for one session.
+- The list of moves isn't written until the first change, or `w`. Until then, if the one on disk differs in any way from the one that `l` shows, the screen says so, and doesn't call the moves saved.
+- Undo reaches into earlier sessions' moves, and redo lasts for one session.
 - A list of moves that doesn't fit the library is refused, with its line, and left alone. So after making the moves for real, start a new list.
-- From the first change on, the list on disk is looked at every 2 seconds, and at the end. One that's gone is written again.
+- The list on disk is looked at every 2 seconds, and at the end. After the first change, one that's gone is written again.
 - If a save fails, or another program has changed the list, the screen says so and the save is tried again. If it still fails at the end, the moves are printed and the exit code is 1.

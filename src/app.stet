@@ -27,20 +27,24 @@ pub spec fn lead_back(undone: [Undone], from: Plan) -> Bool {
   }
 }
 
+// Whether the list on disk is the current plan's. It's only left to differ before the first change,
+// as when it was saved for an earlier version of the library.
+pub type Saving = saved | differs | failed(Text)
+
 // The large parts are frozen because an App is copied for every key.
 pub type App {
   // The figures of the library as it was loaded, before any move.
   pub readonly start: Summary,
   pub readonly current: Frozen<MeasuredPlan>,
-  // Goes up whenever the plan changes.
+  // Goes up whenever the plan changes, or the user asks for a save.
   pub readonly revision: Int = 0,
   // The moves that can be redone, the next one last.
   pub readonly undone: List<Undone> = [],
   pub outline: Outline,
   pub detail_position: Size = 0,
-  // A notice lasts until the next key, and a save's failure until a save succeeds.
+  // A notice lasts until the next key.
   pub notice: Text = "",
-  pub save_failure: Text? = none,
+  pub saving: Saving = :saved,
   // The open dialogs. Each can open on top of the one before it, which Escape goes back to.
   pub readonly suggestions: Suggestions? = none,
   pub picker: Picker? = none,
@@ -190,6 +194,8 @@ pub fn App.list_moves(edit self) {
     @listing = Frozen.of(text.lines().map(line => copy line))
   }
 }
+
+pub fn App.request_save(edit self) { @revision += 1 }
 
 pub fn App.undo(edit self) {
   claim if old @current.plan.moves.is_empty() {

@@ -1,4 +1,4 @@
-// The dialog that shows the list of moves, just as it's saved.
+// The dialog that shows the list of moves, just as a save writes it.
 import extra/term_ui as ui
 import extra/tui { Style }
 import ./app { App }

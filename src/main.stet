@@ -52,31 +52,40 @@ fn load(library_path: Path, moves_path: Path) -> State {
     fail Failure { message: "{moves_path.display()}: {mistake}" }
   }
 
-  State { app: App.new(loaded, resumed), saver }
+  var state = State { app: App.new(loaded, resumed), saver }
+  state.keep_saved()
+  state
 }
 
-fn State.has_new_moves(self) -> Bool { @tried_revision != @app.revision }
+fn State.is_save_due(self) -> Bool { @tried_revision != @app.revision }
 
 // Once the plan has changed, this saves it, unless its list is still on disk. Another program may
-// have removed or replaced that since the last save.
+// have removed or replaced that since the last save. Before any change it only compares the two,
+// since a save would replace the comments of a user who just came to look.
 fn State.keep_saved(edit self) {
   // The moves only count as saved if those of the current plan were just written, or found there.
-  claim if @app.revision != 0 and @app.save_failure is none {
+  claim if @app.saving is :saved
+      and (@app.revision != 0 or not @app.current.plan.moves.is_empty()) {
     (any Saver.save(_, text) returned _ { text == moves_file.write(@app.current.plan) })
       or any Saver.holds(_, text) returned true { text == moves_file.write(@app.current.plan) }
   }
 
-  if @app.revision == 0 { return }
+  claim if @app.revision == 0 { Saver.save never called } else { @app.saving is not :differs }
+
   list = moves_file.write(@app.current.plan)
-  if not @has_new_moves() and @app.save_failure is none and @saver.holds(list) { return }
-  @tried_revision = @app.revision
-  @app.save_failure = none
-  @saver.save(list) catch e { @app.save_failure = "{e}" }
+  if @app.revision == 0 {
+    is_same = @app.current.plan.moves.is_empty() or @saver.holds(list)
+    @app.saving = if is_same { :saved } else { :differs }
+  } else if @is_save_due() or @app.saving is not :saved or not @saver.holds(list) {
+    @tried_revision = @app.revision
+    @app.saving = :saved
+    @saver.save(list) catch e { @app.saving = :failed("{e}") }
+  }
 }
 
 // This comes before the view, so that the screen never says that a move is saved until it is.
 fn State.autosave(edit self) {
-  if ui.every("check", check_interval) or @has_new_moves() { @keep_saved() }
+  if ui.every("check", check_interval) or @is_save_due() { @keep_saved() }
 }
 
 // The last chance to keep the user's work, once the screen has closed.
@@ -88,7 +97,7 @@ fn State.save_or_print(edit self) {
   }
 
   @keep_saved()
-  if @app.save_failure is some(reason) {
+  if @app.saving is :failed(reason) {
     Console.print(moves_file.write(@app.current.plan))
     fail Failure { message: "can't save the moves, so they're printed above: {reason}" }
   }

@@ -87,10 +87,30 @@ test "a move is saved however the session ends" {
 
 test "a later session carries on from the saved moves, and can undo them" {
   run_as_written()
-  Fs.files["moves.txt"] = copy "move to Base\n tiny from Limits\n small from Limits\n".bytes
+  var earlier = Driver.new()
+  earlier.press(move_small)
+  Fs.files["moves.txt"] = copy moves_file.write(earlier.app.current.plan).bytes
   Stdin.after(1s, "uq")
   expect main() == 0 and Stdout.out.contains("−32%") and Stdout.out.contains("1 move saved")
   expect not saved_moves().contains("move to")
+}
+
+test "a list that differs, such as one written by hand, is brought up to date by w" {
+  run_as_written()
+  Fs.files["moves.txt"] = copy "move to Base\n tiny from Limits\n small from Limits\n".bytes
+  Stdin.after(5s, "w")
+  Stdin.after(7s, "q")
+  _ = tasks.all(
+    () => { expect main() == 0 },
+    () => {
+      _ = tasks.sleep(4s)
+      expect screen().contains("−32%") and screen().contains("Press w to save this one.")
+      expect not saved_moves().contains("#")
+      _ = tasks.sleep(2s)
+      expect screen().contains("1 move saved") and not screen().contains("Press w")
+      expect saved_moves().contains("# add: Polynomials imports Base")
+    },
+  )
 }
 
 test "a list that was saved before the library changed isn't passed off as the current one" {

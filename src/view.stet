@@ -41,6 +41,7 @@ pub fn show(edit app: App) {
   if ui.is_pressed(:char('l'), help: "list") { app.list_moves() }
   if ui.is_pressed(:char('u'), help: "undo") { app.undo() }
   if ui.is_pressed(:char('r'), help: if app.undone.is_empty() { "" } else { "redo" }) { app.redo() }
+  if app.saving is :differs and ui.is_pressed(:char('w')) { app.request_save() }
   if ui.is_pressed(:char('q'), help: "quit") { ui.quit() }
   ui.key_help()
   top_dialog(edit app)
@@ -61,8 +62,15 @@ fn top_dialog(edit app: App) {
 }
 
 fn status_line(app: App) {
-  if app.save_failure is some(reason) {
+  if app.saving is :failed(reason) {
     return ui.text("Not saved: {reason}", style: Style { color: :red, bold: true })
+  }
+
+  if app.saving is :differs {
+    ui.text("The list on disk isn't the one that l shows. Press w to save this one.", style: Style {
+      color: :yellow,
+      bold: true,
+    })
   }
 
   count = app.current.plan.moves.size
@@ -79,7 +87,7 @@ fn status_line(app: App) {
       ui.label(app.notice, style: Style { color: :cyan }, width: :fill)
     }
 
-    if count > 0 {
+    if count > 0 and app.saving is :saved {
       ui.label("{count.with_noun("move", "moves")} saved", style: ui.theme().muted)
     }
   })
