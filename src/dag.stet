@@ -29,22 +29,26 @@ pub fn Dag.of(take edges: List<List<Size>>) -> Dag {
   Dag { edges, order: sorted.order, ranks: sorted.ranks }
 }
 
-// Returns the shortest cycle through any node of `found`. The first that a search meets can wander
-// through hundreds of nodes, which explains nothing to a reader.
+// Returns a short cycle, as the first that a search meets can wander through thousands of nodes and
+// explains nothing to a reader. If some node is on every cycle, as a move's destination is, it's a
+// shortest one.
 fn shortened(edges: [List<Size>], found: Cycle) -> Cycle {
   claim if is_cycle(edges, found.nodes) { is_cycle(edges, result.nodes) }
 
   whole = Graph.of(edges, (edit builder, targets) => for target in targets { builder.add(target) })
-  start = found.nodes.min_by(node => way_round(whole, node).size) else panic("a cycle has a node")
-  nodes = way_round(whole, start).map(node => Size(node))
+
+  // Each candidate costs a search of the graph, so they come from a cycle that's already short.
+  candidates = way_round(whole, found.nodes[0])
+  start = candidates.min_by(node => way_round(whole, node).size) else panic("a cycle has a node")
+  nodes = way_round(whole, start)
 
   // The graph library claims nothing about its paths, so one is only used if it passes this test.
   if leads_round(edges, nodes) { Cycle { nodes } } else { found }
 }
 
-fn way_round(whole: Graph, start: Size) -> List<Int> {
+fn way_round(whole: Graph, start: Size) -> List<Size> {
   path = whole.shortest_path(start, node => node == start) else panic("this node is on a cycle")
-  path[..path.size - 1]
+  path[..path.size - 1].map(node => Size(node))
 }
 
 fn leads_round(edges: [List<Size>], nodes: [Size]) -> Bool {
