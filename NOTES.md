@@ -3,9 +3,10 @@
 ## Open questions about the spec
 - **What does an edit recheck?** The spec counts affected files, so the file is taken as the unit: an edit to any result rechecks its whole file, and every file that imports that one, directly or not.
 - **Which edits?** The spec gives no history of edits, so the headline figure is an average in which every result is equally likely to be edited.
-- **Which helpers are "needed"?** Taken as those that the result uses, directly or through other such helpers, and that are in the file that it leaves or in a file that waits on the one that it goes to. That's judged before the move, so if carrying one helper ends a file's wait, the other helpers from that file are offered too, though they could have stayed.
+- **Which helpers are "needed"?** Taken as those that the result uses, directly or through other such helpers, and that are in the file that it leaves or in a file that waits on the one that it goes to. That's judged before the move, so if carrying one helper ends a file's wait, the other helpers from that file are offered too, though they could have stayed. Carrying a slow one can leave more to recheck. To leave it behind, move the other helper first, by itself.
 - **What's a "heavy" file?** Taken as one whose split would save the most rechecking, and not just one that's slow to check.
 - **Are comments in a list of moves "something else" (rule 7)?** Taken as yes, unless they're below the line that the program writes at the top, which warns that they're replaced. Those are lost at the next save. A file with any other comment is refused and left alone.
+- **Should undone moves outlive the session?** Taken as no. Each undo is saved at once, so undoing earlier sessions' moves to compare, and then quitting without redoing them, loses them with no warning.
 
 ## Rules that must always hold
 1. Every result comes after the ones that it uses within its file.

@@ -17,6 +17,7 @@ To try it, press `c` to see the longest chain of waiting. Three lines down, Anal
 | `c` | Show the longest chain, with the reason for each import |
 | `/` | Find a file or a result |
 | `l` | Show the list of moves |
+| `w` | Save that list, if the screen says that the one on disk differs |
 | `u`, `r`, `q` | Undo, redo, quit |
 
 Beside each file, **Check** is the time for its own results. **Affects** counts the other files that import it, directly or not, and **Recheck** is the time for those and itself, one after another. The longest chain is how long a full check takes if there are enough cores. The averages at the top are over one edit to each result, and are compared with the library as it was loaded.
@@ -30,7 +31,7 @@ A line that isn't indented names a file. Each indented line below it has a resul
     Algebra.Ring
       mul_add   1.5  add_comm add_zero
 
-With 5,000 files, 200,000 results and 2 million uses, loading takes about half a second and 130 MB, and a preview about a tenth of a second. Each saved move adds about 8 ms to loading.
+With 5,000 files, 200,000 results and 2 million uses, loading takes about half a second and 130 MB, and a preview about a tenth of a second. Each saved move adds about 8 ms to loading. If the library is also very deep, so that most files wait on most others below them, a preview takes up to a second, and a session up to 500 MB.
 
 ## What's proved
 The proofs hold for libraries of any size. They're about calls that return, so they don't rule out a panic, and they stop short of the screen and of the two files' text.
@@ -55,7 +56,7 @@ The proofs hold for libraries of any size. They're about calls that return, so t
 - The longest chain is a real chain of imports, its time is that of its files, and no chain takes longer.
 - The figures that are kept with a layout are that layout's, and not an earlier one's.
 
-**Saving.** A save only replaces a file that holds what this session read at its start, or has tried to write since, and no other code writes a file. It only counts as done if the current list was written. This trusts the standard library's `io.update`, which can lose what another program writes in the instant before the file is replaced.
+**Saving.** A save only replaces a file that holds what this session read at its start, or has tried to write since, and no other code writes a file. Each time the list is saved or checked, it only counts as saved if the current list was just written, or just found on disk. A check before the first change writes nothing. This trusts the standard library's `io.update`, which can lose what another program writes in the instant before the file is replaced.
 
 ## What's checked as it runs
 A slip in one of these would be a panic, and not a wrong answer.
@@ -69,5 +70,5 @@ Most of these are compared with a plain model, on generated libraries of up to 4
 - Which splits are suggested. They're found by an estimate, so a better one may exist, but the figures shown for them are exact.
 - The text of the list of moves: that resuming from it gives the same layout, and that following its lines by hand gives the order and the imports on the screen.
 - That a file which isn't a list of moves is refused at the start, and so left alone.
-- That a save follows each change, and what happens with a failing disk, a power cut, or two sessions at once.
+- That a save follows each change, that the list on disk is checked every 2 seconds and at the end, and what happens with a failing disk, a power cut, or two sessions at once.
 - The screen and the keys, including that the offer that's previewed is the one that Enter accepts.
