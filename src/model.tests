@@ -48,6 +48,27 @@ pub fn Model.draw_move(self, edit rng: Rng) -> (Text, Text) {
   (entry.name, others[rng.below(others.size)])
 }
 
+// A library of up to 14 lemmas, whose uses reach anywhere below them. Its moves often have helpers
+// of which only some must come, and never too many to try every set.
+pub fn Model.tangled(edit rng: Rng) -> Model {
+  var entries = List<Entry>(), file = 0
+  for id in 0..rng.between(6, max_entries) {
+    if id > 0 and rng.chance(0.35) { file += 1 }
+    var needs = List<Text>()
+    for _ in 0..min(id, rng.below(2 + id / 3)) { needs.push("r{rng.below(id)}") }
+    entries.push(Entry { name: "r{id}", file: "F{file}", seconds: rng.below(6), needs })
+  }
+
+  Model { entries }
+}
+
+// Every move of one lemma to another file, or to a new one.
+pub fn Model.all_moves(self) -> List<(Text, Text)> {
+  @entries.flat_map(entry => {
+    (@files() + ["New"]).filter(file => file != entry.file).map(file => (entry.name, file))
+  })
+}
+
 // The library's file. Everything is listed backward, so the reader has to put it in order.
 pub fn Model.text(self) -> Text {
   var text = ""
@@ -131,6 +152,13 @@ pub fn Model.helpers(self, names: [Text], destination: Str) -> List<Text> {
   }
 
   carried[names.size..].sorted()
+}
+
+// Tries every set of the helpers, and returns those with which the move makes no circle.
+pub fn Model.allowed_helper_sets(self, names: [Text], destination: Str) -> List<List<Text>> {
+  var sets: List<List<Text>> = [[]]
+  for helper in @helpers(names, destination) { sets += sets.map(set => set + [helper]) }
+  sets.filter(set => not @with_moved(set + names, destination).has_circle())
 }
 
 pub fn Model.seconds(self, file: Str) -> Int {

@@ -1,0 +1,27 @@
+import random
+import ./library_file
+import ./model { Model }
+
+// Returns the names of the helpers that must come, by the program's rule.
+fn found_in(plain: Model, names: [Text], destination: Str) -> List<Text> {
+  layout = library_file.parse(plain.text())
+  ids = Map.of(layout.contents.flat_map(each => copy each), id => (layout.lemma(id).name, id))
+  helpers = plain.helpers(names, destination).map(name => ids[name])
+  of(helpers, layout, names.map(name => ids[name]), destination).map(id => layout.lemma(id).name)
+}
+
+test "the helpers that must come are in every set that makes no circle, and are such a set" (
+  seed: u64,
+) {
+  var rng = random.new(seed)
+  plain = Model.tangled(edit rng)
+  for (name, destination) in plain.all_moves() {
+    // A split that's given another destination moves several lemmas of one file.
+    siblings = plain.entries.filter(each => each.file == plain.entry(name).file)
+    names = siblings.filter(each => each.name == name or rng.chance(0.2)).map(each => each.name)
+    found = found_in(plain, names, destination)
+    allowed = plain.allowed_helper_sets(names, destination)
+    expect allowed.all(helpers => found.all(each => helpers.has(each)))
+    expect allowed.is_empty() or allowed.has(found)
+  }
+}
