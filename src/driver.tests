@@ -11,6 +11,7 @@ pub const down = "\x1b[B"
 pub const right = "\x1b[C"
 pub const left = "\x1b[D"
 pub const home = "\x1b[H"
+pub const end = "\x1b[F"
 pub const escape = "\x1b"
 
 // The keys that select `small` in the sample.
@@ -29,6 +30,8 @@ pub const sample = """
   Polynomials
     roots 10 small
   """
+
+pub const maths: Str = embed "../examples/maths.txt"
 
 pub data Driver { app: App, session: ui.Session, screen: Text = "", selection: Text = "" }
 
@@ -54,6 +57,19 @@ pub fn Driver.close_dialogs(edit self) {
 fn squeezed(line: Str) -> Text { line.words().list().join(" ") }
 
 pub fn Driver.shows(self, text: Str) -> Bool { @screen.contains(text) }
+
+// The longest chain, the average recheck and the average of files affected, as they would be after
+// the move that's previewed, or as they are if there's no preview.
+pub fn Driver.figures(self) -> Text {
+  titles = ["Longest chain of waiting ", "Recheck per edit, average ", "Files affected, average "]
+  titles
+    .map(title => {
+      line = @screen.split_text(title).list().last() else panic("a split has a part")
+      words = line.words().list()
+      copy if words[1] == "→" { words[2] } else { words[0] }
+    })
+    .join(", ")
+}
 
 // Goes down the whole outline in a tall window of its own, and reads each file's results and
 // imports off the screen.

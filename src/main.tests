@@ -5,7 +5,7 @@ import system { FakeDisk, FakeEnv, FakeLog, FakeStdin, FakeStdout }
 import tasks
 import unix { FakeStderr, FakeTerminal }
 import extra/tui
-import ./driver { Driver, sample, to_small }
+import ./driver { Driver, maths, sample, to_small }
 import ./model { Model }
 
 fn disk_with_library() -> FakeDisk {
@@ -93,6 +93,31 @@ test "a later session carries on from the saved moves, and can undo them" {
   Stdin.after(1s, "uq")
   expect main() == 0 and Stdout.out.contains("−32%") and Stdout.out.contains("1 move saved")
   expect not saved_moves().contains("move to")
+}
+
+test "a move with only some of its helpers is saved as one, resumed and undone" {
+  run_as_written()
+  Fs.files["library.txt"] = copy maths.bytes
+  Stdin.after(1s, "/heine_borel\rmData.Real\r\rq")
+  expect main() == 0 and saved_moves().count("move to") == 1
+  expect saved_moves()
+      .lines()
+      .filter(line => line.contains(" from "))
+      .map(line => line.trim().cut(' ').0)
+    == ["limit_unique", "squeeze", "heine_borel"]
+
+  Stdin.after(2s, "u")
+  Stdin.after(4s, "q")
+  _ = tasks.all(
+    () => { expect main() == 0 },
+    () => {
+      _ = tasks.sleep(1s)
+      expect ["3m41s", "4m52s", "6.7", "1 move saved"].all(text => screen().contains(text))
+      _ = tasks.sleep(2s)
+      expect ["5m24s", "5m29s", "7.8"].all(text => screen().contains(text))
+      expect not screen().contains("→")
+    },
+  )
 }
 
 test "a list that differs, such as one written by hand, is brought up to date by w" {

@@ -161,6 +161,14 @@ pub fn Model.allowed_helper_sets(self, names: [Text], destination: Str) -> List<
   sets.filter(set => not @with_moved(set + names, destination).has_circle())
 }
 
+// The helpers that each choice of a preview carries, in the order that they're listed.
+pub fn Model.choices(self, names: [Text], destination: Str) -> List<List<Text>> {
+  all = @helpers(names, destination)
+  if all.is_empty() { return [[]] }
+  smallest = @allowed_helper_sets(names, destination).min_by(set => set.size) else []
+  if smallest.is_empty() or smallest == all { [all, []] } else { [all, smallest, []] }
+}
+
 pub fn Model.seconds(self, file: Str) -> Int {
   @entries.filter(entry => entry.file == file).sum(entry => entry.seconds)
 }

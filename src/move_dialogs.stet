@@ -63,7 +63,7 @@ fn review_dialog(edit app: App, review: Review) {
   frame.dialog("review", title, "up down choose  tab scroll  enter move  esc back", () => {
     count = review.offers.size
     position = ui.list("offers", count, review.position, height: :fixed(count), at => {
-      draw_choice(app, offer_title(review.offers[at], count), review.offers[at].outcome)
+      draw_choice(app, offer_title(review.offers, at), review.offers[at].outcome)
     })
 
     app.highlight_offer(position)
@@ -75,12 +75,11 @@ fn review_dialog(edit app: App, review: Review) {
   })
 }
 
-fn offer_title(offer: Offer, offer_count: Size) -> Text {
-  if not offer.helpers.is_empty() {
-    return "Carry {offer.helpers.size.with_noun("helper", "helpers")} along"
-  }
-
-  if offer_count > 1 { "Leave the helpers behind" } else { "Move, with no helpers to carry" }
+fn offer_title(offers: [Offer], at: Size) -> Text {
+  if offers.size == 1 { return "Move, with no helpers to carry" }
+  if offers[at].helpers.is_empty() { return "Leave the helpers behind" }
+  helpers = offers[at].helpers.size.with_noun("helper", "helpers")
+  if at == 0 { "Carry {helpers} along" } else { "Carry only the {helpers} that must come" }
 }
 
 // Draws one line of a list of possible moves.

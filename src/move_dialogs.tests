@@ -1,4 +1,5 @@
-import ./driver { Driver, down, escape, to_small }
+import extra/term_ui as ui
+import ./driver { Driver, down, escape, home, maths, to_small }
 
 test "a move is previewed with its helpers, its imports and its figures" {
   var user = Driver.new()
@@ -59,4 +60,89 @@ test "a whole file can't be moved" {
   expect user.shows("choose a result to move")
   user.press(down)
   expect not user.shows("choose a result to move")
+}
+
+fn previewing(library: Str, name: Str, destination: Str) -> Driver {
+  var user = Driver.new(library)
+  user.press("/{name}\rm{destination}\r")
+  user
+}
+
+// Goes down the choices, and reads each one's title, with its figures unless it's refused.
+fn Driver.choices(self) -> List<Text> {
+  var reader = Driver { app: @app, session: ui.Session.new((80, 30)) }, found = List<Text>()
+  reader.press("")
+  reader.press(home)
+  for _ in 0..(@app.review?.offers.size else 0) {
+    title = reader.selection.trim_suffix(" no change").trim_suffix(" refused")
+    figures = if reader.shows("Refused") { "refused" } else { reader.figures() }
+    found.push("{if title.ends_with("%") { title.cut_last(' ').0 } else { title }}: {figures}")
+    reader.press(down)
+  }
+
+  found
+}
+
+test "just the helpers that must come are offered too, and are highlighted if that's cheapest" {
+  var user = previewing(maths, "heine_borel", "Data.Real")
+  expect user.choices() == [
+    "Carry 4 helpers along: 5m24s, 5m36s, 7.3",
+    "Carry only the 2 helpers that must come: 3m41s, 4m52s, 6.7",
+    "Leave the helpers behind: refused",
+  ]
+  expect user.selection.starts_with("Carry only")
+  user.press("\r")
+  expect user.read_outline().files["Analysis.Limits"].results == ["mul_self_nonneg", "sq_nonneg"]
+}
+
+test "all the helpers are highlighted if that's cheaper than carrying fewer" {
+  user = previewing(maths, "strong_induction", "Logic.Basic")
+  [all, fewest, alone] = user.choices() else panic("there are three choices")
+  expect all.starts_with("Carry 2 helpers along") and all.contains(", 5m30s, ")
+  expect fewest.starts_with("Carry only the 1 helper that must come")
+    and fewest.contains(", 5m31s, ")
+  expect alone == "Leave the helpers behind: refused"
+  expect user.selection.starts_with("Carry 2")
+}
+
+test "there are two choices if every helper must come" {
+  user = previewing(maths, "sq_nonneg", "Algebra.Squares")
+  [all, alone] = user.choices() else panic("there are two choices")
+  expect all.starts_with("Carry 1 helper along: 3m41s") and alone.ends_with("refused")
+}
+
+test "there are two choices if every helper can stay" {
+  user = previewing(maths, "merge_sort_stable", "Computing.Sorting")
+  [all, alone] = user.choices() else panic("there are two choices")
+  expect all.starts_with("Carry 5 helpers along")
+  expect alone == "Leave the helpers behind: 5m06s, 5m21s, 7.6"
+  expect user.selection.starts_with("Leave")
+}
+
+test "there are two choices if no helpers can save the move" {
+  expect previewing(maths, "sq_nonneg", "FieldTheory.Galois").choices()
+    == ["Carry 1 helper along: refused", "Leave the helpers behind: refused"]
+}
+
+const slow_spare = "Base\n a 1\nMid\n h 1 a\n spare 100\nTop\n r 1 h spare"
+
+test "a helper can stay if carrying another ends its file's wait" {
+  var user = previewing(slow_spare, "r", "Base")
+  expect user.selection.starts_with("Carry only the 1 helper that must come")
+  expect user.shows("average 1m17s → 28.0s") and user.shows("h from Mid")
+  expect user.shows("Drops 2 imports") and user.shows("Adds 1 import")
+  expect ["Mid imports Base", "Top imports Mid", "Base imports Mid"].all(each => user.shows(each))
+  user.press(home)
+  expect user.shows("average 1m17s → 1m43s")
+}
+
+test "it has to come if a result that stays keeps its file waiting" {
+  user = previewing(slow_spare.replace("Top", " other 1 h\nTop"), "r", "Base")
+  [all, alone] = user.choices() else panic("there are two choices")
+  expect all.starts_with("Carry 2 helpers along") and alone.ends_with("refused")
+}
+
+test "a tie goes to the choice that's listed first" {
+  user = previewing("Base\n a 0\nMid\n h 0 a\n spare 0\nTop\n r 0 h spare", "r", "Base")
+  expect user.choices().size == 3 and user.selection == "Carry 2 helpers along no change"
 }

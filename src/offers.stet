@@ -1,6 +1,7 @@
 // The ways in which a move could be made, each with what would come of it.
 import bitset { BitSet }
 import ./costs { Costs }
+import ./fewest
 import ./imports { Circle, FileId }
 import ./layout { Layout }
 import ./library { LemmaId }
@@ -42,20 +43,26 @@ pub fn MeasuredPlan.try_move(self, lemmas: [LemmaId], destination: Str) -> Outco
   :allowed(Frozen.of(MeasuredPlan.of(moved)))
 }
 
-// Offers to move the lemmas with their helpers, if they need any, and then to move them alone.
+// Offers to move the lemmas with their helpers, if they need any, then with just those that must
+// come, if that's another way to make the move, and then alone.
 pub fn MeasuredPlan.offers(self, lemmas: [LemmaId], destination: Str) -> List<Offer> {
   claim every offer in result {
     offer.outcome.is_of(@plan, offer.helpers + lemmas, destination)
   }
 
-  claim result.size == if result[0].helpers.is_empty() { 1 } else { 2 }
+  claim if result[0].helpers.is_empty() { result.size == 1 } else { 2 <= result.size <= 3 }
   claim are_helpers(result[0].helpers, @plan.layout, lemmas, destination)
   claim result[result.size - 1].helpers.is_empty()
 
   alone = Offer { helpers: [], outcome: @try_move(lemmas, destination) }
   helpers = @needed_helpers(lemmas, destination)
   if helpers.is_empty() { return [alone] }
-  [Offer { helpers, outcome: @try_move(helpers + lemmas, destination) }, alone]
+  with_all = Offer { helpers, outcome: @try_move(helpers + lemmas, destination) }
+  must_come = fewest.of(helpers, @plan.layout, lemmas, destination)
+  if must_come.is_empty() or must_come.size == helpers.size { return [with_all, alone] }
+  outcome = @try_move(must_come + lemmas, destination)
+  if outcome is :refused(_) { return [with_all, alone] }
+  [with_all, Offer { helpers: must_come, outcome }, alone]
 }
 
 // Returns what the lemmas use, directly or through other helpers, and can't well leave behind. One
@@ -143,7 +150,8 @@ pub spec fn is_unwanted(
   }
 }
 
-// Returns the position of the offer that leaves the least to recheck, or 0 if all are refused.
+// Returns the position of the first offer that leaves the least to recheck, or 0 if all are
+// refused.
 pub fn best(offers: [Offer]) -> Size {
   found = offers.find_min_by(offer => match offer.outcome {
     :allowed(after) => after.costs.summary.average_recheck_time

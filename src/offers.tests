@@ -59,7 +59,21 @@ test "with its helpers, a lemma can go to any file that doesn't wait for its own
   expect not plain.with_moved(moved, destination).upstream(destination).has(entry.file)
 }
 
-test "the helpers that are offered are just the needed ones, and the cheaper offer is first" (
+fn MeasuredPlan.carried_by(self, found: [Offer]) -> List<List<Text>> {
+  found.map(offer => offer.helpers.map(id => @plan.layout.lemma(id).name).sorted())
+}
+
+// `results` has what the model makes of each offer.
+fn expect_outcomes(found: [Offer], results: [Model]) {
+  expect found.map(offer => offer.outcome is :refused(_)) == results.map(each => each.has_circle())
+  totals = results.map(each => {
+    if each.has_circle() { Int.max_value() } else { each.total_recheck_seconds() }
+  })
+
+  expect totals.find(totals.min() else panic("there's always an offer")) == best(found)
+}
+
+test "the helpers that are offered are just the needed ones, and the cheapest offer is first" (
   seed: u64,
 ) {
   var rng = random.new(seed)
@@ -67,17 +81,24 @@ test "the helpers that are offered are just the needed ones, and the cheaper off
   (name, destination) = plain.draw_move(edit rng)
   start = loaded(plain.text())
   found = start.offers_for(name, destination)
+  carried = start.carried_by(found)
   needed = plain.helpers([name], destination)
-  carried: List<List<Text>> = if needed.is_empty() { [[]] } else { [needed, []] }
-  expect found.map(offer => offer.helpers.map(id => start.plan.layout.lemma(id).name).sorted())
-    == carried
 
-  results = carried.map(helpers => plain.with_moved(helpers + [name], destination))
-  expect found.map(offer => offer.outcome is :refused(_)) == results.map(each => each.has_circle())
-  chosen = results[best(found)]
-  for other in results.filter(each => not each.has_circle()) {
-    expect not chosen.has_circle()
-    expect chosen.total_recheck_seconds() <= other.total_recheck_seconds()
+  // These libraries can have too many helpers to try every set, so the next test has the middle.
+  ends: List<List<Text>> = if needed.is_empty() { [[]] } else { [needed, []] }
+  expect ends == if carried is [first, _, last] { [first, last] } else { carried }
+  expect_outcomes(found, carried.map(helpers => plain.with_moved(helpers + [name], destination)))
+}
+
+test "the smallest set that makes no circle is offered too, unless it's empty or all" (seed: u64) {
+  var rng = random.new(seed)
+  plain = Model.tangled(edit rng)
+  start = loaded(plain.text())
+  for (name, destination) in plain.all_moves() {
+    found = start.offers_for(name, destination)
+    choices = plain.choices([name], destination)
+    expect start.carried_by(found) == choices
+    expect_outcomes(found, choices.map(helpers => plain.with_moved(helpers + [name], destination)))
   }
 }
 
@@ -99,10 +120,8 @@ test "no helper could stay, without a circle or a wait for the file that's left"
   }
 }
 
-// `spare` could stay, since Middle only waits on Base for `link`. See the open questions in
-// NOTES.md.
-test "a file's helpers are carried if it waits on the destination before the move" {
+// `spare` can stay, since Middle only waits on Base for `link`.
+test "a file's helpers are offered if it waits on the destination before the move" {
   start = loaded("Base\n zero 1\nMiddle\n link 1 zero\n spare 1\nTop\n top 1 link spare")
-  expect start.offers_for("top", "Base")[0].helpers.map(id => start.plan.layout.lemma(id).name)
-    == ["link", "spare"]
+  expect start.carried_by(start.offers_for("top", "Base")) == [["link", "spare"], ["link"], []]
 }

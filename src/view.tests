@@ -1,5 +1,5 @@
 import random { Rng }
-import ./driver { Driver, down, escape, left, right, to_small, up }
+import ./driver { Driver, down, end, escape, home, left, right, to_small, up }
 import ./library_file
 import ./model { Model, Sketch, Small }
 import ./moves_file
@@ -55,7 +55,7 @@ fn Driver.preview_move(edit self, plain: Model, edit rng: Rng) -> Model {
   @press("/{name}\rm{typed}\r")
   destination = copy @app.review?.destination else panic("no preview opened")
   is_carrying = rng.chance(0.7)
-  @press(if is_carrying { up } else { down })
+  @press(if is_carrying { home } else { end })
   moved = if is_carrying { plain.helpers([name], destination) + [name] } else { [name] }
   wanted = plain.with_moved(moved, destination)
   expect @shows(if wanted.has_circle() { "Refused" } else { "Moves {moved.size} result" })
@@ -64,8 +64,8 @@ fn Driver.preview_move(edit self, plain: Model, edit rng: Rng) -> Model {
 
 fn Driver.expect_homes(self, plain: Model) {
   layout = @app.layout()
-  for id, home in layout.homes {
-    expect layout.file_names[home] == plain.entry(layout.lemma(id).name).file
+  for id, file in layout.homes {
+    expect layout.file_names[file] == plain.entry(layout.lemma(id).name).file
   }
 }
 
@@ -107,6 +107,38 @@ test "only what's previewed and accepted is moved, and undo and redo step throug
   }
 }
 
+// The results that the preview on the screen lists.
+fn Driver.previewed(self) -> List<Text> {
+  @screen.lines().filter_map(line => {
+    if line.words().list() is [_, name, "from", ..] { some(copy name) } else { none }
+  })
+}
+
+test "each of three choices moves what it lists, and is resumed, undone and redone" (seed: u64) {
+  var rng = random.new(seed)
+  plain = Model.tangled(edit rng)
+  for (name, destination) in plain.all_moves() {
+    choices = plain.choices([name], destination)
+    if choices.size < 3 { continue }
+    for at, helpers in choices {
+      var user = Driver.new(plain.text())
+      user.press("/{name}\rm{destination}\r{home}{down.repeat(at)}")
+      listed = user.previewed()
+      wanted = plain.with_moved(helpers + [name], destination)
+      expect listed.sorted() == if wanted.has_circle() { [] } else { (helpers + [name]).sorted() }
+      user.press("\r")
+      user.expect_homes(plain.with_moved(listed, destination))
+      made = user.app.current.plan
+      expect moves_file.replay(moves_file.write(made), library_file.parse(plain.text())) == made
+      user.close_dialogs()
+      user.press("u")
+      user.expect_homes(plain)
+      user.press("r")
+      expect user.app.current.plan == made
+    }
+  }
+}
+
 // Whole moves are among these, as single random keys would seldom get through the dialogs.
 const gestures: List<Text> = [
   up,
@@ -116,7 +148,7 @@ const gestures: List<Text> = [
   escape,
   "\r",
   "\t",
-  "\x1b[F",
+  end,
   "m",
   "s",
   "h",
