@@ -123,15 +123,15 @@ fn impact_of(file: FileId, affected: BitSet, times: [Micros]) -> Impact {
     == times[file]
       + files.sum(other => if affected.has(other) { times.get(other) else 0 } else { 0 })
 
-  var affected_count: Size = 0, recheck_time = times[file]
-  for other, time in times {
-    if affected.has(other) {
-      affected_count += 1
-      recheck_time += time
-    }
-  }
-
-  Impact { affected_count, recheck_time }
+  // Asking the set about every file would take most of a preview's time.
+  others = affected.list()
+  recheck_time = times[file] + others.sum(other => times[other])
+  prove every other in others { other < times.size }
+  spec asked = files.filter(other => affected.has(other))
+  prove every other in others { files[other] == other and asked.has(other) }
+  prove asked == others by { same_members_sorted(asked, others, (a, b) => a < b) }
+  proof filter_sum(files, other => affected.has(other), other => times.get(other) else 0)
+  Impact { affected_count: others.size, recheck_time }
 }
 
 // The total is exact, so that layouts which cost the same have equal averages.

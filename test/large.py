@@ -12,6 +12,7 @@ import termios
 import time
 
 FILES, RESULTS_PER_FILE, USES = 5000, 40, 10
+HELPERS = 5000
 SECONDS_ALLOWED = 60
 
 
@@ -31,7 +32,16 @@ def write_library():
                     waiting.add(file)
                 names = " ".join(f"r{source}_{used}" for source, used in uses)
                 out.write(f"  r{file}_{at} {rng.random() if file else 0.5:.3f} {names}\n")
+        write_helpers(out)
     return f"F0 {RESULTS_PER_FILE * 0.5:.1f}s {len(waiting) - 1:,} "
+
+
+def write_helpers(out):
+    """`goal` has two long lines of helpers, and only one of them leads to Ground."""
+    out.write("Ground\n  must0 1\nSide\n  spare0 1\nTop\n")
+    for at in range(1, HELPERS + 1):
+        out.write(f"  must{at} 1 must{at - 1}\n  spare{at} 1 spare{at - 1}\n")
+    out.write(f"  goal 1 must{HELPERS} spare{HELPERS}\n")
 
 
 def plain(output):
@@ -86,6 +96,10 @@ with Session() as user:
     user.step("preview", "\r", "helpers along")
     user.step("move", "\r", "1 move saved")
     user.step("undo", "u", "r redo")
+    user.step("choose a home", "/goal\rmGround", "Move goal to")
+    user.step("preview three choices", "\r", f"Carry only the {HELPERS:,} helpers that must come")
+    user.step("carry fewer", "\x1b[H\x1b[B\r", f"must{HELPERS} in Ground")
+    user.step("undo", "u", f"must{HELPERS} in Top")
     user.step("heavy files", "h", "Suggested splits")
     user.step("split", "\r", "1 move saved")
     user.step("split one file", "/F7\rs\r", "2 moves saved")
