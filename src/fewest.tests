@@ -7,7 +7,8 @@ fn found_in(plain: Model, names: [Text], destination: Str) -> List<Text> {
   layout = library_file.parse(plain.text())
   ids = Map.of(layout.contents.flat_map(each => copy each), id => (layout.lemma(id).name, id))
   helpers = plain.helpers(names, destination).map(name => ids[name])
-  of(helpers, layout, names.map(name => ids[name]), destination).map(id => layout.lemma(id).name)
+  Request { layout, lemmas: names.map(name => ids[name]), helpers, destination }.fewest_helpers()
+    .map(id => layout.lemma(id).name)
 }
 
 test "the helpers that must come are in every set that makes no circle, and are such a set" (

@@ -157,7 +157,7 @@ pub proof fn no_layout_has_a_circle(layout: Layout, circle: Circle) {
   }
 }
 
-spec fn Layout.rank_of(self, name: Text) -> Int {
+pub spec fn Layout.rank_of(self, name: Text) -> Int {
   file = @file_names.find_where(each => each == name) else return 0
   @imports.ranks[file]
 }

@@ -1,7 +1,7 @@
 // The ways in which a move could be made, each with what would come of it.
 import bitset { BitSet }
 import ./costs { Costs }
-import ./fewest
+import ./fewest { Request }
 import ./imports { Circle, FileId }
 import ./layout { Layout }
 import ./library { LemmaId }
@@ -53,12 +53,40 @@ pub fn MeasuredPlan.offers(self, lemmas: [LemmaId], destination: Str) -> List<Of
   claim if result[0].helpers.is_empty() { result.size == 1 } else { 2 <= result.size <= 3 }
   claim are_helpers(result[0].helpers, @plan.layout, lemmas, destination)
   claim result[result.size - 1].helpers.is_empty()
+  claim if result.size == 3 {
+    result[1].outcome is :allowed(_)
+      and 0 < result[1].helpers.size < result[0].helpers.size
+      and every id in result[1].helpers { result[0].helpers.has(id) }
+  }
+
+  // If the move can be made with some of the helpers, an allowed offer carries no others.
+  claim every after: Layout {
+    if Request { layout: @plan.layout, lemmas, helpers: result[0].helpers, destination }.is_met_by(
+      after
+    ) {
+      any offer in result {
+        offer.outcome is :allowed(_)
+          and every id in offer.helpers { after.home_names()[id] == destination }
+      }
+    }
+  }
 
   alone = Offer { helpers: [], outcome: @try_move(lemmas, destination) }
   helpers = @needed_helpers(lemmas, destination)
-  if helpers.is_empty() { return [alone] }
+  request = Request { layout: @plan.layout, lemmas, helpers, destination }
+  if helpers.is_empty() {
+    prove every after: Layout {
+      if request.is_met_by(after) { alone.outcome is :allowed(_) }
+    } by {
+      prove after.home_names() == @plan.layout.home_names_after(lemmas, destination)
+      if alone.outcome is :refused(circle) { layout.no_layout_has_a_circle(after, circle) }
+    }
+
+    return [alone]
+  }
+
   with_all = Offer { helpers, outcome: @try_move(helpers + lemmas, destination) }
-  must_come = fewest.of(helpers, @plan.layout, lemmas, destination)
+  must_come = request.fewest_helpers()
   if must_come.is_empty() or must_come.size == helpers.size { return [with_all, alone] }
   outcome = @try_move(must_come + lemmas, destination)
   if outcome is :refused(_) { return [with_all, alone] }
