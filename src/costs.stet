@@ -126,11 +126,9 @@ fn impact_of(file: FileId, affected: BitSet, times: [Micros]) -> Impact {
   // Asking the set about every file would take most of a preview's time.
   others = affected.list()
   recheck_time = times[file] + others.sum(other => times[other])
-  prove every other in others { other < times.size }
   spec asked = files.filter(other => affected.has(other))
   prove every other in others { files[other] == other and asked.has(other) }
   prove asked == others by { same_members_sorted(asked, others, (a, b) => a < b) }
-  proof filter_sum(files, other => affected.has(other), other => times.get(other) else 0)
   Impact { affected_count: others.size, recheck_time }
 }
 

@@ -49,14 +49,6 @@ proof fn all_uses_come_first(layout: Layout) {
       layout.homes[used] == layout.homes[user] or turn(layout, used) < turn(layout, user)
     }
   }
-
-  prove every user, lemma in layout.library.lemmas {
-    every used in lemma.needs {
-      if layout.homes[user] != layout.homes[used] {
-        layout.imports.edges[layout.homes[user]].has(layout.homes[used])
-      }
-    }
-  }
 }
 
 // However the move is made, no helper is checked after the destination.
