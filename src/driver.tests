@@ -31,9 +31,23 @@ pub const sample = """
     roots 10 small
   """
 
+// Names as long as Mathlib's, which only differ at their ends.
+pub const basic = "Mathlib.Analysis.SpecialFunctions.Trigonometric.Basic"
+pub const bounds = "Mathlib.Analysis.SpecialFunctions.Trigonometric.Bounds"
+pub const of_le = "MeasureTheory.Measure.integral_cos_sq_sub_sin_sq_of_le"
+pub const of_lt = "MeasureTheory.Measure.integral_cos_sq_sub_sin_sq_of_lt"
+pub const long_names = "{basic}\n  {of_le} 10\n{bounds}\n  {of_lt} 20 {of_le}\n"
+
 pub const maths: Str = embed "../examples/maths.txt"
 
-pub data Driver { app: App, session: ui.Session, screen: Text = "", selection: Text = "" }
+// `lines` is the screen as it's drawn, and `screen` has one space between its words.
+pub data Driver {
+  app: App,
+  session: ui.Session,
+  lines: List<Text> = [],
+  screen: Text = "",
+  selection: Text = "",
+}
 
 pub fn Driver.new(library: Str = sample, size: (Int, Int) = (80, 30)) -> Driver {
   loaded = library_file.parse(library) catch mistake { panic("{mistake}") }
@@ -45,7 +59,8 @@ pub fn Driver.new(library: Str = sample, size: (Int, Int) = (80, 30)) -> Driver 
 pub fn Driver.press(edit self, keys: Str) {
   @session.send_keys(keys, uses_alt: false)
   frame = @session.render((edit provider) => with ui.View = edit provider { view.show(edit @app) })
-  @screen = frame.text().lines().map(line => squeezed(line)).join("\n")
+  @lines = frame.text().lines().map(line => copy line)
+  @screen = @lines.map(line => squeezed(line)).join("\n")
   @selection = squeezed(ui.highlighted_text(frame))
 }
 
