@@ -1,4 +1,4 @@
-import ./driver { Driver, down, escape, to_small }
+import ./driver { Driver, basic, down, escape, long_names, of_le, to_small }
 
 test "the chain shows why each file waits, and leads to the result that's to blame" {
   var user = Driver.new()
@@ -16,4 +16,10 @@ test "the chain is worked out again after a move" {
   expect user.shows("Longest chain: 43.0s, in 3 files") and user.shows("3.0s Base only for small")
   user.press(escape)
   expect not user.shows("in 3 files")
+}
+
+test "long names are read whole in the chosen row, at 80 by 24" {
+  var user = Driver.new(long_names, (80, 24))
+  user.press("c{down}")
+  expect user.selection == "10.0s {basic} only for {of_le}"
 }

@@ -1,4 +1,4 @@
-import ./driver { Driver, down, right }
+import ./driver { Driver, bounds, down, long_names, of_le, right }
 
 test "a file's details have its imports, their reasons, and its indirect users" {
   var user = Driver.new(size: each((80, 30), (140, 20)))
@@ -19,4 +19,10 @@ test "an import that's there for one result leads to that result" {
   var user = Driver.new()
   user.press("{down}{down}{down}\t{down}\r")
   expect user.selection == "small 1.0s" and user.session.focused_name() == "outline"
+}
+
+test "long names are read whole in the chosen line, at 80 by 24" {
+  var user = Driver.new(long_names, (80, 24))
+  user.press("\t{down}{down}")
+  expect user.selection == "{bounds} only for {of_le}"
 }

@@ -1,5 +1,5 @@
 import random { Rng }
-import ./driver { Driver, down, end, escape, home, left, right, to_small, up }
+import ./driver { Driver, bounds, down, end, escape, home, left, long_names, right, to_small, up }
 import ./library_file
 import ./model { Model, Sketch, Small }
 import ./moves_file
@@ -8,6 +8,13 @@ test "the outline lists each file with its time, the files that it affects and t
   user = Driver.new()
   expect user.selection == "▸ Base ◆ 1.0s 3 1m03s"
   expect user.shows("▸ Limits ◆ 22.0s 2 1m02s") and not user.shows("squeeze")
+}
+
+test "the chosen file can be told from its sibling, at 80 by 24" {
+  var user = Driver.new(long_names, (80, 24))
+  user.press(down)
+  expect not user.selection.contains("…") and user.selection.contains("▸ {bounds[..40]}")
+  expect user.selection.ends_with("s ◆")
 }
 
 test "a file opens to show its results, and closes from any of them" {
