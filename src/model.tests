@@ -62,6 +62,19 @@ pub fn Model.tangled(edit rng: Rng) -> Model {
   Model { entries }
 }
 
+// The same library with other names. `new_name` is called once for each file and each lemma.
+pub fn Model.renamed(self, new_name: fn(Str) -> Text) -> Model {
+  names = Map.of(@files() + @entries.map(entry => entry.name), name => (name, new_name(name)))
+  Model {
+    entries: @entries.map(entry => Entry {
+      ..entry,
+      name: names[entry.name],
+      file: names[entry.file],
+      needs: entry.needs.map(used => names[used]),
+    }),
+  }
+}
+
 // Every move of one lemma to another file, or to a new one.
 pub fn Model.all_moves(self) -> List<(Text, Text)> {
   @entries.flat_map(entry => {

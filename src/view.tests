@@ -186,3 +186,60 @@ test "whatever is pressed, on a screen of any size, the list of moves gives what
   shown = user.app.current.plan
   expect moves_file.replay(moves_file.write(shown), library_file.parse(text)) == shown
 }
+
+// Half of these names are of the full 100 characters. Some alphabets have places where a line can
+// break, and one takes two columns for each character.
+fn lengthened(name: Str, alphabet: [Char], edit rng: Rng) -> Text {
+  // Only figures have digits.
+  var longer: Text = "{name}x"
+  for digit in 0..10 {
+    longer = longer.replace("{digit}", "GHIJKLMNOP"[digit..=digit])
+  }
+
+  size = if rng.chance(0.5) { 100 } else { rng.between(longer.size, 100) }
+  for _ in longer.size..size { longer.push_char(alphabet[rng.below(alphabet.size)]) }
+  longer
+}
+
+const alphabets: List<Text> = ["abcdefgh._", "abcdefghijklmnopqrstuvwxyzαβℝ'/-", "定理補題"]
+
+// Between them, these choose any row of each list.
+const browsing: List<Text> = [up, down, down, down, home, end, "\x1b[5~", "\x1b[6~", right, "\t"]
+
+const openers: List<Text> = [
+  "\t", "c", "/r", "/F", "/r\r", "/r\r\t", "/r\rm", "s", "h", "h\r", "hn",
+]
+
+// The chosen row's text, whichever way it's broken into lines. The figures at the right of its
+// first line can come in the middle of a name, so they're put last.
+fn Driver.chosen_text(self) -> Text {
+  figures = @selection.words().filter(word => is_figure(word))
+  (@selection.words().filter(word => not is_figure(word)) + figures).join("")
+}
+
+fn is_figure(word: Str) -> Bool { word[0].is_digit() or word.ends_with("%") }
+
+test "from 80 by 24 up, the chosen row of any list has all that it has on a huge screen" (
+  seed: u64,
+) {
+  var rng = random.new(seed)
+  alphabet = alphabets[rng.below(alphabets.size)].char_list()
+  plain = Model.drawn(edit rng).renamed(name => lengthened(name, alphabet, edit rng))
+  size = if rng.chance(0.5) { (80, 24) } else { (rng.between(80, 220), rng.between(24, 32)) }
+  var user = Driver.new(plain.text(), size)
+
+  // These take lines from the panels.
+  if rng.chance(0.3) {
+    user.app.saving = if rng.chance(0.5) { :differs } else { :failed("no room ".repeat(20)) }
+  }
+
+  for step in 0..24 {
+    if step % 6 == 3 { user.close_dialogs() }
+    keys = if step % 6 == 3 { openers } else { browsing }
+    user.press(keys[rng.below(keys.size)])
+    var huge = copy user
+    huge.session.resize((1000, 24))
+    huge.press("")
+    expect not user.selection.contains("…") and user.chosen_text() == huge.chosen_text()
+  }
+}
