@@ -14,7 +14,7 @@ pub fn show(edit app: App, position: Size) {
     ui.label("Each file waits for the one below it.", style: ui.theme().muted)
     selected = ui.list("chain", chain.size, position, at => ui.row(() => {
       ui.label(words.time(F64(app.costs().times[chain[at]])), align: :right, width: :fixed(7))
-      step(chain, at).draw(app.layout())
+      step(chain, at).draw(app.layout(), at == position)
     }))
 
     app.chain_position = selected

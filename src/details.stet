@@ -1,12 +1,12 @@
 // The lines that explain a file or a lemma. A line's text is only worked out when it's drawn, as a
 // basic lemma can have many thousands of users.
-import extra/term_ui as ui
 import extra/tui { Run, Style }
 import ./costs { Costs }
 import ./imports { FileId }
 import ./layout { Layout }
 import ./library { LemmaId }
 import ./outline { Row }
+import ./rows
 import ./words
 
 pub type Detail =
@@ -63,10 +63,23 @@ pub fn Detail.target(self, layout: Layout) -> Row? {
   }
 }
 
-pub fn Detail.draw(self, layout: Layout) {
+pub fn Detail.draw(self, layout: Layout, is_chosen: Bool) {
+  rows.draw(@margin(), @runs(layout), is_chosen)
+}
+
+// How many lines it takes when it's chosen, in a list this wide.
+pub fn Detail.height(self, layout: Layout, columns: Int) -> Size {
+  tui.wrap(@runs(layout), max(columns - @margin().size, 1)).size
+}
+
+fn Detail.margin(self) -> Text {
+  if self is :heading(_) { "" } else { "  " }
+}
+
+fn Detail.runs(self, layout: Layout) -> List<Run> {
   match self {
-    :heading(title) => ui.label(title, style: Style { bold: true })
-    :row(:file(file)) => ui.label("  {layout.file_names[file]}")
+    :heading(title) => [Run { text: title, style: Style { bold: true } }]
+    :row(:file(file)) => [Run { text: layout.file_names[file] }]
     :row(:lemma(id)) => {
       noted(layout.lemma(id).name, "in {layout.file_names[layout.homes[id]]}", Style { dim: true })
     }
@@ -82,6 +95,6 @@ pub fn Detail.draw(self, layout: Layout) {
   }
 }
 
-fn noted(name: Str, note: Str, style: Style) {
-  ui.styled_text([Run { text: "  {name}  " }, Run { text: note, style }], wraps: false)
+fn noted(name: Str, note: Str, style: Style) -> List<Run> {
+  [Run { text: "{name}  " }, Run { text: note, style }]
 }

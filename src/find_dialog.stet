@@ -18,7 +18,9 @@ pub fn show(edit app: App, take search: Finder) {
       matches.value.size,
       search.position,
       takes_focus: false,
-      at => { Detail.row(matches.value[at]).draw(app.layout()) },
+      at => {
+        Detail.row(matches.value[at]).draw(app.layout(), at == search.position)
+      },
     )
     app.finder = search
     if is_chosen and matches.value.get(search.position) is some(row) { app.go_to(row) }

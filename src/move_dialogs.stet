@@ -9,6 +9,7 @@ import ./layout { Layout }
 import ./offers { Offer, Outcome }
 import ./picker { Destination, Picker }
 import ./plan { Import, Move }
+import ./rows
 import ./words
 
 pub fn show(edit app: App, picker: Picker) {
@@ -31,7 +32,7 @@ fn picker_dialog(edit app: App, take picker: Picker) {
     ui.separator()
     found = picker.destinations(app.layout())
     picker.position = ui.list("files", found.size, picker.position, takes_focus: false, at => {
-      draw_destination(found[at])
+      draw_destination(found[at], at == picker.position)
     })
 
     app.picker = picker
@@ -43,7 +44,7 @@ fn picker_dialog(edit app: App, take picker: Picker) {
   })
 }
 
-fn draw_destination(destination: Destination) {
+fn draw_destination(destination: Destination, is_chosen: Bool) {
   note = if destination.is_new {
     "new file"
   } else if destination.is_imported {
@@ -52,18 +53,24 @@ fn draw_destination(destination: Destination) {
     ""
   }
 
-  ui.styled_text(
-    [Run { text: "{destination.name}  " }, Run { text: note, style: ui.theme().muted }],
-    wraps: false,
-  )
+  runs: List<Run> = [
+    Run { text: "{destination.name}  " },
+    Run { text: note, style: ui.theme().muted },
+  ]
+  rows.draw("", runs, is_chosen)
 }
 
 fn review_dialog(edit app: App, review: Review) {
   title = "Move {app.layout().describe(review.lemmas)} to {review.destination}"
   frame.dialog("review", title, "up down choose  tab scroll  enter move  esc back", () => {
     count = review.offers.size
-    position = ui.list("offers", count, review.position, height: :fixed(count), at => {
-      draw_choice(app, offer_title(review.offers, at), review.offers[at].outcome)
+    position = ui.list("offers", count, review.position, height: :fit, at => {
+      draw_choice(
+        app,
+        offer_title(review.offers, at),
+        review.offers[at].outcome,
+        at == review.position,
+      )
     })
 
     app.highlight_offer(position)
@@ -82,8 +89,8 @@ fn offer_title(offers: [Offer], at: Size) -> Text {
   if at == 0 { "Carry {helpers} along" } else { "Carry only the {helpers} that must come" }
 }
 
-// Draws one line of a list of possible moves.
-pub fn draw_choice(app: App, title: Str, outcome: Outcome) {
+// Draws one row of a list of possible moves.
+pub fn draw_choice(app: App, title: Str, outcome: Outcome, is_chosen: Bool) {
   verdict = match outcome {
     :allowed(after) => figures.change(
       app.costs().summary.average_recheck_time,
@@ -93,7 +100,7 @@ pub fn draw_choice(app: App, title: Str, outcome: Outcome) {
   }
 
   ui.row(gap: 2, () => {
-    ui.label(title, width: :fill)
+    rows.draw("", [Run { text: title }], is_chosen)
     ui.styled_text([verdict], wraps: false)
   })
 }

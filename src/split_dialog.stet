@@ -11,9 +11,9 @@ const keys = "up down choose  tab scroll  enter split  n name the new file  esc 
 pub fn show(edit app: App, suggestions: Suggestions) {
   frame.dialog("splits", "Suggested splits", keys, () => {
     count = suggestions.splits.size
-    position = ui.list("splits", count, suggestions.position, height: :fixed(count), at => {
+    position = ui.list("splits", count, suggestions.position, height: :fit, at => {
       split = suggestions.splits[at]
-      move_dialogs.draw_choice(app, title(split), :allowed(split.after))
+      move_dialogs.draw_choice(app, title(split), :allowed(split.after), at == suggestions.position)
     })
 
     app.highlight_split(position)

@@ -1,6 +1,6 @@
 // What the main screen shows, and what each key does.
 import extra/term_ui as ui
-import extra/tui { Style }
+import extra/tui { Run, Style }
 import ./app { App }
 import ./chain_dialog
 import ./details
@@ -10,6 +10,7 @@ import ./finder { Finder }
 import ./list_dialog
 import ./move_dialogs
 import ./outline { Row }
+import ./rows
 import ./split_dialog
 import ./words
 
@@ -94,15 +95,15 @@ fn status_line(app: App) {
 }
 
 fn panels(edit app: App) {
-  ui.with_size((columns, _) => {
+  ui.with_size((columns, room) => {
     if columns >= wide_screen {
       ui.row(() => {
         outline_panel(edit app)
-        details_panel(edit app, width: :percent(50), height: :fill)
+        details_panel(edit app, columns, room)
       })
     } else {
       outline_panel(edit app)
-      details_panel(edit app, width: :fill, height: :percent(40))
+      details_panel(edit app, columns, room)
     }
   })
 }
@@ -114,7 +115,7 @@ fn outline_panel(edit app: App) {
       outline_columns,
       app.outline.rows.value.size,
       app.outline.position,
-      (row, column) => outline_cell(app, app.outline.rows.value[row], column),
+      (row, column) => outline_cell(app, row, column),
     )
     if ui.is_pressed(:enter) or ui.is_pressed(:char(' ')) {
       app.outline.toggle(app.current.plan.layout)
@@ -125,26 +126,33 @@ fn outline_panel(edit app: App) {
   })
 }
 
-fn outline_cell(app: App, row: Row, column: Size) {
+fn outline_cell(app: App, position: Size, column: Size) {
+  row = app.outline.rows.value[position]
   is_on_chain = row is :file(file) and app.costs().chain.has(file)
   style = Style { color: if is_on_chain { :yellow } else { :usual }, bold: row is :file(_) }
   text = match (row, column) {
-    (:file(file), 0) => {
-      arrow = if app.outline.is_open(file) { "▾" } else { "▸" }
-      "{arrow} {app.layout().file_names[file]}{if is_on_chain { " ◆" } else { "" }}"
-    }
+    (_, 0) => "{row.name(app.layout())}{if is_on_chain { " ◆" } else { "" }}"
     (:file(file), 1) => words.time(F64(app.costs().times[file]))
     (:file(file), 2) => app.costs().impacts[file].affected_count.with_commas()
     (:file(file), _) => words.time(F64(app.costs().impacts[file].recheck_time))
-    (:lemma(id), 0) => "    {app.layout().lemma(id).name}"
     (:lemma(id), 1) => words.time(F64(app.layout().lemma(id).time))
     (:lemma(_), _) => ""
   }
 
-  ui.label(text, style: style, align: outline_columns[column].align)
+  if column > 0 {
+    return ui.label(text, style: style, align: outline_columns[column].align)
+  }
+
+  margin = match row {
+    :file(file) => if app.outline.is_open(file) { "▾ " } else { "▸ " }
+    :lemma(_) => "    "
+  }
+
+  ui.row(style: style, () => rows.draw(margin, [Run { text }], position == app.outline.position))
 }
 
-fn details_panel(edit app: App, width: ui.Length, height: ui.Length) {
+// `columns` and `room` are the size of the space that it shares with the outline.
+fn details_panel(edit app: App, columns: Size, room: Size) {
   row = app.outline.selected()
   title = copy row.name(app.layout())
 
@@ -154,10 +162,19 @@ fn details_panel(edit app: App, width: ui.Length, height: ui.Length) {
     ui.focus("outline")
   }
 
+  lines = details.of_row(row, app.layout(), app.costs())
+  (width, height): (ui.Length, ui.Length) = if columns >= wide_screen {
+    (:percent(50), :fill)
+  } else {
+    // It grows if its chosen line needs that. The border takes 2 each way, and the scrollbar 1.
+    needed = (lines.get(app.detail_position)?.height(app.layout(), columns - 3) else 0) + 2
+    (:fill, :fixed(max(room * 40 / 100, needed)))
+  }
+
   ui.panel(title, width: width, height: height, () => {
-    lines = details.of_row(row, app.layout(), app.costs())
-    app.detail_position =
-      ui.list("details", lines.size, app.detail_position, at => lines[at].draw(app.layout()))
+    app.detail_position = ui.list("details", lines.size, app.detail_position, at => {
+      lines[at].draw(app.layout(), at == app.detail_position)
+    })
 
     if ui.is_pressed(:enter) {
       if lines[app.detail_position].target(app.layout()) is some(target) {

@@ -190,12 +190,7 @@ test "whatever is pressed, on a screen of any size, the list of moves gives what
 // Half of these names are of the full 100 characters. Some alphabets have places where a line can
 // break, and one takes two columns for each character.
 fn lengthened(name: Str, alphabet: [Char], edit rng: Rng) -> Text {
-  // Only figures have digits.
   var longer: Text = "{name}x"
-  for digit in 0..10 {
-    longer = longer.replace("{digit}", "GHIJKLMNOP"[digit..=digit])
-  }
-
   size = if rng.chance(0.5) { 100 } else { rng.between(longer.size, 100) }
   for _ in longer.size..size { longer.push_char(alphabet[rng.below(alphabet.size)]) }
   longer
@@ -211,13 +206,14 @@ const openers: List<Text> = [
 ]
 
 // The chosen row's text, whichever way it's broken into lines. The figures at the right of its
-// first line can come in the middle of a name, so they're put last.
-fn Driver.chosen_text(self) -> Text {
-  figures = @selection.words().filter(word => is_figure(word))
-  (@selection.words().filter(word => not is_figure(word)) + figures).join("")
+// first line can come anywhere in the rest, so the characters that figures have are sorted, and put
+// last.
+fn Driver.chosen_text(self) -> List<Char> {
+  in_figures = "0123456789.ms−<%".char_list()
+  shown = @selection.replace(" ", "").char_list()
+  shown.filter(char => not in_figures.has(char))
+    + shown.filter(char => in_figures.has(char)).sorted()
 }
-
-fn is_figure(word: Str) -> Bool { word[0].is_digit() or word.ends_with("%") }
 
 test "from 80 by 24 up, the chosen row of any list has all that it has on a huge screen" (
   seed: u64,
