@@ -1,4 +1,4 @@
-import ./driver { Driver, bounds, down, long_names, of_le, right }
+import ./driver { Driver, bounds, down, end, long_names, of_le, right }
 
 test "a file's details have its imports, their reasons, and its indirect users" {
   var user = Driver.new(size: each((80, 30), (140, 20)))
@@ -25,4 +25,13 @@ test "long names are read whole in the chosen line, at 80 by 24" {
   var user = Driver.new(long_names, (80, 24))
   user.press("\t{down}{down}")
   expect user.selection == "{bounds} only for {of_le}"
+}
+
+test "the details make room for two names of 100 wide characters, and the outline keeps its own" {
+  (first, second, lemma) = ("一".repeat(100), "二".repeat(100), "三".repeat(100))
+  above = List.filled_by(20, number => "F{number}\n").join("")
+  var user = Driver.new("{above}{first}\n {lemma} 1\n{second}\n user 1 {lemma}", (80, 24))
+  user.press("{end}\t{down}")
+  expect user.selection.replace(" ", "") == "{first}onlyfor{lemma}"
+  expect user.screen.cut_text("╰").0.count("二") == 100
 }

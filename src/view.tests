@@ -196,6 +196,10 @@ fn lengthened(name: Str, alphabet: [Char], edit rng: Rng) -> Text {
   longer
 }
 
+fn draw_size(edit rng: Rng) -> (Int, Int) {
+  if rng.chance(0.5) { (80, 24) } else { (rng.between(80, 220), rng.between(24, 32)) }
+}
+
 const alphabets: List<Text> = ["abcdefgh._", "abcdefghijklmnopqrstuvwxyzαβℝ'/-", "定理補題"]
 
 // Between them, these choose any row of each list.
@@ -221,8 +225,7 @@ test "from 80 by 24 up, the chosen row of any list has all that it has on a huge
   var rng = random.new(seed)
   alphabet = alphabets[rng.below(alphabets.size)].char_list()
   plain = Model.drawn(edit rng).renamed(name => lengthened(name, alphabet, edit rng))
-  size = if rng.chance(0.5) { (80, 24) } else { (rng.between(80, 220), rng.between(24, 32)) }
-  var user = Driver.new(plain.text(), size)
+  var user = Driver.new(plain.text(), draw_size(edit rng))
 
   // These take lines from the panels.
   if rng.chance(0.3) {
@@ -233,6 +236,11 @@ test "from 80 by 24 up, the chosen row of any list has all that it has on a huge
     if step % 6 == 3 { user.close_dialogs() }
     keys = if step % 6 == 3 { openers } else { browsing }
     user.press(keys[rng.below(keys.size)])
+    if rng.chance(0.1) {
+      user.session.resize(draw_size(edit rng))
+      user.press("")
+    }
+
     var huge = copy user
     huge.session.resize((1000, 24))
     huge.press("")
