@@ -1,5 +1,5 @@
 # Homes for Lemmas
-An outline of a proof library's files, in the terminal. Move a result to another file, and the imports are derived again, with how much less has to be rechecked after an edit. It offers to carry helpers along, refuses a move that would make a circle of imports, suggests where to split heavy files, and saves a list of moves for you to make in the real library.
+An outline of a proof library's files, in the terminal. Move a result to another file, and the imports are derived again, with how much less has to be rechecked after an edit. It offers to carry helpers along, or just those that must come, refuses a move that would make a circle of imports, suggests where to split heavy files, and saves a list of moves for you to make in the real library.
 
     stet build
     tmp/main examples/maths.txt moves.txt
@@ -20,6 +20,8 @@ To try it, press `c` to see the longest chain of waiting. Three lines down, Anal
 | `w` | Save that list, if the screen says that the one on disk differs |
 | `u`, `r`, `q` | Undo, redo, quit |
 
+The chosen row runs on over several lines if its names are long, and a dialog grows with the terminal if its rows don't fit.
+
 Beside each file, **Check** is the time for its own results. **Affects** counts the other files that import it, directly or not, and **Recheck** is the time for those and itself, one after another. The longest chain is how long a full check takes if there are enough cores. The averages at the top are over one edit to each result, and are compared with the library as it was loaded.
 
 ## The library's file
@@ -31,7 +33,7 @@ A line that isn't indented names a file. Each indented line below it has a resul
     Algebra.Ring
       mul_add   1.5  add_comm add_zero
 
-With 5,000 files, 200,000 results and 2 million uses, loading takes about half a second and 130 MB, and a preview about a tenth of a second. Each saved move adds about 8 ms to loading. If the library is also very deep, so that most files wait on most others below them, a preview takes up to a second, and a session up to 500 MB.
+With 5,000 files, 200,000 results and 2 million uses, loading takes about half a second and 130 MB, and a preview about a tenth of a second. Each saved move adds about 8 ms to loading. If the library is also very deep, so that most files wait on most others below them, a preview takes up to a second, and a session up to 550 MB.
 
 ## What's proved
 The proofs hold for libraries of any size. They're about calls that return, so they don't rule out a panic, and they stop short of the screen and of the two files' text.
@@ -45,7 +47,8 @@ The proofs hold for libraries of any size. They're about calls that return, so t
 **Moves:**
 - A move that succeeds puts the results that it was given in their destination, and leaves every other result in its file. It adds a file only if none has that name, and removes none.
 - A move is refused only if it would make a circle. The circle that comes with the refusal is real: each of its imports has a use behind it, and it leads back to where it began.
-- The helpers on offer are just the needed ones, as NOTES.md defines them, and moving without them is always offered too.
+- The first choice carries just the helpers that NOTES.md defines, and the last carries none. A choice between those two is always allowed, and carries some of the helpers but not all.
+- If a move can be made with some set of its helpers, one of the choices is allowed and carries no helper outside that set. So the allowed choice with the fewest carries none that could have stayed.
 - Accepting an offer moves just its results and its helpers, starting from the current layout. Accepting a refused one changes nothing. A suggested split is also one move from the current layout, and lowers the average recheck.
 - Undo gives back exactly the layout and the moves from before the last move, and redo gives back exactly what was undone. Nothing but accepting, undo and redo changes them.
 - Each move's record has just the results that changed files, where each came from and what it's now below, and just the imports that were added and dropped. One after another, the records lead to the current layout.
@@ -66,9 +69,10 @@ A slip in one of these would be a panic, and not a wrong answer.
 ## What's only tested
 Most of these are compared with a plain model, on generated libraries of up to 40 results.
 - Splitting the library's text into words, reading its times, that only a faulty library is refused, and that results keep the order that they were listed in.
-- That the circle shown is a shortest one, and that the cheaper offer is highlighted first.
+- That the circle shown is a shortest one, and that the cheapest choice is highlighted first.
+- That a third choice is only offered when leaving all the helpers is refused. That's compared with trying every set of helpers, on libraries of up to 14 results.
 - Which splits are suggested. They're found by an estimate, so a better one may exist, but the figures shown for them are exact.
 - The text of the list of moves: that resuming from it gives the same layout, and that following its lines by hand gives the order and the imports on the screen.
 - That a file which isn't a list of moves is refused at the start, and so left alone.
 - That a save follows each change, that the list on disk is checked every 2 seconds and at the end, and what happens with a failing disk, a power cut, or two sessions at once.
-- The screen and the keys, including that the offer that's previewed is the one that Enter accepts.
+- The screen and the keys, including that the offer that's previewed is the one that Enter accepts, and that the chosen row can be read whole from 80 by 24 up, with names of up to 100 characters.
