@@ -47,7 +47,7 @@ The proofs hold for libraries of any size. They're about calls that return, so t
 **Moves:**
 - A move that succeeds puts the results that it was given in their destination, and leaves every other result in its file. It adds a file only if none has that name, and removes none.
 - A move is refused only if it would make a circle. The circle that comes with the refusal is real: each of its imports has a use behind it, and it leads back to where it began.
-- The first choice carries just the helpers that NOTES.md defines, and the last carries none. A choice between those two is always allowed, and carries some of the helpers but not all.
+- The first choice carries just the helpers that NOTES.md defines, and the last carries none. A choice between those two is always allowed, and carries fewer of the same helpers.
 - If a move can be made with some set of its helpers, one of the choices is allowed and carries no helper outside that set. So the allowed choice with the fewest carries none that could have stayed.
 - Accepting an offer moves just its results and its helpers, starting from the current layout. Accepting a refused one changes nothing. A suggested split is also one move from the current layout, and lowers the average recheck.
 - Undo gives back exactly the layout and the moves from before the last move, and redo gives back exactly what was undone. Nothing but accepting, undo and redo changes them.
