@@ -10,8 +10,10 @@ None.
 4. A move loses no result, doubles none, and takes just those that its preview listed.
 5. The count of affected files includes indirect users, each once.
 6. The longest chain is a real chain of imports, and no chain takes longer.
-7. My saved list of moves gives back the layout that I saw, and saving it never destroys a file that held something else.
+7. My saved list of moves gives back the layout and the pins that I saw, and saving it never destroys a file that held something else.
 8. If a move can be made with some of its helpers, the allowed choice with the fewest carries none that could have stayed.
+9. While a result is pinned, nothing takes it out of its file.
+10. A suggested move makes no circle, lowers the average recheck, and gives just the layout and figures that were shown.
 
 ## Other rules that a user would notice
 - A library may list its files and results in any order. If a result is listed above something that it uses in its file, that is lifted above it, along with what it uses in turn. The rest keep their order.
@@ -21,18 +23,27 @@ None.
 - In the averages, every result is equally likely to be edited.
 - Imports are all the direct ones, even where another import would bring the same file in.
 - The program chooses where in its new file a result goes, and moving it back restores its place.
-- A result's helpers are those that it uses, directly or through other helpers, and that are in the file that it leaves or in a file that waits on the one that it goes to. That's judged before the move.
+- A result's helpers are those that it uses, directly or through other helpers, and that are in the file that it leaves or in a file that waits on the one that it goes to. That's judged before the move. A pinned result is never a helper, and so nor is anything that's reached only through it.
+- A preview names each pinned result that would be a helper if nothing were pinned, even one that's reached only through another.
 - A preview offers to carry all the helpers, and to leave them all. The helpers that *must come* are the smallest set of them with which the move makes no circle. If there's such a set, and it's neither empty nor all of them, carrying only those is a third choice, between the two.
 - The allowed choice that leaves least to recheck is highlighted first. A tie goes to the one that's listed first.
 - Of several circles, a refused move shows a shortest one.
 - A file that loses its last result stays in the outline. Undo removes a file that its move made.
 - A heavy file is one whose split would save the most rechecking, and not just one that's slow to check.
-- A split moves the part with fewer results to FILE.Base, if that's the lower part, or else to FILE.Extra. Only splits that lower the average recheck are suggested.
+- A split moves the part with fewer results to FILE.Base, if that's the lower part, or else to FILE.Extra. If that part holds a pinned result, the other moves instead, and if both do, the split isn't suggested. Only splits that lower the average recheck are suggested.
+- A result's *nearby* files are the other files that hold something that it uses directly, or that uses it directly. One is a *better home* if the choice of helpers that a preview would highlight is allowed, and lowers the average recheck. A pinned result has none.
+- A list of better homes has the best ten at most, with the lowest average recheck first. Ties go to fewer helpers, then to the result's name, then to the file's name. For a file or the whole library, it has only each result's best home.
+- In a library of up to 300 results and 3,000 uses, every nearby file is tried. In a larger one an estimate may pick which to try. If any is left untried, the list says that it may have missed some, and so does the notice that none was found.
+- With 5,000 files, 200,000 results and 2 million uses, a list of better homes opens within 5 seconds, or 15 if the library is very deep.
+- `p` in a list of better homes works the list out again, and chooses its first row. If nothing is left, the list closes.
+- A pin belongs to a result. `p` on a file pins those that are there now, or unpins them if all are pinned, and a result that arrives later isn't pinned.
+- Undo and redo leave pins alone. One that would move a pinned result does nothing, and names that result.
+- Pinning or unpinning is a change, and is saved like a move. The pins come last in the list of moves. A list is refused, with its line, if it pins an unknown result, or moves a result below the line that pins it.
 - The list of moves isn't written until the first change, or `w`. Until then, if the one on disk differs in any way from the one that `l` shows, the screen says so, and doesn't call the moves saved.
 - In a list of moves, comments below the program's warning line are replaced at the next save. A file with any other comment is refused and left alone.
 - Undo reaches into earlier sessions' moves, and redo lasts for one session. An undo is saved at once, and quitting doesn't ask, so moves that are left undone are lost.
 - A list of moves that doesn't fit the library is refused, with its line, and left alone. So after making the moves for real, start a new list.
 - The list on disk is looked at every 2 seconds, and at the end. After the first change, one that's gone is written again.
 - If a save fails, or another program has changed the list, the screen says so and the save is tried again. If it still fails at the end, the moves are printed and the exit code is 1.
-- On a terminal of 80 by 24 or more, the chosen row can be read whole with no further key, for names of up to 100 characters. That goes for the outline, the details, the chain, find, the choice of a destination and the suggested splits. It runs on over several lines if it has to. Other rows may be cut, and then end in "…".
+- On a terminal of 80 by 24 or more, the chosen row can be read whole with no further key, for names of up to 100 characters. That goes for the outline, the details, the chain, find, the choice of a destination, the suggested splits and the better homes. It runs on over several lines if it has to. Other rows may be cut, and then end in "…".
 - A dialog whose rows don't fit grows with the terminal, past 100 columns.
