@@ -7,6 +7,7 @@ import ./moves_file
 import ./offers { MeasuredPlan, Offer }
 import ./outline { Outline, Row }
 import ./picker { Picker }
+import ./pins { Pins }
 import ./plan { Move, Plan }
 import ./splits { Split }
 
@@ -36,7 +37,8 @@ pub type App {
   // The figures of the library as it was loaded, before any move.
   pub readonly start: Summary,
   pub readonly current: Frozen<MeasuredPlan>,
-  // Goes up whenever the plan changes, or the user asks for a save.
+  pub readonly pins: Pins = Pins.new(),
+  // Goes up whenever the plan or the pins change, or the user asks for a save.
   pub readonly revision: Int = 0,
   // The moves that can be redone, the next one last.
   pub readonly undone: List<Undone> = [],
@@ -98,9 +100,23 @@ pub fn App.go_to(edit self, row: Row) {
 
 pub fn App.begin_move(edit self) {
   match @outline.selected() {
+    :lemma(id) if @pins.has(id) => @notice = "{@layout().lemma(id).name} is pinned."
     :lemma(id) => @picker = Picker { lemmas: [id] }
     :file(_) => @notice = "Open the file, and choose a result to move."
   }
+}
+
+pub fn App.toggle_selected_pins(edit self) { @toggle_pins(@outline.selected().lemmas(@layout())) }
+
+fn App.toggle_pins(edit self, ids: [LemmaId]) {
+  if ids.is_empty() {
+    @notice = "This file has no results to pin."
+    return
+  }
+
+  @pins.toggle(ids)
+  @revision += 1
+  @notice = "{if @pins.has(ids[0]) { "Pinned" } else { "Unpinned" }} {@layout().describe(ids)}."
 }
 
 pub fn App.review_move(edit self, picker: Picker, destination: Str) {
@@ -213,6 +229,7 @@ pub fn App.undo(edit self) {
     return
   }
 
+  if @is_held_by_pins(move.value, "undo") { return }
   undone = copy @undone + [Undone { move, plan: proof_only(before.plan) }]
   earlier = MeasuredPlan.of(before.plan.without_last_move())
   @switch_to(Frozen.of(earlier), undone, move.value, "Undid the move of")
@@ -232,6 +249,7 @@ pub fn App.redo(edit self) {
   }
 
   move = last.move.value
+  if @is_held_by_pins(move, "redo") { return }
   lemmas = move.lemmas()
   prove last.plan.follows_by(@current.plan, lemmas, move.destination) by {
     plan.a_move_lists_its_lemmas(@current.plan, last.plan, lemmas)
@@ -248,6 +266,15 @@ pub fn App.redo(edit self) {
 
   proof plan.a_move_has_one_result(@current.plan, last.plan, after.plan, lemmas, move.destination)
   @switch_to(after, undone, move, "Moved")
+}
+
+// Whether this move has a pinned lemma, so that it can't be undone or redone. A notice then says
+// so.
+fn App.is_held_by_pins(edit self, move: Move, verb: Str) -> Bool {
+  pinned = @pins.among(move.lemmas())
+  if pinned.is_empty() { return false }
+  @notice = "Can't {verb}: {@layout().describe(pinned)} {if pinned.size == 1 { "is" } else { "are" }} pinned."
+  true
 }
 
 // Shows another plan, with the selection on the lemmas that `move` names.

@@ -73,6 +73,13 @@ fn squeezed(line: Str) -> Text { line.words().list().join(" ") }
 
 pub fn Driver.shows(self, text: Str) -> Bool { @screen.contains(text) }
 
+// The names on the outline's rows that are marked for pins, of those in view.
+pub fn Driver.flagged(self) -> List<Text> {
+  @screen.lines()
+    .filter(line => line.starts_with("│"))
+    .filter_map(line => { copy (try line.cut_text("⚑ ").1).cut(' ').0 })
+}
+
 // The longest chain, the average recheck and the average of files affected, as they would be after
 // the move that's previewed, or as they are if there's no preview.
 pub fn Driver.figures(self) -> Text {
@@ -93,7 +100,7 @@ pub fn Driver.read_outline(self) -> Sources {
   var sources = Sources { files: Map() }, file = "", previous = ""
   reader.press(home)
   loop {
-    words = reader.selection.words().map(word => copy word)
+    words = reader.selection.replace("⚑", "").words().map(word => copy word)
     if reader.selection == previous { return sources }
     if words[0] is "▸" | "▾" {
       file = words[1]

@@ -12,6 +12,13 @@ pub fn Row.home(self, layout: Layout) -> FileId {
   }
 }
 
+pub fn Row.lemmas(self, layout: Layout) -> List<LemmaId> {
+  match self {
+    :file(file) => layout.contents[file]
+    :lemma(id) => [id]
+  }
+}
+
 pub fn Row.name(self, layout: Layout) -> Str {
   match self {
     :file(file) => layout.file_names[file]

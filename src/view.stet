@@ -24,6 +24,9 @@ const outline_columns = [
 // On a screen this wide, the details go beside the outline and not below it.
 const wide_screen = 120
 
+// In 80 columns, a notice of this width fits beside the count of what's saved.
+const short_notice = 44
+
 // This runs again after every key, so it changes the state only inside a handler.
 pub fn show(edit app: App) {
   ui.intercept_keys(_ => {
@@ -44,6 +47,7 @@ pub fn show(edit app: App) {
   if ui.is_pressed(:char('r'), help: if app.undone.is_empty() { "" } else { "redo" }) { app.redo() }
   if app.saving is :differs and ui.is_pressed(:char('w')) { app.request_save() }
   if ui.is_pressed(:char('q'), help: "quit") { ui.quit() }
+  if ui.is_pressed(:char('p'), help: "pin") { app.toggle_selected_pins() }
   ui.key_help()
   top_dialog(edit app)
 }
@@ -72,6 +76,11 @@ fn status_line(app: App) {
       color: :yellow,
       bold: true,
     })
+  }
+
+  // It may name a pinned result, which has to be read whole to be found.
+  if not app.pins.is_empty() and tui.display_width(app.notice) > short_notice {
+    return ui.text(app.notice, style: Style { color: :cyan })
   }
 
   count = app.current.plan.moves.size
@@ -109,7 +118,8 @@ fn panels(edit app: App) {
 }
 
 fn outline_panel(edit app: App) {
-  ui.panel("Outline (◆ is on the longest chain)", () => {
+  legend = if app.pins.is_empty() { "" } else { ", ⚑ marks pins" }
+  ui.panel("Outline (◆ is on the longest chain{legend})", () => {
     app.outline.position = ui.table_list(
       "outline",
       outline_columns,
@@ -143,9 +153,12 @@ fn outline_cell(app: App, position: Size, column: Size) {
     return ui.label(text, style: style, align: outline_columns[column].align)
   }
 
+  // The flag comes first, so that it isn't cut off with a long name.
+  is_flagged = not app.pins.is_empty() and app.pins.has_any(row.lemmas(app.layout()))
   margin = match row {
-    :file(file) => if app.outline.is_open(file) { "▾ " } else { "▸ " }
-    :lemma(_) => "    "
+    :file(file) =>
+      "{if app.outline.is_open(file) { "▾" } else { "▸" }} {if is_flagged { "⚑ " } else { "" }}"
+    :lemma(_) => if is_flagged { "  ⚑ " } else { "    " }
   }
 
   ui.row(style: style, () => rows.draw(margin, [Run { text }], position == app.outline.position))

@@ -1,0 +1,67 @@
+import ./driver { Driver, down, end, maths, sample, to_small }
+
+test "p pins a result, which marks it and its file, and p again unpins it" {
+  var user = Driver.new()
+  before = copy user.screen
+  expect user.shows("p pin") and not before.contains("⚑")
+  user.press("{to_small}p")
+  expect user.flagged() == ["Limits", "small"] and user.shows("Pinned small.")
+  user.press("p")
+  expect not user.shows("⚑") and user.shows("Unpinned small.")
+}
+
+test "p on a file pins all its results, unless all are pinned" {
+  var user = Driver.new()
+  user.press("{to_small}p/Limits\rp")
+  expect user.flagged() == ["Limits", "tiny", "small", "squeeze"]
+  user.press("p")
+  expect user.flagged().is_empty()
+}
+
+test "p on an empty file isn't a change" {
+  var user = Driver.new("A\n a 1\nEmpty")
+  user.press("{down}p")
+  expect user.shows("This file has no results to pin.") and user.app.revision == 0
+}
+
+test "a file with pins receives a result, which isn't pinned" {
+  var user = Driver.new()
+  user.press("p/tiny\rmBase\r\r")
+  expect user.shows("Moved tiny to Base.") and user.flagged() == ["Base", "zero"]
+}
+
+test "m on a pinned result only says that it's pinned" {
+  var user = Driver.new()
+  user.press("{to_small}pm")
+  expect user.shows("small is pinned.") and user.app.picker is none
+}
+
+test "undo and redo won't move a pinned result, and name it" {
+  var user = Driver.new(maths)
+  user.press("/discriminant\rmLinearAlgebra.Inner\r{end}\rp")
+  moved = user.app.current
+  user.press("u")
+  expect user.shows("Can't undo: discriminant is pinned.") and user.app.current == moved
+  user.press("pu")
+  expect user.figures() == "5m24s, 5m29s, 7.8"
+  user.press("pr")
+  expect user.shows("Can't redo: discriminant is pinned.") and user.figures() == "5m24s, 5m29s, 7.8"
+  user.press("pr")
+  expect user.app.current == moved
+}
+
+test "nor will they move one that was a helper, and its name is shown whole" {
+  name = "tiny".pad_end(100, 'x')
+  var user = Driver.new(sample.replace("tiny", name), (80, 24))
+  user.press("{to_small}mBase\r\r/tiny\rp/small\ru")
+  expect user.screen.replace("\n", "").contains("{name} is pinned.")
+  expect user.app.current.plan.moves.size == 1
+}
+
+test "undo and redo leave other pins alone" {
+  var user = Driver.new()
+  user.press("{to_small}mBase\r\r/squeeze\rpu")
+  expect user.shows("Undid") and user.flagged() == ["Limits", "squeeze"]
+  user.press("r")
+  expect user.shows("Moved") and user.flagged() == ["Limits", "squeeze"]
+}
