@@ -37,7 +37,7 @@ pub type App {
   // The figures of the library as it was loaded, before any move.
   pub readonly start: Summary,
   pub readonly current: Frozen<MeasuredPlan>,
-  pub readonly pins: Pins = Pins.new(),
+  pub readonly pins: Pins,
   // Goes up whenever the plan or the pins change, or the user asks for a save.
   pub readonly revision: Int = 0,
   // The moves that can be redone, the next one last.
@@ -70,19 +70,23 @@ pub type App {
   claim every method except [accept_offer, accept_split, accept, undo, redo, switch_to] {
     identical(@current, old @current) and identical(@undone, old @undone)
   }
-  // The moves are saved when the revision has changed, so no change is missed.
+  // The list is saved when the revision has changed, so no change is missed.
   claim every method {
-    @revision > old @revision or (@revision == old @revision and identical(@current, old @current))
+    @revision > old @revision
+      or (@revision == old @revision
+        and identical(@current, old @current)
+        and identical(@pins, old @pins))
   }
 
 // `resumed` has the moves from earlier sessions, made from `loaded`.
-pub fn App.new(loaded: Layout, resumed: Plan) -> App {
+pub fn App.new(loaded: Layout, resumed: Plan, pins: Pins) -> App {
   claim identical(result.current.plan, resumed)
     and identical(result.start, costs.measure(loaded).summary)
 
   App {
     start: costs.measure(loaded).summary,
     current: Frozen.of(MeasuredPlan.of(resumed)),
+    pins,
     outline: Outline.new(resumed.layout),
   }
 }
@@ -202,11 +206,13 @@ fn App.accept(edit self, after: Frozen<MeasuredPlan>) {
   @switch_to(after, [], after.plan.last_move(), "Moved")
 }
 
+pub fn App.has_nothing_to_list(self) -> Bool { @current.plan.moves.is_empty() and @pins.is_empty() }
+
 pub fn App.list_moves(edit self) {
-  if @current.plan.moves.is_empty() {
+  if @has_nothing_to_list() {
     @notice = "There are no moves yet."
   } else {
-    text = moves_file.write(@current.plan)
+    text = moves_file.write(@current.plan, @pins)
     @listing = Frozen.of(text.lines().map(line => copy line))
   }
 }

@@ -3,6 +3,8 @@ import extra/term_ui as ui
 import ./app { App }
 import ./library_file
 import ./maintainer { Source, Sources }
+import ./moves_file
+import ./pins { Pins }
 import ./plan { Plan }
 import ./view
 
@@ -51,7 +53,11 @@ pub data Driver {
 
 pub fn Driver.new(library: Str = sample, size: (Int, Int) = (80, 30)) -> Driver {
   loaded = library_file.parse(library) catch mistake { panic("{mistake}") }
-  var driver = Driver { app: App.new(loaded, Plan.new(loaded)), session: ui.Session.new(size) }
+  var driver = Driver {
+    app: App.new(loaded, Plan.new(loaded), Pins.new()),
+    session: ui.Session.new(size),
+  }
+
   driver.press("")
   driver
 }
@@ -70,6 +76,9 @@ pub fn Driver.close_dialogs(edit self) {
 
 // Returns the line with one space between its words, so that tests don't depend on column widths.
 fn squeezed(line: Str) -> Text { line.words().list().join(" ") }
+
+// The list of moves, as a save would write it.
+pub fn Driver.list(self) -> Text { moves_file.write(@app.current.plan, @app.pins) }
 
 pub fn Driver.shows(self, text: Str) -> Bool { @screen.contains(text) }
 

@@ -7,3 +7,9 @@ test "the list has the moves so far" {
   user.press("{escape}ul")
   expect user.shows("There are no moves yet.")
 }
+
+test "it has the pins, even with no moves" {
+  var user = Driver.new()
+  user.press("{to_small}pl")
+  expect user.shows("pinned") and user.shows("small # in Limits")
+}

@@ -48,33 +48,37 @@ fn load(library_path: Path, moves_path: Path) -> State {
     fail Failure { message: "{library_path.display()}: {mistake}" }
   }
 
-  resumed = moves_file.replay(moves_text, loaded) catch mistake {
+  (resumed, pins) = moves_file.replay(moves_text, loaded) catch mistake {
     fail Failure { message: "{moves_path.display()}: {mistake}" }
   }
 
-  var state = State { app: App.new(loaded, resumed), saver }
+  var state = State { app: App.new(loaded, resumed, pins), saver }
   state.keep_saved()
   state
 }
 
 fn State.is_save_due(self) -> Bool { @tried_revision != @app.revision }
 
-// Once the plan has changed, this saves it, unless its list is still on disk. Another program may
-// have removed or replaced that since the last save. Before any change it only compares the two,
-// since a save would replace the comments of a user who just came to look.
+// Once the plan or the pins have changed, this saves them, unless their list is still on disk.
+// Another program may have removed or replaced that since the last save. Before any change it only
+// compares the two, since a save would replace the comments of a user who just came to look.
 fn State.keep_saved(edit self) {
   // The moves only count as saved if those of the current plan were just written, or found there.
   claim if @app.saving is :saved
-      and (@app.revision != 0 or not @app.current.plan.moves.is_empty()) {
-    (any Saver.save(_, text) returned _ { text == moves_file.write(@app.current.plan) })
-      or any Saver.holds(_, text) returned true { text == moves_file.write(@app.current.plan) }
+      and (@app.revision != 0
+        or not @app.current.plan.moves.is_empty()
+        or not @app.pins.is_empty()) {
+    (any Saver.save(_, text) returned _ { text == moves_file.write(@app.current.plan, @app.pins) })
+      or any Saver.holds(_, text) returned true {
+        text == moves_file.write(@app.current.plan, @app.pins)
+      }
   }
 
   claim if @app.revision == 0 { Saver.save never called } else { @app.saving is not :differs }
 
-  list = moves_file.write(@app.current.plan)
+  list = moves_file.write(@app.current.plan, @app.pins)
   if @app.revision == 0 {
-    is_same = @app.current.plan.moves.is_empty() or @saver.holds(list)
+    is_same = @app.has_nothing_to_list() or @saver.holds(list)
     @app.saving = if is_same { :saved } else { :differs }
   } else if @is_save_due() or @app.saving is not :saved or not @saver.holds(list) {
     @tried_revision = @app.revision
@@ -92,13 +96,15 @@ fn State.autosave(edit self) {
 fn State.save_or_print(edit self) {
   // A session that has changed the plan only ends well if its list is on disk at the end.
   claim if succeeds and @app.revision != 0 {
-    (any Saver.save(_, text) returned _ { text == moves_file.write(@app.current.plan) })
-      or any Saver.holds(_, text) returned true { text == moves_file.write(@app.current.plan) }
+    (any Saver.save(_, text) returned _ { text == moves_file.write(@app.current.plan, @app.pins) })
+      or any Saver.holds(_, text) returned true {
+        text == moves_file.write(@app.current.plan, @app.pins)
+      }
   }
 
   @keep_saved()
   if @app.saving is :failed(reason) {
-    Console.print(moves_file.write(@app.current.plan))
+    Console.print(moves_file.write(@app.current.plan, @app.pins))
     fail Failure { message: "can't save the moves, so they're printed above: {reason}" }
   }
 }

@@ -5,7 +5,7 @@ import system { FakeDisk, FakeEnv, FakeLog, FakeStdin, FakeStdout }
 import tasks
 import unix { FakeStderr, FakeTerminal }
 import extra/tui
-import ./driver { Driver, maths, sample, to_small }
+import ./driver { Driver, escape, maths, sample, to_small }
 import ./model { Model }
 
 fn disk_with_library() -> FakeDisk {
@@ -89,7 +89,7 @@ test "a later session carries on from the saved moves, and can undo them" {
   run_as_written()
   var earlier = Driver.new()
   earlier.press(move_small)
-  Fs.files["moves.txt"] = copy moves_file.write(earlier.app.current.plan).bytes
+  Fs.files["moves.txt"] = copy earlier.list().bytes
   Stdin.after(1s, "uq")
   expect main() == 0 and Stdout.out.contains("−32%") and Stdout.out.contains("1 move saved")
   expect not saved_moves().contains("move to")
@@ -118,6 +118,60 @@ test "a move with only some of its helpers is saved as one, resumed and undone" 
       expect not screen().contains("→")
     },
   )
+}
+
+test "a pin is saved as soon as it's made, and a later session has it" {
+  run_as_written()
+  Fs.files["library.txt"] = copy maths.bytes
+  Stdin.after(1s, "/sq_nonneg\rp")
+  Stdin.after(3s, "q")
+  _ = tasks.all(
+    () => { expect main() == 0 },
+    () => {
+      _ = tasks.sleep(1500ms)
+      expect saved_moves().ends_with("\npinned\n  sq_nonneg  # in Analysis.Limits\n")
+    },
+  )
+
+  Stdin.after(1s, "/sq_nonneg\rm")
+  Stdin.after(3s, "l")
+  Stdin.after(5s, escape)
+  Stdin.after(7s, "pq")
+  _ = tasks.all(
+    () => { expect main() == 0 },
+    () => {
+      _ = tasks.sleep(2s)
+      expect ["⚑ Analysis.Limits", "⚑ sq_nonneg", "sq_nonneg is pinned.", "1 pin saved"].all(
+        text => screen().contains(text)
+      )
+      _ = tasks.sleep(2s)
+      expect screen().contains("sq_nonneg  # in Analysis.Limits")
+    },
+  )
+
+  expect saved_moves() == "{warning}\n"
+}
+
+test "a result that was moved and then pinned isn't moved back by a later session's undo" {
+  run_as_written()
+  Stdin.after(1s, "{move_small}pq")
+  expect main() == 0
+  list = saved_moves()
+  Stdin.after(1s, "u")
+  Stdin.after(3s, "q")
+  expect main() == 0 and saved_moves() == list
+  expect ["Can't undo: small is pinned.", "1 pin and 1 move saved"].all(
+    text => Stdout.out.contains(text)
+  )
+}
+
+test "pins that were written by hand aren't called saved, and are printed if they can't be" {
+  run_as_written()
+  Fs.files["moves.txt"] = copy "pinned\n zero\n".bytes
+  Fs.free_bytes = 0
+  Stdin.after(1s, "wq")
+  expect main() == 1 and Stdout.out.contains("Press w") and not Stdout.out.contains("pin saved")
+  expect Stdout.out.contains("\n  zero  # in Base")
 }
 
 test "a list that differs, such as one written by hand, is brought up to date by w" {
@@ -160,7 +214,7 @@ fn drawn_list(plain: Model, edit rng: random.Rng) -> Text {
     user.close_dialogs()
   }
 
-  moves_file.write(user.app.current.plan)
+  user.list()
 }
 
 test "whatever has changed since, a list is called saved just if it's the one for today's library" (
@@ -190,7 +244,8 @@ test "whatever has changed since, a list is called saved just if it's the one fo
     return
   }
 
-  current = moves_file.write(moves_file.replay(list, library_file.parse(plain.text())))
+  (resumed, pins) = moves_file.replay(list, library_file.parse(plain.text()))
+  current = moves_file.write(resumed, pins)
   is_called_saved = Stdout.out.contains("move saved") or Stdout.out.contains("moves saved")
   expect is_called_saved == (list == current)
   if is_called_saved {
@@ -243,6 +298,7 @@ test "so is a file that isn't text" {
 const pieces: List<Text> = [
   "move to Base\n  tiny from Limits\n",
   "move to New\n  squeeze from Limits",
+  "pinned\n  zero\n",
   "{warning}\n",
   "# notes\n",
   " #!remark",

@@ -2,12 +2,24 @@
 import ./layout { Layout }
 import ./library { LemmaId }
 import ./lines { Line, Mistake, Section }
+import ./pins { Pins }
 import ./plan { Move, Plan }
 
 const preamble = "# Make these moves in order. Saving again replaces any comments that you add."
 
-pub fn write(plan: Plan) -> Text {
-  "{preamble}\n" + plan.moves.map(move => "\n{write_move(move.value, plan.layout)}").join("")
+const pins_heading = "pinned"
+
+// The pins come last, since a lemma may have been moved before it was pinned.
+pub fn write(plan: Plan, pins: Pins) -> Text {
+  moves = plan.moves.map(move => "\n{write_move(move.value, plan.layout)}").join("")
+  "{preamble}\n{moves}{write_pins(pins, plan.layout)}"
+}
+
+fn write_pins(pins: Pins, layout: Layout) -> Text {
+  if pins.is_empty() { return "" }
+  items =
+    pins.list().map(id => "  {layout.lemma(id).name}  # in {layout.file_names[layout.homes[id]]}\n")
+  "\n{pins_heading}\n{items.join("")}"
 }
 
 // All but the names of the lemmas and their files is in comments, as reading works it out again.
@@ -23,16 +35,24 @@ fn write_move(move: Move, layout: Layout) -> Text {
   text
 }
 
-// Makes the moves in `text`, from the layout that the library was loaded with. It fails with a
-// Mistake at the first that can't be made, or if a save would lose something else that's there.
-pub fn replay(text: Str, start: Layout) -> Plan {
+// Makes the moves and the pins in `text`, from the layout that the library was loaded with. It
+// fails with a Mistake at the first that can't be made, or if a save would lose something else
+// that's there.
+pub fn replay(text: Str, start: Layout) -> (Plan, Pins) {
   var ids = Map<Text, LemmaId>()
   for id, lemma in start.library.lemmas { ids[lemma.name] = id }
 
-  var replayed = Plan.new(start)
-  for section in lines.sections(text) { replayed = replay_move(section, replayed, ids) }
+  var replayed = Plan.new(start), pins = Pins.new()
+  for section in lines.sections(text) {
+    if section.heading.words == [pins_heading] {
+      for line in items_of(section) { pins.add(read_pin(line, ids)) }
+    } else {
+      replayed = replay_move(section, replayed, pins, ids)
+    }
+  }
+
   check_comments(text)
-  replayed
+  (replayed, pins)
 }
 
 // The preamble warns that the comments below it are replaced. Any others are somebody's notes, and
@@ -48,19 +68,42 @@ fn check_comments(text: Str) {
   }
 }
 
-fn replay_move(section: Section, before: Plan, ids: Map<Text, LemmaId>) -> Plan {
+fn replay_move(section: Section, before: Plan, pins: Pins, ids: Map<Text, LemmaId>) -> Plan {
   heading = section.heading
   ["move", "to", destination] = heading.words else fail heading.mistake("expected `move to FILE`")
-  if section.items.is_empty() { fail heading.mistake("no results are listed below it") }
-  lemmas = section.items.map(line => read_item(line, before.layout, ids, destination))
+  lemmas = items_of(section).map(line => read_item(line, before.layout, pins, ids, destination))
   before.with_move(lemmas, destination) catch circle {
     fail heading.mistake("files would import each other:{circle}")
   }
 }
 
-fn read_item(line: Line, layout: Layout, ids: Map<Text, LemmaId>, destination: Str) -> LemmaId {
+fn items_of(section: Section) -> [Line] {
+  if section.items.is_empty() {
+    fail section.heading.mistake("no results are listed below it")
+  }
+
+  section.items
+}
+
+fn read_pin(line: Line, ids: Map<Text, LemmaId>) -> LemmaId {
+  [name] = line.words else fail line.mistake("expected a result's name alone")
+  find_lemma(line, name, ids)
+}
+
+fn find_lemma(line: Line, name: Str, ids: Map<Text, LemmaId>) -> LemmaId {
+  ids.get(name) else fail line.mistake("the library has no result named {name}")
+}
+
+fn read_item(
+  line: Line,
+  layout: Layout,
+  pins: Pins,
+  ids: Map<Text, LemmaId>,
+  destination: Str,
+) -> LemmaId {
   [name, "from", source] = line.words else fail line.mistake("expected `RESULT from FILE`")
-  id = ids.get(name) else fail line.mistake("the library has no result named {name}")
+  id = find_lemma(line, name, ids)
+  if pins.has(id) { fail line.mistake("{name} is pinned above this line") }
   home = layout.file_names[layout.homes[id]]
   if home == destination { fail line.mistake("{name} is already in {destination}") }
   if home != source {

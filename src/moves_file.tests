@@ -8,9 +8,14 @@ fn mistake_in(text: Str) -> Text {
   "none"
 }
 
+fn rewritten(text: Str) -> Text {
+  (plan, pins) = replay(text, library_file.parse(sample))
+  write(plan, pins)
+}
+
 test "the list says where each result goes, and which imports change" {
   moves = "move to Base\n tiny from Limits\nmove to Small\n small from Limits"
-  expect write(replay(moves, library_file.parse(sample))) == """
+  expect rewritten(moves) == """
     # Make these moves in order. Saving again replaces any comments that you add.
 
     move to Base
@@ -25,6 +30,28 @@ test "the list says where each result goes, and which imports change" {
       # add: Small imports Base
 
     """
+}
+
+test "the pins come after the moves, each with its file" {
+  expect rewritten("pinned\n roots\nmove to Base\n tiny from Limits\npinned\n tiny\n roots") == """
+    # Make these moves in order. Saving again replaces any comments that you add.
+
+    move to Base
+      tiny from Limits  # below zero
+
+    pinned
+      tiny  # in Base
+      roots  # in Polynomials
+
+    """
+}
+
+test "a pin that doesn't fit the library is refused, and so is a later move of its result" {
+  expect mistake_in("pinned") == "line 1: no results are listed below it"
+  expect mistake_in("pinned\n tiny small") == "line 2: expected a result's name alone"
+  expect mistake_in("pinned\n tiny\n huge") == "line 3: the library has no result named huge"
+  expect mistake_in("pinned\n tiny\nmove to Base\n tiny from Limits")
+    == "line 4: tiny is pinned above this line"
 }
 
 test "a move that doesn't fit the library is refused" {
@@ -51,10 +78,11 @@ test "comments are only accepted below the line that says they'll be replaced" {
   expect mistake_in("# mine\n{preamble}\n{moves}").starts_with("line 1: saving would replace")
 }
 
-test "any saved list gives back the same plan" (
+test "any saved list gives back the same plan and pins" (
   sketches: List<Sketch>,
   steps: List<Step>,
   name: Text,
+  picks: List<u8>,
 ) {
   plain = Model.of(sketches)
   start = library_file.parse(plain.text())
@@ -68,7 +96,9 @@ test "any saved list gives back the same plan" (
     made = made.with_move([id], destination) catch _ { continue }
   }
 
-  expect replay(write(made), start) == made
+  var pins = Pins.new()
+  for pick in picks { pins.add(pick % plain.entries.size) }
+  expect replay(write(made, pins), start) == (made, pins)
 }
 
 test "following the list by hand gives the order and the imports that are on the screen" (
@@ -92,6 +122,6 @@ test "following the list by hand gives the order and the imports that are on the
     user.close_dialogs()
   }
 
-  by_hand.follow(write(user.app.current.plan), plain)
+  by_hand.follow(user.list(), plain)
   expect by_hand == user.read_outline()
 }

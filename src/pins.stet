@@ -16,6 +16,10 @@ pub fn Pins.among(self, ids: [LemmaId]) -> List<LemmaId> { ids.filter(id => @has
 
 pub fn Pins.is_empty(self) -> Bool { @ids.is_empty() }
 
+pub fn Pins.list(self) -> List<LemmaId> { @ids.list() }
+
+pub fn Pins.add(edit self, id: LemmaId) { @ids.add(id) }
+
 // Pins these lemmas, or unpins them if all are pinned.
 pub fn Pins.toggle(edit self, ids: [LemmaId]) {
   if ids.all(id => @has(id)) {

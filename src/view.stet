@@ -83,7 +83,6 @@ fn status_line(app: App) {
     return ui.text(app.notice, style: Style { color: :cyan })
   }
 
-  count = app.current.plan.moves.size
   ui.row(gap: 2, () => {
     if app.notice.is_empty() {
       hint = if ui.has_focus("details") {
@@ -97,10 +96,17 @@ fn status_line(app: App) {
       ui.label(app.notice, style: Style { color: :cyan }, width: :fill)
     }
 
-    if count > 0 and app.saving is :saved {
-      ui.label("{count.with_noun("move", "moves")} saved", style: ui.theme().muted)
+    if not app.has_nothing_to_list() and app.saving is :saved {
+      ui.label("{listed_counts(app)} saved", style: ui.theme().muted)
     }
   })
+}
+
+fn listed_counts(app: App) -> Text {
+  moves = app.current.plan.moves.size.with_noun("move", "moves")
+  if app.pins.is_empty() { return moves }
+  pins = app.pins.list().size.with_noun("pin", "pins")
+  if app.current.plan.moves.is_empty() { pins } else { "{pins} and {moves}" }
 }
 
 fn panels(edit app: App) {

@@ -136,7 +136,7 @@ test "each of three choices moves what it lists, and is resumed, undone and redo
       user.press("\r")
       user.expect_homes(plain.with_moved(listed, destination))
       made = user.app.current.plan
-      expect moves_file.replay(moves_file.write(made), library_file.parse(plain.text())) == made
+      expect moves_file.replay(user.list(), library_file.parse(plain.text())).0 == made
       user.close_dialogs()
       user.press("u")
       user.expect_homes(plain)
@@ -164,6 +164,7 @@ const gestures: List<Text> = [
   "l",
   "u",
   "r",
+  "p",
   "F1",
   "/r",
   "/r\r",
@@ -183,8 +184,8 @@ test "whatever is pressed, on a screen of any size, the list of moves gives what
   var user = Driver.new(text, (1 + 25 * scale, 1 + 6 * scale))
   for pick in picks.first_items(30) { user.press(gestures[pick % gestures.size]) }
 
-  shown = user.app.current.plan
-  expect moves_file.replay(moves_file.write(shown), library_file.parse(text)) == shown
+  expect moves_file.replay(user.list(), library_file.parse(text))
+    == (user.app.current.plan, user.app.pins)
 }
 
 // Half of these names are of the full 100 characters. Some alphabets have places where a line can
