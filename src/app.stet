@@ -12,7 +12,14 @@ import ./plan { Move, Plan }
 import ./splits { Split }
 
 // The offers to move some lemmas to one destination, while the user chooses among them.
-pub data Review { lemmas: List<LemmaId>, destination: Text, offers: List<Offer>, position: Size }
+pub data Review {
+  lemmas: List<LemmaId>,
+  destination: Text,
+  offers: List<Offer>,
+  position: Size,
+  // What would be among the helpers, but for the pins.
+  pinned: List<LemmaId>,
+}
 
 // There's at least one split.
 pub data Suggestions { splits: List<Split>, position: Size = 0 }
@@ -124,16 +131,18 @@ fn App.toggle_pins(edit self, ids: [LemmaId]) {
 }
 
 pub fn App.review_move(edit self, picker: Picker, destination: Str) {
+  require not @pins.has_any(picker.lemmas)
   claim @review is some(review)
     and review.lemmas == picker.lemmas
     and review.destination == destination
 
-  found = @current.offers(picker.lemmas, destination)
+  found = @current.offers(picker.lemmas, destination, @pins)
   @review = Review {
     lemmas: picker.lemmas,
     destination,
     position: offers.best(found),
     offers: found,
+    pinned: @current.pinned_helpers(picker.lemmas, destination, @pins),
   }
 }
 

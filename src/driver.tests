@@ -1,6 +1,8 @@
 // Runs the view with no terminal, for the tests of each screen.
 import extra/term_ui as ui
 import ./app { App }
+import ./layout { Layout }
+import ./library { LemmaId }
 import ./library_file
 import ./maintainer { Source, Sources }
 import ./moves_file
@@ -41,6 +43,16 @@ pub const of_lt = "MeasureTheory.Measure.integral_cos_sq_sub_sin_sq_of_lt"
 pub const long_names = "{basic}\n  {of_le} 10\n{bounds}\n  {of_lt} 20 {of_le}\n"
 
 pub const maths: Str = embed "../examples/maths.txt"
+
+pub fn id_of(name: Str, layout: Layout) -> LemmaId {
+  layout.library.lemmas.find_where(lemma => lemma.name == name) else panic("no {name}")
+}
+
+pub fn pins_of(names: [Text], layout: Layout) -> Pins {
+  var pins = Pins.new()
+  for name in names { pins.add(id_of(name, layout)) }
+  pins
+}
 
 // `lines` is the screen as it's drawn, and `screen` has one space between its words.
 pub data Driver {

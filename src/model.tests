@@ -7,7 +7,7 @@ pub type Small = Int where 0 <= it < 6
 // Libraries are made from these. `needs` says how far back each lemma that it uses is.
 pub data Sketch { starts_file: Bool, seconds: Small, needs: List<Small> }
 
-pub data Entry { name: Text, file: Text, seconds: Int, needs: List<Text> }
+pub data Entry { name: Text, file: Text, seconds: Int, needs: List<Text>, is_pinned: Bool = false }
 
 pub data Model { entries: List<Entry> }
 
@@ -75,9 +75,19 @@ pub fn Model.renamed(self, new_name: fn(Str) -> Text) -> Model {
   }
 }
 
-// Every move of one lemma to another file, or to a new one.
+// The same library with a drawn share of its lemmas pinned, which is often none.
+pub fn Model.with_drawn_pins(self, edit rng: Rng) -> Model {
+  share = [0.0, 0.15, 0.4][rng.below(3)]
+  Model { entries: @entries.map(entry => Entry { ..entry, is_pinned: rng.chance(share) }) }
+}
+
+pub fn Model.pinned(self) -> List<Text> {
+  @entries.filter(entry => entry.is_pinned).map(entry => entry.name)
+}
+
+// Every move of one lemma that isn't pinned to another file, or to a new one.
 pub fn Model.all_moves(self) -> List<(Text, Text)> {
-  @entries.flat_map(entry => {
+  @entries.filter(entry => not entry.is_pinned).flat_map(entry => {
     (@files() + ["New"]).filter(file => file != entry.file).map(file => (entry.name, file))
   })
 }
@@ -152,13 +162,13 @@ pub fn Model.affected(self, file: Str) -> List<Text> {
 }
 
 // What the lemmas use, directly or through other helpers, that's in the file that they leave or in
-// one that waits on their destination.
+// one that waits on their destination, and isn't pinned.
 pub fn Model.helpers(self, names: [Text], destination: Str) -> List<Text> {
   behind = names.map(name => @entry(name).file) + @affected(destination)
   var carried = copy names, done = 0
   while done < carried.size {
     for used in @entry(carried[done]).needs {
-      if behind.has(@entry(used).file) { carried.push_unique(used) }
+      if behind.has(@entry(used).file) and not @entry(used).is_pinned { carried.push_unique(used) }
     }
 
     done += 1

@@ -6,6 +6,7 @@ import ./figures
 import ./frame
 import ./imports { Circle }
 import ./layout { Layout }
+import ./library { LemmaId }
 import ./offers { Offer, Outcome }
 import ./picker { Destination, Picker }
 import ./plan { Import, Move }
@@ -76,7 +77,7 @@ fn review_dialog(edit app: App, review: Review) {
     app.highlight_offer(position)
     outcome = review.offers[position].outcome
     ui.separator()
-    ui.component("{position}", () => preview(app, outcome))
+    ui.component("{position}", () => preview(app, outcome, review.pinned))
     if ui.is_pressed(:enter) { app.accept_offer() }
     if ui.is_pressed(:escape) { app.close_review() }
   })
@@ -106,17 +107,24 @@ pub fn draw_choice(app: App, title: Str, outcome: Outcome, is_chosen: Bool) {
 }
 
 // Shows what a move would do, or why it's refused. Tab reaches it, so that a long one can scroll.
-pub fn preview(app: App, outcome: Outcome) {
+// `pinned` has the lemmas that would otherwise have been helpers.
+pub fn preview(app: App, outcome: Outcome, pinned: [LemmaId] = []) {
   lines = match outcome {
     :allowed(after) => {
       figures.compare(app.costs().summary, after.costs.summary)
       ui.separator()
-      move_lines(after.plan.last_move(), after.plan.layout)
+      pinned_lines(pinned, app.layout()) + move_lines(after.plan.last_move(), after.plan.layout)
     }
-    :refused(circle) => circle_lines(circle)
+    :refused(circle) => circle_lines(circle) + pinned_lines(pinned, app.layout())
   }
 
   ui.scroll_list("preview", lines.size, at => ui.styled_text([lines[at]]))
+}
+
+fn pinned_lines(pinned: [LemmaId], layout: Layout) -> List<Run> {
+  if pinned.is_empty() { return [] }
+  names = pinned.map(id => layout.lemma(id).name).join(", ")
+  [Run { text: "Pinned, so not carried: {names}", style: Style { color: :magenta } }]
 }
 
 fn move_lines(move: Move, layout: Layout) -> List<Run> {

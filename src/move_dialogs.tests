@@ -62,8 +62,9 @@ test "a whole file can't be moved" {
   expect not user.shows("choose a result to move")
 }
 
-fn previewing(library: Str, name: Str, destination: Str) -> Driver {
+fn previewing(library: Str, name: Str, destination: Str, pinned: [Text] = []) -> Driver {
   var user = Driver.new(library)
+  for each in pinned { user.press("/{each}\rp") }
   user.press("/{name}\rm{destination}\r")
   user
 }
@@ -145,4 +146,22 @@ test "it has to come if a result that stays keeps its file waiting" {
 test "a tie goes to the choice that's listed first" {
   user = previewing("Base\n a 0\nMid\n h 0 a\n spare 0\nTop\n r 0 h spare", "r", "Base")
   expect user.choices().size == 3 and user.selection == "Carry 2 helpers along no change"
+}
+
+test "a pinned result isn't carried, nor is what only it leads to, and the preview names it" {
+  user = previewing(maths, "heine_borel", "Data.Real", ["sq_nonneg", "em"])
+  expect user.choices()
+    == ["Carry 2 helpers along: 3m41s, 4m52s, 6.7", "Leave the helpers behind: refused"]
+  expect user.shows("Pinned, so not carried: sq_nonneg │")
+}
+
+test "a move is refused if a helper that must come is pinned" {
+  user = previewing(maths, "heine_borel", "Data.Real", ["limit_unique"])
+  expect user.choices() == ["Carry 3 helpers along: refused", "Leave the helpers behind: refused"]
+  expect user.shows("Pinned, so not carried: limit_unique │")
+}
+
+test "a pinned result is named even if it's only reached through another" {
+  user = previewing(maths, "heine_borel", "Data.Real", ["sq_nonneg", "mul_self_nonneg"])
+  expect user.shows("Pinned, so not carried: mul_self_nonneg, sq_nonneg")
 }

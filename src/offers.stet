@@ -5,6 +5,7 @@ import ./fewest { Request }
 import ./imports { Circle, FileId }
 import ./layout { Layout }
 import ./library { LemmaId }
+import ./pins { Pins }
 import ./plan { Plan }
 
 pub type MeasuredPlan { pub readonly plan: Plan, pub readonly costs: Costs }
@@ -45,13 +46,13 @@ pub fn MeasuredPlan.try_move(self, lemmas: [LemmaId], destination: Str) -> Outco
 
 // Offers to move the lemmas with their helpers, if they need any, then with just those that must
 // come, if that's another way to make the move, and then alone.
-pub fn MeasuredPlan.offers(self, lemmas: [LemmaId], destination: Str) -> List<Offer> {
+pub fn MeasuredPlan.offers(self, lemmas: [LemmaId], destination: Str, pins: Pins) -> List<Offer> {
   claim every offer in result {
     offer.outcome.is_of(@plan, offer.helpers + lemmas, destination)
   }
 
   claim if result[0].helpers.is_empty() { result.size == 1 } else { 2 <= result.size <= 3 }
-  claim are_helpers(result[0].helpers, @plan.layout, lemmas, destination)
+  claim are_helpers(result[0].helpers, @plan.layout, lemmas, destination, pins)
   claim result[result.size - 1].helpers.is_empty()
   claim if result.size == 3 {
     result[1].outcome is :allowed(_)
@@ -72,7 +73,7 @@ pub fn MeasuredPlan.offers(self, lemmas: [LemmaId], destination: Str) -> List<Of
   }
 
   alone = Offer { helpers: [], outcome: @try_move(lemmas, destination) }
-  helpers = @needed_helpers(lemmas, destination)
+  helpers = @needed_helpers(lemmas, destination, pins)
   request = Request { layout: @plan.layout, lemmas, helpers, destination }
   if helpers.is_empty() {
     prove every after: Layout {
@@ -93,11 +94,27 @@ pub fn MeasuredPlan.offers(self, lemmas: [LemmaId], destination: Str) -> List<Of
   [with_all, Offer { helpers: must_come, outcome }, alone]
 }
 
+// Returns the pinned lemmas that would be helpers if nothing were pinned.
+pub fn MeasuredPlan.pinned_helpers(
+  self,
+  lemmas: [LemmaId],
+  destination: Str,
+  pins: Pins,
+) -> List<LemmaId> {
+  if pins.is_empty() { return [] }
+  pins.among(@needed_helpers(lemmas, destination, Pins.new()))
+}
+
 // Returns what the lemmas use, directly or through other helpers, and can't well leave behind. One
 // that stayed in their file would make the destination wait for that file, and one that stayed in a
-// file that waits for the destination would make a circle.
-fn MeasuredPlan.needed_helpers(self, lemmas: [LemmaId], destination: Str) -> List<LemmaId> {
-  claim are_helpers(result, @plan.layout, lemmas, destination)
+// file that waits for the destination would make a circle. A pinned one stays all the same.
+fn MeasuredPlan.needed_helpers(
+  self,
+  lemmas: [LemmaId],
+  destination: Str,
+  pins: Pins,
+) -> List<LemmaId> {
+  claim are_helpers(result, @plan.layout, lemmas, destination, pins)
 
   layout = @plan.layout
   unwanted_files = @unwanted_files(lemmas, destination)
@@ -109,6 +126,7 @@ fn MeasuredPlan.needed_helpers(self, lemmas: [LemmaId], destination: Str) -> Lis
     invariant every id: LemmaId {
       helpers.has(id)
         == (not lemmas.has(id)
+          and not pins.has(id)
           and layout.homes.get(id) is some(home)
           and unwanted_files.has(home)
           and any done in user..layout.library.lemmas.size {
@@ -124,10 +142,13 @@ fn MeasuredPlan.needed_helpers(self, lemmas: [LemmaId], destination: Str) -> Lis
           == (before.has(id)
             or (lemma.needs[..at].has(id)
               and not lemmas.has(id)
+              and not pins.has(id)
               and unwanted_files.has(layout.homes[id])))
       }
 
-      if not moved.has(used) and unwanted_files.has(layout.homes[used]) { helpers.add(used) }
+      if not moved.has(used) and not pins.has(used) and unwanted_files.has(layout.homes[used]) {
+        helpers.add(used)
+      }
     }
   }
 
@@ -147,18 +168,20 @@ fn MeasuredPlan.unwanted_files(self, lemmas: [LemmaId], destination: Str) -> Set
   files
 }
 
-// Whether `helpers` has just what's used by something that moves, and is in a file that's left or
-// in one that waits on the destination. No lemmas use each other, so only one set of them fits
-// this.
+// Whether `helpers` has just what's used by something that moves, isn't pinned, and is in a file
+// that's left or in one that waits on the destination. No lemmas use each other, so only one set of
+// them fits this.
 pub spec fn are_helpers(
   helpers: [LemmaId],
   layout: Layout,
   lemmas: [LemmaId],
   destination: Text,
+  pins: Pins,
 ) -> Bool {
   every id: LemmaId {
     helpers.has(id)
       == (not lemmas.has(id)
+        and not pins.has(id)
         and layout.homes.get(id) is some(home)
         and is_unwanted(home, layout, lemmas, destination)
         and any user, lemma in layout.library.lemmas {

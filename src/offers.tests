@@ -1,13 +1,12 @@
 import random
-import ./driver { sample }
+import ./driver { id_of, pins_of, sample }
 import ./library_file
 import ./model { Model, Sketch, Small }
 
 fn loaded(text: Str) -> MeasuredPlan { MeasuredPlan.of(Plan.new(library_file.parse(text))) }
 
-fn MeasuredPlan.offers_for(self, name: Str, destination: Str) -> List<Offer> {
-  id = @plan.layout.library.lemmas.find_where(lemma => lemma.name == name) else panic("no {name}")
-  @offers([id], destination)
+fn MeasuredPlan.offers_for(self, name: Str, destination: Str, pinned: [Text] = []) -> List<Offer> {
+  @offers([id_of(name, @plan.layout)], destination, pins_of(pinned, @plan.layout))
 }
 
 // Describes each offer by its helpers and its outcome.
@@ -99,6 +98,24 @@ test "the smallest set that makes no circle is offered too, unless it's empty or
     choices = plain.choices([name], destination)
     expect start.carried_by(found) == choices
     expect_outcomes(found, choices.map(helpers => plain.with_moved(helpers + [name], destination)))
+  }
+}
+
+test "with pins, the choices are made from the helpers that remain" (seed: u64) {
+  var rng = random.new(seed)
+  unpinned = Model.tangled(edit rng)
+  plain = unpinned.with_drawn_pins(edit rng)
+  start = loaded(plain.text())
+  layout = start.plan.layout
+  for (name, destination) in plain.all_moves() {
+    found = start.offers_for(name, destination, plain.pinned())
+    choices = plain.choices([name], destination)
+    expect start.carried_by(found) == choices
+    expect_outcomes(found, choices.map(helpers => plain.with_moved(helpers + [name], destination)))
+    named =
+      start.pinned_helpers([id_of(name, layout)], destination, pins_of(plain.pinned(), layout))
+    expect named.map(id => layout.lemma(id).name).sorted()
+      == unpinned.helpers([name], destination).filter(each => plain.entry(each).is_pinned)
   }
 }
 
