@@ -148,11 +148,11 @@ pub fn App.review_move(edit self, picker: Picker, destination: Str) {
 
 pub fn App.suggest_for_selected_file(edit self) {
   file = @outline.selected().home(@layout())
-  @suggest(splits.of_file(@current.value, file), @layout().file_names[file])
+  @suggest(splits.of_file(@current.value, file, @pins), @layout().file_names[file])
 }
 
 pub fn App.suggest_for_heavy_files(edit self) {
-  @suggest(splits.of_heavy_files(@current.value), "any file")
+  @suggest(splits.of_heavy_files(@current.value, @pins), "any file")
 }
 
 fn App.suggest(edit self, take found: List<Split>, subject: Str) {

@@ -21,3 +21,18 @@ test "a file with one result can't be split" {
   user.press("s")
   expect user.shows("No useful split of Base was found.")
 }
+
+test "a pinned result stays, so the other part moves, unless that has one too" {
+  key = each("s", "h")
+  var user = Driver.new("Core\n small 1\n big 20 small\nUser\n u 5 small")
+  user.press(key)
+  expect user.shows("big from Core") and user.shows("to Core.Extra") and user.shows("19.0s → 17.0s")
+  user.press(escape)
+  user.press("/big\rp{key}")
+  expect user.shows("small from Core")
+    and user.shows("to Core.Base")
+    and user.shows("19.0s → 17.0s")
+  user.press(escape)
+  user.press("/small\rp{key}")
+  expect user.shows("No useful split") and user.app.suggestions is none
+}

@@ -11,6 +11,7 @@ import ./imports { FileId }
 import ./layout { Layout }
 import ./library { LemmaId, Micros }
 import ./offers { MeasuredPlan }
+import ./pins { Pins }
 import ./plan { Plan }
 
 // Each suggestion costs a measurement of the whole library.
@@ -25,6 +26,7 @@ data Cut { file: FileId, lower: List<LemmaId>, upper: List<LemmaId>, saving: i12
 data Survey {
   layout: read Layout,
   costs: read Costs,
+  pins: read Pins,
   // For each lemma, the other files that it uses, and those that use it.
   used_files: List<List<FileId>>,
   using_files: List<List<FileId>>,
@@ -40,34 +42,34 @@ pub spec fn all_follow(splits: [Split], plan: Plan) -> Bool {
 }
 
 // Returns a few ways to split one file, the best first.
-pub fn of_file(current: MeasuredPlan, file: FileId) -> List<Split> {
+pub fn of_file(current: MeasuredPlan, file: FileId, pins: Pins) -> List<Split> {
   claim all_follow(result, current.plan)
   claim every split in result {
     split.after.costs.summary.average_recheck_time < current.costs.summary.average_recheck_time
   }
 
-  measure(current, Survey.of(current).cuts(file))
+  measure(current, Survey.of(current, pins).cuts(file), pins)
 }
 
 // Returns a way to split each of the files for which that would save the most, the best first.
-pub fn of_heavy_files(current: MeasuredPlan) -> List<Split> {
+pub fn of_heavy_files(current: MeasuredPlan, pins: Pins) -> List<Split> {
   claim all_follow(result, current.plan)
   claim every split in result {
     split.after.costs.summary.average_recheck_time < current.costs.summary.average_recheck_time
   }
 
-  survey = Survey.of(current)
+  survey = Survey.of(current, pins)
   var cuts = List<Cut>()
   for file in 0..survey.sizes.size {
     if survey.cuts(file).max_by(cut => cut.saving) is some(best) { cuts.push(best) }
   }
 
   cuts.sort_by(cut => -cut.saving)
-  measure(current, cuts.first_items(heavy_file_count))
+  measure(current, cuts.first_items(heavy_file_count), pins)
 }
 
-// Moves the smaller part of each cut to a new file, and keeps the splits that save something.
-fn measure(current: MeasuredPlan, cuts: [Cut]) -> List<Split> {
+// Moves a part of each cut to a new file, and keeps the splits that save something.
+fn measure(current: MeasuredPlan, cuts: [Cut], pins: Pins) -> List<Split> {
   claim all_follow(result, current.plan)
   claim every split in result {
     split.after.costs.summary.average_recheck_time < current.costs.summary.average_recheck_time
@@ -75,12 +77,7 @@ fn measure(current: MeasuredPlan, cuts: [Cut]) -> List<Split> {
 
   var splits = List<Split>()
   for cut in cuts {
-    (moved, suffix) = if cut.lower.size < cut.upper.size {
-      (cut.lower, "Base")
-    } else {
-      (cut.upper, "Extra")
-    }
-
+    (moved, suffix) = cut.moving_part(pins) else panic("each cut has a part with no pins")
     name = free_name(current.plan.layout, "{current.plan.layout.file_names[cut.file]}.{suffix}")
     :allowed(after) =
       current.try_move(moved, name) else panic("a lower part doesn't need the upper")
@@ -90,6 +87,16 @@ fn measure(current: MeasuredPlan, cuts: [Cut]) -> List<Split> {
   }
 
   splits.sorted_by(split => split.after.costs.summary.average_recheck_time)
+}
+
+// Returns the smaller of the parts that have no pins, with the suffix of its new file's name.
+fn Cut.moving_part(self, pins: Pins) -> (List<LemmaId>, Str)? {
+  match (pins.has_any(@lower), pins.has_any(@upper)) {
+    (true, true) => none
+    (false, true) => (@lower, "Base")
+    (true, false) => (@upper, "Extra")
+    (false, false) => if @lower.size < @upper.size { (@lower, "Base") } else { (@upper, "Extra") }
+  }
 }
 
 fn free_name(layout: Layout, wanted: Str) -> Text {
@@ -102,7 +109,7 @@ fn free_name(layout: Layout, wanted: Str) -> Text {
   name
 }
 
-fn Survey.of(current: MeasuredPlan) -> Survey {
+fn Survey.of(current: MeasuredPlan, pins: Pins) -> Survey {
   layout = current.plan.layout
   var used_files = List.filled(layout.homes.size, List<FileId>())
   var using_files = List.filled(layout.homes.size, List<FileId>())
@@ -117,6 +124,7 @@ fn Survey.of(current: MeasuredPlan) -> Survey {
   Survey {
     layout,
     costs: current.costs,
+    pins,
     used_files,
     using_files,
     upstream: layout.imports.reachable(),
@@ -125,13 +133,14 @@ fn Survey.of(current: MeasuredPlan) -> Survey {
   }
 }
 
-// Returns the best cut in each order, without repeats.
+// Returns the best cut in each order, without repeats or those that have pins on both sides.
 fn Survey.cuts(self, file: FileId) -> List<Cut> {
   ids = @layout.contents[file]
   if ids.size < 2 { return [] }
   var cuts = List<Cut>()
   for order in [ids, @by_demand(ids), @by_readiness(ids)] {
     cut = @best_cut(file, order)
+    if cut.moving_part(@pins) is none { continue }
     if not cuts.any(other => other.lower == cut.lower or other.lower == cut.upper) {
       cuts.push(cut)
     }

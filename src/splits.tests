@@ -1,5 +1,9 @@
+import random
+import ./driver { pins_of }
 import ./library_file
 import ./model { Model, Sketch }
+
+const no_pins = Pins.new()
 
 fn loaded(text: Str) -> MeasuredPlan { MeasuredPlan.of(Plan.new(library_file.parse(text))) }
 
@@ -13,26 +17,26 @@ fn Split.summary(self) -> Text {
 
 test "what many files need is parted from what they don't, wherever it is in the file" {
   library = loaded("Lists\n a 9\n b 9 a\n basic 1\n c 9 b\n d 9 c\nUser\n user 100 basic")
-  expect of_file(library, 0)[0].summary() == "basic to Lists.Base"
+  expect of_file(library, 0, no_pins)[0].summary() == "basic to Lists.Base"
 }
 
 test "what needs a large import is parted from what doesn't" {
   library = loaded("Big\n p 1\n q 1\n r 1\n s 1\nMixed\n late 1 p\n a 50\n b 50 a")
-  expect of_file(library, 1)[0].summary() == "late to Mixed.Extra"
+  expect of_file(library, 1, no_pins)[0].summary() == "late to Mixed.Extra"
 }
 
 test "the new file's name isn't one that's taken" {
   library = loaded("A\n a 1\n b 1 a\nA.Extra\nA.Extra2")
-  expect of_file(library, 0).map(split => split.summary()) == ["b to A.Extra3"]
+  expect of_file(library, 0, no_pins).map(split => split.summary()) == ["b to A.Extra3"]
 }
 
 test "nothing is suggested where nothing would be saved" {
-  expect of_heavy_files(loaded("One\n a 5\nEmpty\nInstant\n b 0\n c 0 b")).is_empty()
+  expect of_heavy_files(loaded("One\n a 5\nEmpty\nInstant\n b 0\n c 0 b"), no_pins).is_empty()
 }
 
 test "the file whose split saves most comes first" {
   library = loaded("Light\n a 1\n b 1 a\nHeavy\n c 50\n d 50 c")
-  expect of_heavy_files(library).map(split => split.summary())
+  expect of_heavy_files(library, no_pins).map(split => split.summary())
     == ["d to Heavy.Extra", "b to Light.Extra"]
 }
 
@@ -42,12 +46,48 @@ test "by the model, a split saves rechecking and doesn't lengthen the chain" (
 ) {
   plain = Model.of(sketches)
   library = loaded(plain.text())
-  for split in of_heavy_files(library) + of_file(library, pick % plain.files().size) {
+  for split in of_heavy_files(library, no_pins)
+      + of_file(library, pick % plain.files().size, no_pins) {
     source = library.plan.layout.file_names[split.file]
     after = plain.with_moved(split.moved_names(), split.after.plan.last_move().destination)
     expect split.moved_names().all(name => plain.entry(name).file == source)
     expect after.files().size == plain.files().size + 1 and not after.has_circle()
     expect after.total_recheck_seconds() < plain.total_recheck_seconds()
     expect after.chain_seconds() <= plain.chain_seconds()
+  }
+}
+
+test "files that pins hold together don't crowd out a lighter one" {
+  heavy = List.filled_by(heavy_file_count, at => "Heavy{at}\n a{at} 50\n b{at} 50 a{at}\n")
+  library = loaded("Light\n c 1\n d 1 c\n" + heavy.join(""))
+  pinned = List.filled_by(heavy_file_count, at => "a{at}")
+    + List.filled_by(heavy_file_count, at => "b{at}")
+  expect of_heavy_files(library, pins_of(pinned, library.plan.layout)).map(split => split.summary())
+    == ["d to Light.Extra"]
+}
+
+test "with pins, each split moves its usual part, or else the other, or else isn't suggested" (
+  seed: u64,
+) {
+  var rng = random.new(seed)
+  plain = Model.drawn(edit rng).with_drawn_pins(edit rng)
+  library = loaded(plain.text())
+  layout = library.plan.layout
+  pinned = plain.pinned()
+  for file, source in layout.file_names {
+    var wanted = List<Text>()
+    for split in of_file(library, file, no_pins) {
+      usual = split.moved_names()
+      other =
+        layout.contents[file].map(id => layout.lemma(id).name).filter(name => not usual.has(name))
+      suffix = if split.summary().ends_with(".Base") { "Extra" } else { "Base" }
+      if not usual.any(name => pinned.has(name)) {
+        wanted.push(split.summary())
+      } else if not other.any(name => pinned.has(name)) {
+        wanted.push("{other.join(" ")} to {source}.{suffix}")
+      }
+    }
+
+    expect of_file(library, file, pins_of(pinned, layout)).map(split => split.summary()) == wanted
   }
 }
