@@ -62,6 +62,23 @@ pub fn Model.tangled(edit rng: Rng) -> Model {
   Model { entries }
 }
 
+// A library that's too large for the rest of this model. Each lemma has up to `max_uses` uses, most
+// of which are of lemmas just before it.
+pub fn Model.large(count: Int, max_uses: Int, edit rng: Rng) -> Model {
+  var entries = List<Entry>(), file = 0
+  for id in 0..count {
+    if rng.chance(0.5) { file += 1 }
+    var needs = List<Text>()
+    for _ in 0..min(id, rng.between(1, max_uses)) {
+      needs.push("r{id - rng.between(1, if rng.chance(0.7) { min(id, 8) } else { id })}")
+    }
+
+    entries.push(Entry { name: "r{id}", file: "F{file}", seconds: rng.below(6), needs })
+  }
+
+  Model { entries }
+}
+
 // The same library with other names. `new_name` is called once for each file and each lemma.
 pub fn Model.renamed(self, new_name: fn(Str) -> Text) -> Model {
   names = Map.of(@files() + @entries.map(entry => entry.name), name => (name, new_name(name)))
