@@ -228,6 +228,40 @@ fn Model.finish_seconds(self, file: Str) -> Int {
 
 pub fn Model.chain_seconds(self) -> Int { @files().map(file => @finish_seconds(file)).max() else 0 }
 
+pub data BetterHome { total_seconds: Int, name: Text, file: Text, helpers: List<Text> }
+
+// The other files that hold something that it uses directly, or that uses it directly.
+fn Model.nearby(self, name: Str) -> List<Text> {
+  own = @entry(name)
+  @files().filter(file => file != own.file and @entries.any(other => {
+    other.file == file and (own.needs.has(other.name) or other.needs.has(name))
+  }))
+}
+
+pub fn Model.better_homes(self, name: Str) -> List<BetterHome> {
+  if @entry(name).is_pinned { return [] }
+  now = @total_recheck_seconds()
+  var homes = List<BetterHome>()
+  for file in @nearby(name) {
+    var highlighted: BetterHome? = none
+    for helpers in @choices([name], file) {
+      after = @with_moved(helpers + [name], file)
+      if after.has_circle() { continue }
+      total_seconds = after.total_recheck_seconds()
+      if highlighted is some(earlier) and earlier.total_seconds <= total_seconds { continue }
+      highlighted = BetterHome { total_seconds, name, file, helpers }
+    }
+
+    if highlighted is some(home) and home.total_seconds < now { homes.push(home) }
+  }
+
+  homes
+}
+
+pub fn best_ten(homes: [BetterHome]) -> List<BetterHome> {
+  homes.sorted_by(home => (home.total_seconds, home.helpers.size, home.name[..], home.file[..])).first_items(10)
+}
+
 // A move of one or two lemmas, to a file that may be new.
 pub data Step { lemma: u8, companion: u8?, file: Small }
 
