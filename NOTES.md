@@ -1,7 +1,7 @@
 # Notes
 
 ## Open questions about the spec
-None.
+- **Which row comes first at the end of the ticket's case 1?** After discriminant has moved to LinearAlgebra.Inner, the case says that `a` begins with binomial to Algebra.Polynomial (4m16s, or 255.83 s). But sq_nonneg to Algebra.Group with 5 helpers is still a better home, and leaves less to recheck (4m15s, or 255.24 s). The program follows the rule that the lowest comes first, so binomial is second, with the case's figures. It's first if sq_nonneg is pinned. If the case is right, which rule should put sq_nonneg lower?
 
 ## Rules that must always hold
 1. Every result comes after the ones that it uses within its file.

@@ -1,4 +1,5 @@
 // The state of the interface, and what the user can do to it. It knows nothing about the screen.
+import ./better_homes { Home, Scope }
 import ./costs { Costs, Summary }
 import ./finder { Finder }
 import ./layout { Layout }
@@ -23,6 +24,9 @@ pub data Review {
 
 // There's at least one split.
 pub data Suggestions { splits: List<Split>, position: Size = 0 }
+
+// There's at least one home.
+pub data HomeList { scope: Scope, homes: List<Home>, position: Size = 0 }
 
 // A move that can be redone, and the plan that it was undone from.
 pub data Undone { move: Frozen<Move>, plan: ProofOnly<Plan> }
@@ -59,6 +63,7 @@ pub type App {
   pub picker: Picker? = none,
   pub readonly review: Review? = none,
   // These only open from the main screen.
+  pub readonly home_list: HomeList? = none,
   pub chain_position: Size? = none,
   pub finder: Finder? = none,
   pub listing: Frozen<List<Text>>? = none,
@@ -74,7 +79,15 @@ pub type App {
   }
   claim lead_back(@undone, @current.plan)
   // Nothing else changes the plan.
-  claim every method except [accept_offer, accept_split, accept, undo, redo, switch_to] {
+  claim every method except [
+    accept_offer,
+    accept_split,
+    accept_home,
+    accept,
+    undo,
+    redo,
+    switch_to,
+  ] {
     identical(@current, old @current) and identical(@undone, old @undone)
   }
   // The list is saved when the revision has changed, so no change is missed.
@@ -125,6 +138,8 @@ fn App.toggle_pins(edit self, ids: [LemmaId]) {
     return
   }
 
+  // What was on offer may not suit the new pins.
+  @close_offers()
   @pins.toggle(ids)
   @revision += 1
   @notice = "{if @pins.has(ids[0]) { "Pinned" } else { "Unpinned" }} {@layout().describe(ids)}."
@@ -171,6 +186,31 @@ pub fn App.rename_split(edit self, split: Split) {
   @picker = Picker { lemmas: move.lemmas(), typed: move.destination }
 }
 
+pub fn App.suggest_homes(edit self, scope: Scope) {
+  if scope is :row(:lemma(id)) and @pins.has(id) {
+    @notice = "{@layout().lemma(id).name} is pinned, so it has no better homes."
+    return
+  }
+
+  homes = better_homes.find(@current.value, @pins, scope)
+  if homes.is_empty() {
+    @notice = "No better home was found for {scope.describe(@layout())}."
+  } else {
+    @home_list = HomeList { scope, homes }
+  }
+}
+
+pub fn App.pin_highlighted_home(edit self) {
+  list = @home_list else panic("there's a home to refuse")
+  (scope, lemma) = (list.scope, list.homes[list.position].move.lemma)
+  @toggle_pins([lemma])
+  @suggest_homes(scope)
+}
+
+pub fn App.highlight_home(edit self, position: Size) {
+  if edit @home_list is some(list) { list.position = position }
+}
+
 pub fn App.highlight_offer(edit self, position: Size) {
   if edit @review is some(review) { review.position = position }
 }
@@ -182,6 +222,15 @@ pub fn App.highlight_split(edit self, position: Size) {
 pub fn App.close_review(edit self) { @review = none }
 
 pub fn App.close_suggestions(edit self) { @suggestions = none }
+
+pub fn App.close_home_list(edit self) { @home_list = none }
+
+fn App.close_offers(edit self) {
+  @suggestions = none
+  @picker = none
+  @review = none
+  @home_list = none
+}
 
 // Makes the highlighted move. One that's refused changes nothing.
 pub fn App.accept_offer(edit self) {
@@ -209,6 +258,11 @@ pub fn App.accept_split(edit self) {
 
   suggestions = copy @suggestions else panic("there's a split to accept")
   @accept(suggestions.splits[suggestions.position].after)
+}
+
+pub fn App.accept_home(edit self) {
+  list = copy @home_list else panic("there's a home to accept")
+  @accept(list.homes[list.position].after)
 }
 
 fn App.accept(edit self, after: Frozen<MeasuredPlan>) {
@@ -303,9 +357,7 @@ fn App.switch_to(
   proved require lead_back(undone, next.plan)
 
   moved = move.lemmas()
-  @suggestions = none
-  @picker = none
-  @review = none
+  @close_offers()
   @current = next
   @undone = undone
   @revision += 1

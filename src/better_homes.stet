@@ -31,6 +31,14 @@ pub fn find(current: MeasuredPlan, pins: Pins, scope: Scope) -> List<Home> {
   search.best.map(found => measure(current, found.move))
 }
 
+pub fn Scope.describe(self, layout: Layout) -> Text {
+  match self {
+    :row(:lemma(id)) => layout.lemma(id).name
+    :row(:file(file)) => "any result of {layout.file_names[file]}"
+    :library => "any result"
+  }
+}
+
 fn Scope.lemmas(self, layout: Layout) -> List<LemmaId> {
   match self {
     :row(row) => row.lemmas(layout)

@@ -5,6 +5,7 @@ import ./layout { Layout }
 import ./library { LemmaId }
 import ./library_file
 import ./maintainer { Source, Sources }
+import ./model { Model }
 import ./moves_file
 import ./pins { Pins }
 import ./plan { Plan }
@@ -93,6 +94,20 @@ fn squeezed(line: Str) -> Text { line.words().list().join(" ") }
 pub fn Driver.list(self) -> Text { moves_file.write(@app.current.plan, @app.pins) }
 
 pub fn Driver.shows(self, text: Str) -> Bool { @screen.contains(text) }
+
+pub fn Driver.expect_homes(self, plain: Model) {
+  layout = @app.layout()
+  for id, file in layout.homes {
+    expect layout.file_names[file] == plain.entry(layout.lemma(id).name).file
+  }
+}
+
+// The results that the preview on the screen lists.
+pub fn Driver.previewed(self) -> List<Text> {
+  @screen.lines().filter_map(line => {
+    if line.words().list() is [_, name, "from", ..] { some(copy name) } else { none }
+  })
+}
 
 // The names on the outline's rows that are marked for pins, of those in view.
 pub fn Driver.flagged(self) -> List<Text> {

@@ -18,7 +18,7 @@ test "at 200 columns, no row of the chain is cut" {
 }
 
 // Between them, these open every dialog.
-const openers: List<Text> = ["c", "/l", "/ll\rm", "/ll\rm\r", "/ll\rm\r\rl", "h"]
+const openers: List<Text> = ["c", "/l", "/ll\rm", "/ll\rm\r", "/ll\rm\r\rl", "h", "a"]
 
 test "a dialog is 100 wide if its rows fit" {
   columns = each(80, 100, 101, 200)

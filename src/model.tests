@@ -233,9 +233,11 @@ pub data BetterHome { total_seconds: Int, name: Text, file: Text, helpers: List<
 // The other files that hold something that it uses directly, or that uses it directly.
 fn Model.nearby(self, name: Str) -> List<Text> {
   own = @entry(name)
-  @files().filter(file => file != own.file and @entries.any(other => {
-    other.file == file and (own.needs.has(other.name) or other.needs.has(name))
-  }))
+  @files().filter(
+    file => file != own.file and @entries.any(other => {
+      other.file == file and (own.needs.has(other.name) or other.needs.has(name))
+    })
+  )
 }
 
 pub fn Model.better_homes(self, name: Str) -> List<BetterHome> {
@@ -259,7 +261,9 @@ pub fn Model.better_homes(self, name: Str) -> List<BetterHome> {
 }
 
 pub fn best_ten(homes: [BetterHome]) -> List<BetterHome> {
-  homes.sorted_by(home => (home.total_seconds, home.helpers.size, home.name[..], home.file[..])).first_items(10)
+  homes
+    .sorted_by(home => (home.total_seconds, home.helpers.size, home.name[..], home.file[..]))
+    .first_items(10)
 }
 
 // A move of one or two lemmas, to a file that may be new.

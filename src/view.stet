@@ -7,6 +7,7 @@ import ./details
 import ./figures
 import ./find_dialog
 import ./finder { Finder }
+import ./homes_dialog
 import ./list_dialog
 import ./move_dialogs
 import ./outline { Row }
@@ -47,9 +48,24 @@ pub fn show(edit app: App) {
   if ui.is_pressed(:char('r'), help: if app.undone.is_empty() { "" } else { "redo" }) { app.redo() }
   if app.saving is :differs and ui.is_pressed(:char('w')) { app.request_save() }
   if ui.is_pressed(:char('q'), help: "quit") { ui.quit() }
-  if ui.is_pressed(:char('p'), help: "pin") { app.toggle_selected_pins() }
+  if ui.is_pressed(:char('b')) { app.suggest_homes(:row(app.outline.selected())) }
+
+  if ui.is_pressed(:char('a')) { app.suggest_homes(:library) }
+  if ui.is_pressed(:char('p')) { app.toggle_selected_pins() }
   ui.key_help()
+  more_key_help()
   top_dialog(edit app)
+}
+
+const more_keys = [("b", "better homes"), ("a", "better homes in all files"), ("p", "pin or unpin")]
+
+// These have a line of their own, since `key_help` would break its line between a key and its help.
+fn more_key_help() {
+  runs = more_keys.flat_map(((key, help)) => [
+    Run { text: key },
+    Run { text: " {help}  ", style: ui.theme().muted },
+  ])
+  ui.styled_text(runs, wraps: false)
 }
 
 fn top_dialog(edit app: App) {
@@ -57,6 +73,8 @@ fn top_dialog(edit app: App) {
     move_dialogs.show(edit app, picker)
   } else if app.suggestions is some(suggestions) {
     split_dialog.show(edit app, suggestions)
+  } else if app.home_list is some(list) {
+    homes_dialog.show(edit app, list)
   } else if app.chain_position is some(position) {
     chain_dialog.show(edit app, position)
   } else if app.finder is some(search) {

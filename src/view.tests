@@ -51,6 +51,7 @@ test "the keys fit in 80 columns, and the hint follows the focus" {
   var user = Driver.new()
   user.press("h\ru{down}")
   expect user.shows("m move s split h heavy c chain / find l list u undo r redo q quit")
+  expect user.shows("b better homes a better homes in all files p pin or unpin")
   expect user.shows("tab details")
   user.press("\t")
   expect user.shows("tab outline")
@@ -67,13 +68,6 @@ fn Driver.preview_move(edit self, plain: Model, edit rng: Rng) -> Model {
   wanted = plain.with_moved(moved, destination)
   expect @shows(if wanted.has_circle() { "Refused" } else { "Moves {moved.size} result" })
   wanted
-}
-
-fn Driver.expect_homes(self, plain: Model) {
-  layout = @app.layout()
-  for id, file in layout.homes {
-    expect layout.file_names[file] == plain.entry(layout.lemma(id).name).file
-  }
 }
 
 test "only what's previewed and accepted is moved, and undo and redo step through that" (
@@ -112,13 +106,6 @@ test "only what's previewed and accepted is moved, and undo and redo step throug
     user.expect_homes(plain)
     expect user.app.current.plan.moves.size == earlier.size
   }
-}
-
-// The results that the preview on the screen lists.
-fn Driver.previewed(self) -> List<Text> {
-  @screen.lines().filter_map(line => {
-    if line.words().list() is [_, name, "from", ..] { some(copy name) } else { none }
-  })
 }
 
 test "each of three choices moves what it lists, and is resumed, undone and redone" (seed: u64) {
@@ -165,6 +152,9 @@ const gestures: List<Text> = [
   "u",
   "r",
   "p",
+  "b",
+  "a",
+  "a\r",
   "F1",
   "/r",
   "/r\r",
@@ -207,7 +197,8 @@ const alphabets: List<Text> = ["abcdefgh._", "abcdefghijklmnopqrstuvwxyzαβℝ'
 const browsing: List<Text> = [up, down, down, down, home, end, "\x1b[5~", "\x1b[6~", right, "\t"]
 
 const openers: List<Text> = [
-  "\t", "c", "/r", "/F", "/r\r", "/r\r\t", "/r\rm", "s", "h", "h\r", "hn",
+  "\t", "c", "/r", "/F", "/r\r", "/r\r\t", "/r\rm", "s", "h", "h\r", "hn", "b", "/r\rb", "a", "ap",
+  "/r\rpm",
 ]
 
 // The chosen row's text, whichever way it's broken into lines. The figures at the right of its
