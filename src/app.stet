@@ -26,7 +26,7 @@ pub data Review {
 pub data Suggestions { splits: List<Split>, position: Size = 0 }
 
 // There's at least one home.
-pub data HomeList { scope: Scope, homes: List<Home>, position: Size = 0 }
+pub data HomeList { scope: Scope, homes: List<Home>, is_complete: Bool, position: Size = 0 }
 
 // A move that can be redone, and the plan that it was undone from.
 pub data Undone { move: Frozen<Move>, plan: ProofOnly<Plan> }
@@ -192,11 +192,13 @@ pub fn App.suggest_homes(edit self, scope: Scope) {
     return
   }
 
-  homes = better_homes.find(@current.value, @pins, scope)
-  if homes.is_empty() {
+  found = better_homes.find(@current.value, @pins, scope)
+  if not found.homes.is_empty() {
+    @home_list = HomeList { scope, homes: found.homes, is_complete: found.is_complete }
+  } else if found.is_complete {
     @notice = "No better home was found for {scope.describe(@layout())}."
   } else {
-    @home_list = HomeList { scope, homes }
+    @notice = "No better home was found, but it may have missed some."
   }
 }
 

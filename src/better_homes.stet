@@ -8,9 +8,23 @@ import ./library { LemmaId }
 import ./offers { MeasuredPlan }
 import ./outline { Row }
 import ./pins { Pins }
+import ./prospects { Prospect }
+import ./scale { Scale }
 import ./trials { Trial }
 
 const max_rows = 10
+
+// In a library no larger than this, every nearby file is tried, however long that takes.
+const small_lemma_count = 300
+const small_use_count = 3000
+
+// In a larger one, the trials stop after about a second's work.
+const usual_steps = 1_000_000_000
+
+// The first round of trials is a quick one, so that no lemma can use up all the work. It has this
+// many files for each, and puts off the moves that have more helpers than this.
+const quick_file_count = 4
+const quick_helper_count = 200
 
 // All the homes of one lemma, or the best of each lemma in a file or in the whole library.
 pub type Scope = row(Row) | library
@@ -19,16 +33,54 @@ pub data Suggestion { lemma: LemmaId, file: FileId, helpers: List<LemmaId> }
 
 pub data Home { move: Suggestion, after: Frozen<MeasuredPlan> }
 
-// Returns the better homes, the best first.
-pub fn find(current: MeasuredPlan, pins: Pins, scope: Scope) -> List<Home> {
+// The best home is first. `is_complete` says whether every nearby file was tried.
+pub data Findings { homes: List<Home>, is_complete: Bool }
+
+pub fn find(current: MeasuredPlan, pins: Pins, scope: Scope, steps: Int = usual_steps) -> Findings {
+  lemmas = current.plan.layout.library.lemmas
+  is_small =
+    lemmas.size <= small_lemma_count and lemmas.sum(lemma => lemma.needs.size) <= small_use_count
+  (moves, is_complete) =
+    propose(current, pins, scope, if is_small { Int.max_value() } else { steps })
+  Findings { homes: moves.map(move => measure(current, move)), is_complete }
+}
+
+// Returns the best moves that are found within these steps, and whether all were tried.
+fn propose(
+  current: MeasuredPlan,
+  pins: Pins,
+  scope: Scope,
+  steps: Int,
+) -> (List<Suggestion>, Bool) {
   forecaster = Forecaster.of(current)
+  layout = current.plan.layout
+  ranked = rank(forecaster, pins, scope)
   var search = Search { forecaster, pins, is_one_each: scope is not :row(:lemma(_)) }
-  for lemma in scope.lemmas(current.plan.layout) {
-    if pins.has(lemma) { continue }
-    for file in nearby_files(forecaster, lemma) { search.try_home(lemma, file) }
+  _ = search.try_round(ranked, quick_file_count, quick_helper_count, steps / 3 * 2)
+  is_complete = search.try_round(ranked, layout.contents.size, layout.homes.size, steps)
+  (search.best.map(found => found.move), is_complete)
+}
+
+// Returns the scope's lemmas that could move, the most promising first.
+fn rank(forecaster: Forecaster, pins: Pins, scope: Scope) -> List<Prospect> {
+  layout = forecaster.layout
+  times = Scale.of(forecaster.costs.times)
+  var ranked = List<(F64, Prospect)>()
+  for file in 0..layout.contents.size {
+    if scope is :row(row) and row.home(layout) != file { continue }
+    for prospect in prospects.of_file(file, forecaster, times, pins) {
+      if pins.has(prospect.lemma) or (scope is :row(:lemma(id)) and id != prospect.lemma) {
+        continue
+      }
+
+      savings =
+        nearby_files(forecaster, prospect.lemma).map(each => prospect.saving(each, forecaster))
+      if savings.max_by(saving => saving) is some(most) { ranked.push((most, prospect)) }
+    }
   }
 
-  search.best.map(found => measure(current, found.move))
+  ranked.sort_by(each => -each.0)
+  ranked.map(each => each.1)
 }
 
 pub fn Scope.describe(self, layout: Layout) -> Text {
@@ -36,13 +88,6 @@ pub fn Scope.describe(self, layout: Layout) -> Text {
     :row(:lemma(id)) => layout.lemma(id).name
     :row(:file(file)) => "any result of {layout.file_names[file]}"
     :library => "any result"
-  }
-}
-
-fn Scope.lemmas(self, layout: Layout) -> List<LemmaId> {
-  match self {
-    :row(row) => row.lemmas(layout)
-    :library => List.filled_by(layout.homes.size, id => LemmaId(id))
   }
 }
 
@@ -76,12 +121,37 @@ data Search {
   // Whether only the best home of each lemma is kept.
   is_one_each: Bool,
   best: List<Found> = [],
+  tried: Set<(LemmaId, FileId)> = Set(),
   effort: Effort = Effort {},
 }
 
-fn Search.try_home(edit self, lemma: LemmaId, file: FileId) {
+// Tries each lemma's most promising files. Returns false if it stopped at `max_steps` with some
+// left.
+fn Search.try_round(
+  edit self,
+  ranked: [Prospect],
+  file_count: Size,
+  helper_count: Size,
+  max_steps: Int,
+) -> Bool {
+  for prospect in ranked {
+    files = nearby_files(@forecaster, prospect.lemma)
+      .sorted_by(file => -prospect.saving(file, @forecaster))
+    for file in files.first_items(file_count) {
+      if @tried.has((prospect.lemma, file)) { continue }
+      if @effort.steps >= max_steps { return false }
+      @try_home(prospect.lemma, file, helper_count)
+    }
+  }
+
+  true
+}
+
+// It isn't tried if it has more than `helper_count` helpers.
+fn Search.try_home(edit self, lemma: LemmaId, file: FileId, helper_count: Size) {
   trial = Trial { forecaster: @forecaster, lemma, file }
-  helpers = trial.helpers(@pins, @forecaster.layout.homes.size, edit @effort) else return
+  helpers = trial.helpers(@pins, helper_count, edit @effort) else return
+  @tried.add((lemma, file))
   choice = trial.best_choice(helpers, edit @effort) else return
   if choice.average < @forecaster.costs.summary.average_recheck_time {
     @keep(Found {

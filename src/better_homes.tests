@@ -1,7 +1,7 @@
 import random
 import ./driver { pins_of }
 import ./library_file
-import ./model { BetterHome, Model }
+import ./model { BetterHome, Entry, Model }
 import ./plan { Plan }
 
 fn loaded(text: Str) -> MeasuredPlan {
@@ -9,8 +9,8 @@ fn loaded(text: Str) -> MeasuredPlan {
 }
 
 // Reads what each move really did from its plan, as the model would put it.
-fn as_in_model(homes: [Home]) -> List<BetterHome> {
-  homes.map(home => {
+fn as_in_model(found: Findings) -> List<BetterHome> {
+  found.homes.map(home => {
     layout = home.after.plan.layout
     move = home.after.plan.last_move()
     expect move.lemmas() == home.move.helpers + [home.move.lemma]
@@ -66,4 +66,57 @@ test "ties go to fewer helpers, and then by the result's name" {
 
 test "a move that saves nothing isn't a better home" {
   expect listed("A\n a 0\n other 0\nB\n b 0 a", :library).is_empty()
+}
+
+// Each file has two results, and each of those uses up to 20 that are just before it.
+fn library_of(count: Int, use_count: Int) -> Text {
+  var text = "", uses_left = use_count
+  for id in 0..count {
+    uses = List.filled_by(min(min(id, 20), uses_left), back => "r{id - 1 - back}")
+    uses_left -= uses.size
+    text.add("F{id / 2}\n".repeat(1 - id % 2) + " r{id} 1 {uses.join(" ")}\n")
+  }
+
+  text
+}
+
+test "up to 300 results and 3,000 uses, every nearby file is tried, whatever the work allowed" {
+  (count, use_count, is_small) = each((300, 3000, true), (301, 3000, false), (300, 3001, false))
+  found = find(loaded(library_of(count, use_count)), Pins.new(), :library, steps: 0)
+  expect found.is_complete == is_small
+}
+
+// `tiny` and its helper make a chain of files wait for the whole of a drawn library.
+fn with_misplaced_tiny(plain: Model) -> Model {
+  last = plain.entries[plain.entries.size - 1]
+  var entries = plain.entries + [
+    Entry { name: "helper", file: last.file, seconds: 1, needs: ["r0"] },
+    Entry { name: "tiny", file: last.file, seconds: 1, needs: ["helper"] },
+  ]
+  for at in 0..30 {
+    needs: List<Text> = ["tiny", if at == 0 { "helper" } else { "u{at - 1}" }]
+    entries.push(Entry { name: "u{at}", file: "U{at}", seconds: 50, needs })
+  }
+
+  Model { entries }
+}
+
+test "with little work allowed, the estimate finds a misplaced result, and says it's incomplete" (
+  seed: u64,
+) {
+  var rng = random.new(seed)
+  current = loaded(with_misplaced_tiny(Model.large(320, 3, edit rng)).text())
+  (hasty, whole) =
+    (find(current, Pins.new(), :library, steps: 2_000_000), find(current, Pins.new(), :library))
+  expect whole.is_complete and not hasty.is_complete
+  expect as_in_model(hasty).any(home => home.name == "tiny")
+}
+
+test "a move with many helpers is only put off, and a complete search has it" {
+  count = 2 * quick_helper_count
+  helpers = List.filled_by(count, at => " h{at + 1} 1 h{at}\n").join("")
+  library = loaded("Base\n h0 1\nHeavy\n big 9000\n{helpers} goal 1 h0 h{count}\nUser\n u 5 goal")
+  found = find(library, Pins.new(), :row(:lemma(driver.id_of("goal", library.plan.layout))))
+  expect found.is_complete
+  expect as_in_model(found).any(home => home.file == "Base" and home.helpers.size == count)
 }

@@ -1,5 +1,6 @@
 // The dialog that lists better homes, with a preview of the highlighted one.
 import extra/term_ui as ui
+import extra/tui { Style }
 import ./app { App, HomeList }
 import ./better_homes { Suggestion }
 import ./frame
@@ -13,6 +14,12 @@ const max_list_height = 12
 
 pub fn show(edit app: App, list: HomeList) {
   frame.dialog("homes", "Better homes", keys, () => {
+    if not list.is_complete {
+      ui.label("An estimate picked which to try, so this list may have missed some.", style: Style {
+        color: :yellow,
+      })
+    }
+
     position = ui.list(
       "homes",
       list.homes.size,

@@ -38,6 +38,7 @@ fn picker_dialog(edit app: App, take picker: Picker) {
 
     app.picker = picker
     if is_chosen and found.get(picker.position) is some(chosen) {
+      // allow(slow-guard): it looks at each moved lemma once, and the preview then does far more.
       app.review_move(picker, chosen.name)
     }
 

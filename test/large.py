@@ -1,5 +1,8 @@
 #!/usr/bin/env python3
-"""Runs every command on a library of 5,000 files, 200,000 results and about 2 million uses."""
+"""Runs every command on a library of 5,000 files, 200,000 results and about 2 million uses.
+
+Better homes are also timed in a very deep library, and in one where thousands of files use one result.
+"""
 import fcntl
 import os
 import pty
@@ -14,6 +17,8 @@ import time
 FILES, RESULTS_PER_FILE, USES = 5000, 40, 10
 HELPERS = 5000
 SECONDS_ALLOWED = 60
+ESCAPE = "\x1b[27u"  # A bare one would be read with the next key, as Alt.
+FIRST_ROW = "may have missed some. │ │ "
 
 
 def write_library():
@@ -42,6 +47,27 @@ def write_helpers(out):
     for at in range(1, HELPERS + 1):
         out.write(f"  must{at} 1 must{at - 1}\n  spare{at} 1 spare{at - 1}\n")
     out.write(f"  goal 1 must{HELPERS} spare{HELPERS}\n")
+
+
+def write_deep_library():
+    """A result uses two that are just before it and eight from anywhere, so each file waits on all below it.
+
+    Only `tiny` and its helper make Leaf wait for them all. They are best in Leaf, and next best in F0."""
+    rng = random.Random(1)
+    with open("library.txt", "w") as out:
+        for result in range(FILES * RESULTS_PER_FILE):
+            if result % RESULTS_PER_FILE == 0:
+                out.write(f"F{result // RESULTS_PER_FILE}\n")
+            starts = [max(0, result - 80)] * 2 + [0] * 8 if result else []
+            out.write(f"  r{result} {rng.random():.3f} {' '.join(f'r{rng.randrange(start, result)}' for start in starts)}\n")
+        out.write("  helper 1 r0\n  tiny 1 helper r1\nLeaf\n  leaf 100 tiny helper\n")
+
+
+def write_wide_library():
+    with open("library.txt", "w") as out:
+        out.write("Base\n  zero 1\nHeavy\n  tiny 1 zero\n" + "".join(f"  big{at} 10\n" for at in range(100)))
+        for file in range(2000):
+            out.write(f"User{file}\n" + "".join(f"  u{file}_{at} 1 tiny\n" for at in range(100)))
 
 
 def plain(output):
@@ -77,6 +103,17 @@ class Session:
             output += os.read(self.terminal, 1 << 16)
         print(f"{time.monotonic() - start:6.2f} s  {title}")
 
+    def cpu_seconds(self):
+        with open(f"/proc/{self.child.pid}/stat") as stat:
+            fields = stat.read().rpartition(")")[2].split()
+        return (int(fields[11]) + int(fields[12])) / os.sysconf("SC_CLK_TCK")
+
+    def list_homes(self, title, keys, expected, seconds):
+        """Counts CPU time, as a busy machine adds none."""
+        before = self.cpu_seconds()
+        self.step(title, keys, expected)
+        assert self.cpu_seconds() - before < seconds, title
+
     def quit(self):
         os.write(self.terminal, b"q")
         try:
@@ -107,4 +144,32 @@ with Session() as user:
 
 with Session() as user:
     user.step("resume", "", "2 moves saved")
+    user.list_homes("all better homes", "a", "may have missed some", 5)
+    user.step("move", "\r", "3 moves saved")
+    user.list_homes("better homes in a file", "/F1442\rb", "│ r1442_", 5)
+    user.step("move", "\r", "4 moves saved")
+    user.step("pin a file", "/Top\rp", "pins and 4 moves saved")
+    user.step("preview with pins", "/goal\rpmGround\r", "Pinned, so not carried: must")
+    user.step("close", 2 * ESCAPE, "tab details")
+    user.quit()
+
+os.remove("moves.txt")
+write_deep_library()
+with Session() as user:
+    user.step("load a deep library", "", "tab details")
+    user.list_homes("better homes of tiny", "/tiny\rb", "│ │ tiny to F0, with 1 helper", 15)
+    user.step("close", ESCAPE, "tab details")
+    user.list_homes("all better homes", "a", FIRST_ROW + "tiny to Leaf, with 1 helper", 15)
+    user.list_homes("pin the first", "p", "1 pin saved", 15)
+    user.step("move", "\r", "1 pin and 1 move saved")
+    user.quit()
+
+os.remove("moves.txt")
+write_wide_library()
+with Session() as user:
+    user.step("load a wide library", "", "3m22s")
+    user.list_homes("better homes of tiny", "/tiny\rb", FIRST_ROW + "tiny to Base", 5)
+    user.step("close", ESCAPE, "tab details")
+    user.list_homes("all better homes, in one row", "a", FIRST_ROW + "tiny to Base, with 0 helpers −49% │ │ ──", 5)
+    user.step("move", "\r", "3m22s → 1m42s")
     user.quit()
