@@ -39,6 +39,10 @@ pub spec fn lead_back(undone: [Undone], from: Plan) -> Bool {
   }
 }
 
+pub spec fn has_pinned(move: Move, pins: Pins) -> Bool {
+  any placement in move.placements { pins.has(placement.lemma) }
+}
+
 // Whether the list on disk is the current plan's. It's only left to differ before the first change,
 // as when it was saved for an earlier version of the library.
 pub type Saving = saved | differs | failed(Text)
@@ -72,10 +76,14 @@ pub type App {
   claim if @review is some(review) {
     every offer in review.offers {
       offer.outcome.is_of(@current.plan, offer.helpers + review.lemmas, review.destination)
+        and every id in offer.helpers + review.lemmas { not @pins.has(id) }
     }
   }
+  claim if @home_list is some(list) {
+    every home in list.homes { home.is_better(@current.value, @pins) }
+  }
   claim if @suggestions is some(suggestions) {
-    splits.all_follow(suggestions.splits, @current.plan)
+    splits.all_follow(suggestions.splits, @current.plan, @pins)
   }
   claim lead_back(@undone, @current.plan)
   // Nothing else changes the plan.
@@ -90,6 +98,14 @@ pub type App {
   ] {
     identical(@current, old @current) and identical(@undone, old @undone)
   }
+  // While a lemma is pinned, nothing takes it out of its file.
+  claim every method {
+    (old @pins).are_kept(old @current.plan.layout, @current.plan.layout)
+  }
+  // Nothing else changes the pins, not even undo and redo.
+  claim every method except [toggle_selected_pins, pin_highlighted_home, toggle_pins] {
+    identical(@pins, old @pins)
+  }
   // The list is saved when the revision has changed, so no change is missed.
   claim every method {
     @revision > old @revision
@@ -101,6 +117,7 @@ pub type App {
 // `resumed` has the moves from earlier sessions, made from `loaded`.
 pub fn App.new(loaded: Layout, resumed: Plan, pins: Pins) -> App {
   claim identical(result.current.plan, resumed)
+    and identical(result.pins, pins)
     and identical(result.start, costs.measure(loaded).summary)
 
   App {
@@ -171,7 +188,7 @@ pub fn App.suggest_for_heavy_files(edit self) {
 }
 
 fn App.suggest(edit self, take found: List<Split>, subject: Str) {
-  proved require splits.all_follow(found, @current.plan)
+  proved require splits.all_follow(found, @current.plan, @pins)
 
   if found.is_empty() {
     @notice = "No useful split of {subject} was found."
@@ -263,11 +280,17 @@ pub fn App.accept_split(edit self) {
 }
 
 pub fn App.accept_home(edit self) {
+  claim if old @home_list is some(list) and list.homes.get(list.position) is some(home) {
+    identical(@current, home.after) and home.is_better(old @current.value, @pins)
+  }
+
   list = copy @home_list else panic("there's a home to accept")
   @accept(list.homes[list.position].after)
 }
 
 fn App.accept(edit self, after: Frozen<MeasuredPlan>) {
+  proved require @pins.are_kept(@current.plan.layout, after.plan.layout)
+
   @switch_to(after, [], after.plan.last_move(), "Moved")
 }
 
@@ -285,7 +308,7 @@ pub fn App.list_moves(edit self) {
 pub fn App.request_save(edit self) { @revision += 1 }
 
 pub fn App.undo(edit self) {
-  claim if old @current.plan.moves.is_empty() {
+  claim if old @current.plan.moves.is_empty() or has_pinned(old @current.plan.last_move(), @pins) {
     identical(@current, old @current) and identical(@undone, old @undone)
   } else {
     (old @current.plan).follows(@current.plan)
@@ -307,10 +330,10 @@ pub fn App.undo(edit self) {
 }
 
 pub fn App.redo(edit self) {
-  claim if (old @undone).last() is some(last) {
+  claim if (old @undone).last() is some(last) and not has_pinned(last.move.value, @pins) {
     identical(@current.plan, last.plan) and identical(@undone + [last], old @undone)
   } else {
-    identical(@current, old @current) and @undone.is_empty()
+    identical(@current, old @current) and identical(@undone, old @undone)
   }
 
   var undone = copy @undone
@@ -342,6 +365,8 @@ pub fn App.redo(edit self) {
 // Whether this move has a pinned lemma, so that it can't be undone or redone. A notice then says
 // so.
 fn App.is_held_by_pins(edit self, move: Move, verb: Str) -> Bool {
+  claim result == has_pinned(move, @pins)
+
   pinned = @pins.among(move.lemmas())
   if pinned.is_empty() { return false }
   @notice = "Can't {verb}: {@layout().describe(pinned)} {if pinned.size == 1 { "is" } else { "are" }} pinned."
@@ -357,6 +382,7 @@ fn App.switch_to(
   verb: Str,
 ) {
   proved require lead_back(undone, next.plan)
+  proved require @pins.are_kept(@current.plan.layout, next.plan.layout)
 
   moved = move.lemmas()
   @close_offers()

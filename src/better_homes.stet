@@ -33,16 +33,27 @@ pub data Suggestion { lemma: LemmaId, file: FileId, helpers: List<LemmaId> }
 
 pub data Home { move: Suggestion, after: Frozen<MeasuredPlan> }
 
+// Whether the home comes of just its move from `current`, lowers the average recheck, and leaves
+// the pinned lemmas where they are.
+pub spec fn Home.is_better(self, current: MeasuredPlan, pins: Pins) -> Bool {
+  current.plan.layout.file_names.get(@move.file) is some(destination)
+    and @after.plan.follows_by(current.plan, @move.helpers + [@move.lemma], destination)
+    and @after.costs.summary.average_recheck_time < current.costs.summary.average_recheck_time
+    and pins.are_kept(current.plan.layout, @after.plan.layout)
+}
+
 // The best home is first. `is_complete` says whether every nearby file was tried.
 pub data Findings { homes: List<Home>, is_complete: Bool }
 
 pub fn find(current: MeasuredPlan, pins: Pins, scope: Scope, steps: Int = usual_steps) -> Findings {
+  claim every home in result.homes { home.is_better(current, pins) }
+
   lemmas = current.plan.layout.library.lemmas
   is_small =
     lemmas.size <= small_lemma_count and lemmas.sum(lemma => lemma.needs.size) <= small_use_count
   (moves, is_complete) =
     propose(current, pins, scope, if is_small { Int.max_value() } else { steps })
-  Findings { homes: moves.map(move => measure(current, move)), is_complete }
+  Findings { homes: moves.map(move => measure(current, move, pins)), is_complete }
 }
 
 // Returns the best moves that are found within these steps, and whether all were tried.
@@ -101,10 +112,14 @@ fn nearby_files(forecaster: Forecaster, lemma: LemmaId) -> List<FileId> {
   files
 }
 
-fn measure(current: MeasuredPlan, move: Suggestion) -> Home {
+// The search isn't proved, so this checks what it has proposed.
+fn measure(current: MeasuredPlan, move: Suggestion, pins: Pins) -> Home {
+  claim result.is_better(current, pins)
+
+  moved = copy move.helpers + [move.lemma]
+  if pins.has_any(moved) { panic("the search passes over what's pinned") }
   destination = current.plan.layout.file_names[move.file]
-  :allowed(after) = current.try_move(move.helpers + [move.lemma], destination)
-    else panic("its forecast found no circle")
+  :allowed(after) = current.try_move(moved, destination) else panic("its forecast found no circle")
   if not after.costs.summary.average_recheck_time < current.costs.summary.average_recheck_time {
     panic("its forecast was lower")
   }

@@ -60,6 +60,10 @@ pub fn MeasuredPlan.offers(self, lemmas: [LemmaId], destination: Str, pins: Pins
       and every id in result[1].helpers { result[0].helpers.has(id) }
   }
 
+  claim every offer in result {
+    every id in offer.helpers { not pins.has(id) }
+  }
+
   // If the move can be made with some of the helpers, an allowed offer carries no others.
   claim every after: Layout {
     if Request { layout: @plan.layout, lemmas, helpers: result[0].helpers, destination }.is_met_by(

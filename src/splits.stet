@@ -36,14 +36,16 @@ data Survey {
   sizes: List<Weight>,
 }
 
-// Whether each split is one move from `plan`.
-pub spec fn all_follow(splits: [Split], plan: Plan) -> Bool {
-  every split in splits { split.after.plan.follows(plan) }
+// Whether each split is one move from `plan`, which leaves the pinned lemmas where they are.
+pub spec fn all_follow(splits: [Split], plan: Plan, pins: Pins) -> Bool {
+  every split in splits {
+    split.after.plan.follows(plan) and pins.are_kept(plan.layout, split.after.plan.layout)
+  }
 }
 
 // Returns a few ways to split one file, the best first.
 pub fn of_file(current: MeasuredPlan, file: FileId, pins: Pins) -> List<Split> {
-  claim all_follow(result, current.plan)
+  claim all_follow(result, current.plan, pins)
   claim every split in result {
     split.after.costs.summary.average_recheck_time < current.costs.summary.average_recheck_time
   }
@@ -53,7 +55,7 @@ pub fn of_file(current: MeasuredPlan, file: FileId, pins: Pins) -> List<Split> {
 
 // Returns a way to split each of the files for which that would save the most, the best first.
 pub fn of_heavy_files(current: MeasuredPlan, pins: Pins) -> List<Split> {
-  claim all_follow(result, current.plan)
+  claim all_follow(result, current.plan, pins)
   claim every split in result {
     split.after.costs.summary.average_recheck_time < current.costs.summary.average_recheck_time
   }
@@ -70,17 +72,20 @@ pub fn of_heavy_files(current: MeasuredPlan, pins: Pins) -> List<Split> {
 
 // Moves a part of each cut to a new file, and keeps the splits that save something.
 fn measure(current: MeasuredPlan, cuts: [Cut], pins: Pins) -> List<Split> {
-  claim all_follow(result, current.plan)
+  claim all_follow(result, current.plan, pins)
   claim every split in result {
     split.after.costs.summary.average_recheck_time < current.costs.summary.average_recheck_time
   }
 
   var splits = List<Split>()
   for cut in cuts {
+    invariant all_follow(splits, current.plan, pins)
+
     (moved, suffix) = cut.moving_part(pins) else panic("each cut has a part with no pins")
     name = free_name(current.plan.layout, "{current.plan.layout.file_names[cut.file]}.{suffix}")
     :allowed(after) =
       current.try_move(moved, name) else panic("a lower part doesn't need the upper")
+    prove pins.are_kept(current.plan.layout, after.plan.layout)
     if after.costs.summary.average_recheck_time < current.costs.summary.average_recheck_time {
       splits.push(Split { file: cut.file, after })
     }
@@ -91,6 +96,10 @@ fn measure(current: MeasuredPlan, cuts: [Cut], pins: Pins) -> List<Split> {
 
 // Returns the smaller of the parts that have no pins, with the suffix of its new file's name.
 fn Cut.moving_part(self, pins: Pins) -> (List<LemmaId>, Str)? {
+  claim if result is some((moved, _)) {
+    every id in moved { not pins.has(id) }
+  }
+
   match (pins.has_any(@lower), pins.has_any(@upper)) {
     (true, true) => none
     (false, true) => (@lower, "Base")
