@@ -1,4 +1,6 @@
+import random
 import ./driver { Driver, down, end, maths, sample, to_small }
+import ./model { Model }
 
 test "p pins a result, which marks it and its file, and p again unpins it" {
   var user = Driver.new()
@@ -64,4 +66,42 @@ test "undo and redo leave other pins alone" {
   expect user.shows("Undid") and user.flagged() == ["Limits", "squeeze"]
   user.press("r")
   expect user.shows("Moved") and user.flagged() == ["Limits", "squeeze"]
+}
+
+// Each result's file, by its name.
+fn Driver.files(self) -> Map<Text, Text> {
+  layout = @app.layout()
+  Map.of(
+    layout.contents.flat_map(ids => copy ids),
+    id => (layout.lemma(id).name, layout.file_names[layout.homes[id]]),
+  )
+}
+
+// Each of these ends by accepting whatever it has opened. The last gives a split another file.
+const attempts: List<Text> = [
+  "u", "u", "r", "a\r", "b\r", "s\r", "h\r", "m\r\r", "mNew\r\r", "sn\x15F0\r\r",
+]
+
+test "whatever is tried, a pinned result stays in its file, and only p changes the pins" (
+  seed: u64,
+) {
+  var rng = random.new(seed)
+  plain = Model.drawn(edit rng)
+  var user = Driver.new(plain.text()), pinned = Set<Text>()
+  for _ in 0..20 {
+    name = plain.entries[rng.below(plain.entries.size)].name
+    user.press("/{name}\r")
+    before = user.files()
+    if rng.chance(0.3) {
+      user.press("p")
+      if not pinned.add(name) { _ = pinned.swap_remove(name) }
+    } else {
+      user.press(attempts[rng.below(attempts.size)])
+      user.close_dialogs()
+    }
+
+    after = user.files()
+    expect pinned.all(each => after[each] == before[each])
+    expect Set.of(user.app.pins.list().map(id => user.app.layout().lemma(id).name)) == pinned
+  }
 }
