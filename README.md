@@ -1,24 +1,31 @@
 # Homes for Lemmas
-An outline of a proof library's files, in the terminal. Move a result to another file, and the imports are derived again, with how much less has to be rechecked after an edit. It offers to carry helpers along, or just those that must come, refuses a move that would make a circle of imports, suggests where to split heavy files, and saves a list of moves for you to make in the real library.
+An outline of a proof library's files, in the terminal. Move a result to another file, and the imports are derived again, with how much less has to be rechecked after an edit. It offers to carry helpers along, or just those that must come, refuses a move that would make a circle of imports, suggests better homes for results and where to split heavy files, leaves the results that you pin where they are, and saves a list of moves for you to make in the real library.
 
     stet build
     tmp/main examples/maths.txt moves.txt
 
-The first file is the library, which is never changed. The second is the list of moves. It's saved after every change, and the next session carries on from it. If the library has changed in between, the places and imports in the list may be out of date. The screen then says that the list differs, and `w` saves the new one.
+The first file is the library, which is never changed. The second is the list of moves, which also has your pins. It's saved after every change, and the next session carries on from it. If the library has changed in between, the places and imports in the list may be out of date. The screen then says that the list differs, and `w` saves the new one.
 
-To try it, press `c` to see the longest chain of waiting. Three lines down, Analysis.Limits is waited for "only for sq_nonneg". Press Enter there, then `m`, type `Algebra.Squares`, and press Enter twice. The chain falls from 5m24s to 3m41s.
+To try it, press `c` to see the longest chain of waiting. Three lines down, Analysis.Limits is waited for "only for sq_nonneg". Press Enter there, then `m`, type `Algebra.Squares`, and press Enter twice. The chain falls from 5m24s to 3m41s. Or press `a`, and let it find the misplaced results for you.
 
 | Key | What it does |
 |-|-|
 | Up, Down, Enter, Left, Right | Choose a row, and open or close a file |
 | Tab | Go into the details, where Enter jumps to the file or result on a line |
 | `m` | Move the result to another file or a new one, after a preview |
+| `b` | List the result's better homes, or the best home of each result in the file |
+| `a` | List the best homes in the whole library |
+| `p` | Pin or unpin the result, or all those in the file. In a list of better homes, pin that row's result |
 | `s`, `h` | Suggest splits of this file, or of the heaviest files in the library |
 | `c` | Show the longest chain, with the reason for each import |
 | `/` | Find a file or a result |
-| `l` | Show the list of moves |
+| `l` | Show the list of moves and pins |
 | `w` | Save that list, if the screen says that the one on disk differs |
 | `u`, `r`, `q` | Undo, redo, quit |
+
+A **better home** is a file that holds something that the result uses directly, or that uses it directly, and where it would lower the average recheck. A list has the best ten. Up to 300 results and 3,000 uses, every such file is tried. In a larger library the likeliest are tried for about a second, and the list says so if it may have missed some. It's likeliest to miss a move with hundreds of helpers. `b` spends that second on fewer results than `a` does, so it misses less.
+
+A **pinned** result is marked ⚑, and so is its file. No move, split, undo or redo takes it out of that file, and it's never carried as a helper.
 
 The chosen row runs on over several lines if its names are long, and a dialog grows with the terminal if its rows don't fit.
 
@@ -33,7 +40,7 @@ A line that isn't indented names a file. Each indented line below it has a resul
     Algebra.Ring
       mul_add   1.5  add_comm add_zero
 
-With 5,000 files, 200,000 results and 2 million uses, loading takes about half a second and 130 MB, and a preview about a tenth of a second. Each saved move adds about 8 ms to loading. If the library is also very deep, so that most files wait on most others below them, a preview takes up to a second, and a session up to 550 MB.
+With 5,000 files, 200,000 results and 2 million uses, loading takes about half a second and 130 MB, a preview about a tenth of a second, and a list of better homes about 2 seconds. Each saved move adds about 8 ms to loading. If the library is also very deep, so that most files wait on most others below them, a preview takes up to a second, a list of better homes up to 4 seconds, and a session up to about 600 MB.
 
 ## What's proved
 The proofs hold for libraries of any size. They're about calls that return, so they don't rule out a panic, and they stop short of the screen and of the two files' text.
@@ -50,8 +57,14 @@ The proofs hold for libraries of any size. They're about calls that return, so t
 - The first choice carries just the helpers that NOTES.md defines, and the last carries none. A choice between those two is always allowed, and carries fewer of the same helpers.
 - If a move can be made with some set of its helpers, one of the choices is allowed and carries no helper outside that set. So the allowed choice with the fewest carries none that could have stayed.
 - Accepting an offer moves just its results and its helpers, starting from the current layout. Accepting a refused one changes nothing. A suggested split is also one move from the current layout, and lowers the average recheck.
-- Undo gives back exactly the layout and the moves from before the last move, and redo gives back exactly what was undone. Nothing but accepting, undo and redo changes them.
+- Unless a pin stops it, undo gives back exactly the layout and the moves from before the last move, and redo gives back exactly what was undone. Nothing but accepting, undo and redo changes them.
 - Each move's record has just the results that changed files, where each came from and what it's now below, and just the imports that were added and dropped. One after another, the records lead to the current layout.
+
+**Pins:**
+- While a result is pinned, nothing that's done in a session takes it out of its file: no move, helper, split, better home, undo or redo.
+- An undo or a redo that would move a pinned result changes neither the layout nor the moves. Nothing but pinning and unpinning changes the pins.
+
+**Better homes.** Accepting one gives just the layout and the figures that the list holds for it. That layout comes of moving its result and its helpers from the current one. Finding them is only tested.
 
 **Figures:**
 - The count of affected files includes indirect users, each once, and the recheck time adds up those files and the edited one.
@@ -65,6 +78,8 @@ The proofs hold for libraries of any size. They're about calls that return, so t
 A slip in one of these would be a panic, and not a wrong answer.
 - That loading has put each result after all that it uses.
 - That a suggested split makes no circle.
+- That each better home that's listed makes no circle, lowers the average recheck and moves nothing that's pinned.
+- That a preview isn't opened for a pinned result.
 
 ## What's only tested
 Most of these are compared with a plain model, on generated libraries of up to 40 results.
@@ -72,7 +87,10 @@ Most of these are compared with a plain model, on generated libraries of up to 4
 - That the circle shown is a shortest one, and that the cheapest choice is highlighted first.
 - That a third choice is only offered when leaving all the helpers is refused. That's compared with trying every set of helpers, on libraries of up to 14 results.
 - Which splits are suggested. They're found by an estimate, so a better one may exist, but the figures shown for them are exact.
-- The text of the list of moves: that resuming from it gives the same layout, and that following its lines by hand gives the order and the imports on the screen.
+- Which part of a split moves if one has a pin, which results `p` pins, and which pinned results a preview names.
+- Which better homes are listed, in what order, and that each has the helpers that a preview would highlight. The lists are compared with the model's on libraries of up to 14 results, and the quick figures that the search goes by with those of really making each move.
+- That a list says so if it may have missed some, that the estimate finds a misplaced result that's planted in a large library, and that lists open within 5 seconds at the size above, or 15 if it's very deep.
+- The text of the list of moves: that resuming from it gives the same layout and pins, and that following its lines by hand gives the order and the imports on the screen.
 - That a file which isn't a list of moves is refused at the start, and so left alone.
 - That a save follows each change, that the list on disk is checked every 2 seconds and at the end, and what happens with a failing disk, a power cut, or two sessions at once.
 - The screen and the keys, including that the offer that's previewed is the one that Enter accepts, and that the chosen row can be read whole from 80 by 24 up, with names of up to 100 characters.
