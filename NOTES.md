@@ -1,7 +1,7 @@
 # Notes
 
 ## Open questions about the spec
-- **Which row comes first at the end of the ticket's case 1?** After discriminant has moved to LinearAlgebra.Inner, the case says that `a` begins with binomial to Algebra.Polynomial (4m16s, or 255.83 s). But sq_nonneg to Algebra.Group with 5 helpers is still a better home, and leaves less to recheck (4m15s, or 255.24 s). The program follows the rule that the lowest comes first, so binomial is second, with the case's figures. It's first if sq_nonneg is pinned. If the case is right, which rule should put sq_nonneg lower?
+- **What should a strike do if it would make a circle, or move a pinned result?** The ticket doesn't say, so rules 2, 7 and 9 decide, and it's refused. That goes even for a circle that a later move in the list would break again, since the list couldn't be followed in order, resumed or undone. Is that too strict? To allow it, a strike would have to reorder or merge the other moves.
 
 ## Rules that must always hold
 1. Every result comes after the ones that it uses within its file.
@@ -14,6 +14,8 @@
 8. If a move can be made with some of its helpers, the allowed choice with the fewest carries none that could have stayed.
 9. While a result is pinned, nothing takes it out of its file.
 10. A suggested move makes no circle, lowers the average recheck, and gives just the layout and figures that were shown.
+11. Striking a move changes the file of no result but those that it listed.
+12. A strike gives just the layout and figures that its preview showed.
 
 ## Other rules that a user would notice
 - A library may list its files and results in any order. If a result is listed above something that it uses in its file, that is lifted above it, along with what it uses in turn. The rest keep their order.
@@ -42,8 +44,14 @@
 - The list of moves isn't written until the first change, or `w`. Until then, if the one on disk differs in any way from the one that `l` shows, the screen says so, and doesn't call the moves saved.
 - In a list of moves, comments below the program's warning line are replaced at the next save. A file with any other comment is refused and left alone.
 - Undo reaches into earlier sessions' moves, and redo lasts for one session. An undo is saved at once, and quitting doesn't ask, so moves that are left undone are lost.
+- After a strike it's as if that move had never been made. The others keep their order, results and destinations, and their helpers aren't chosen again. Each takes its results from wherever they then are, leaves out any that's already in its destination, and goes too if none is left. A file that the struck move made is gone, unless a remaining move goes there.
+- A strike can't be undone, and leaves nothing to redo. `u` then undoes the last remaining move.
+- A strike is refused if any later move would then make a circle. Its preview names the first such move, and shows the circle. Failing that, it's refused if a pinned result would end in another file, and its preview names each one. A pinned result that would end where it is doesn't stop it.
+- The lines of a move, for `d`, are its heading and the indented lines below that. A blank line belongs to no move.
+- A strike's preview compares the layout now with the one at the end of the new list. The imports of a file that would be gone count as dropped.
+- After a strike the list's chosen line is the heading of the move that took its place, or else of the last move. The outline selects the struck move's result, as after an undo. The list stays open if it still has a move or a pin, and says so itself if the save failed.
 - A list of moves that doesn't fit the library is refused, with its line, and left alone. So after making the moves for real, start a new list.
 - The list on disk is looked at every 2 seconds, and at the end. After the first change, one that's gone is written again.
 - If a save fails, or another program has changed the list, the screen says so and the save is tried again. If it still fails at the end, the moves are printed and the exit code is 1.
-- On a terminal of 80 by 24 or more, the chosen row can be read whole with no further key, for names of up to 100 characters. That goes for the outline, the details, the chain, find, the choice of a destination, the suggested splits and the better homes. It runs on over several lines if it has to. Other rows may be cut, and then end in "…".
+- On a terminal of 80 by 24 or more, the chosen row can be read whole with no further key, for names of up to 100 characters. That goes for the outline, the details, the chain, find, the choice of a destination, the suggested splits, the better homes and the list of moves. It runs on over several lines if it has to. Other rows may be cut, and then end in "…".
 - A dialog whose rows don't fit grows with the terminal, past 100 columns.

@@ -37,7 +37,6 @@ test "a lists the best ten in the library, and Enter makes one as an ordinary mo
   expect user.shows("Moved discriminant to LinearAlgebra.Inner.") and user.shows("1 move saved")
   expect user.list() == after(maths, "/discriminant\rmLinearAlgebra.Inner\r{end}\r").list()
 
-  // The ticket's case has binomial first, but its rule puts the lowest first. See NOTES.md.
   user.press("a")
   expect user.rows()[..2] == [
     "sq_nonneg to Algebra.Group, with 5 helpers: 3m21s, 4m15s, 6.2",
