@@ -4,7 +4,7 @@ import ./costs { Costs, Summary }
 import ./finder { Finder }
 import ./layout { Layout }
 import ./library { LemmaId }
-import ./moves_file
+import ./moves_file { ListLine }
 import ./offers { MeasuredPlan, Offer }
 import ./outline { Outline, Row }
 import ./picker { Picker }
@@ -27,6 +27,9 @@ pub data Suggestions { splits: List<Split>, position: Size = 0 }
 
 // There's at least one home.
 pub data HomeList { scope: Scope, homes: List<Home>, is_complete: Bool, position: Size = 0 }
+
+// The list of moves and pins, with the position of its chosen line.
+pub data Listing { lines: Frozen<List<ListLine>>, position: Size = 0 }
 
 // A move that can be redone, and the plan that it was undone from.
 pub data Undone { move: Frozen<Move>, plan: ProofOnly<Plan> }
@@ -70,7 +73,7 @@ pub type App {
   pub readonly home_list: HomeList? = none,
   pub chain_position: Size? = none,
   pub finder: Finder? = none,
-  pub listing: Frozen<List<Text>>? = none,
+  pub listing: Listing? = none,
 }
   // What's on offer is one move from the current plan, and never from an earlier one.
   claim if @review is some(review) {
@@ -300,8 +303,7 @@ pub fn App.list_moves(edit self) {
   if @has_nothing_to_list() {
     @notice = "There are no moves yet."
   } else {
-    text = moves_file.write(@current.plan, @pins)
-    @listing = Frozen.of(text.lines().map(line => copy line))
+    @listing = Listing { lines: Frozen.of(moves_file.list_lines(@current.plan, @pins)) }
   }
 }
 

@@ -9,30 +9,52 @@ const preamble = "# Make these moves in order. Saving again replaces any comment
 
 const pins_heading = "pinned"
 
-// The pins come last, since a lemma may have been moved before it was pinned.
+// A line of the list. If it's part of a move, `move` is that move's position in the plan.
+pub data ListLine { text: Text, move: Size? = none }
+
 pub fn write(plan: Plan, pins: Pins) -> Text {
-  moves = plan.moves.map(move => "\n{write_move(move.value, plan.layout)}").join("")
-  "{preamble}\n{moves}{write_pins(pins, plan.layout)}"
+  var text = ""
+  for line in list_lines(plan, pins) { text.add("{line.text}\n") }
+  text
 }
 
-fn write_pins(pins: Pins, layout: Layout) -> Text {
-  if pins.is_empty() { return "" }
-  items =
-    pins.list().map(id => "  {layout.lemma(id).name}  # in {layout.file_names[layout.homes[id]]}\n")
-  "\n{pins_heading}\n{items.join("")}"
+// The pins come last, since a lemma may have been moved before it was pinned.
+pub fn list_lines(plan: Plan, pins: Pins) -> List<ListLine> {
+  var listed: List<ListLine> = [ListLine { text: preamble }]
+  for at, move in plan.moves {
+    add_section(edit listed, move_lines(move.value, plan.layout), at)
+  }
+
+  if not pins.is_empty() { add_section(edit listed, pin_lines(pins, plan.layout), none) }
+  listed
+}
+
+fn add_section(edit listed: List<ListLine>, take texts: List<Text>, move: Size?) {
+  listed.push(ListLine { text: "" })
+  for text in take texts { listed.push(ListLine { text, move }) }
+}
+
+fn pin_lines(pins: Pins, layout: Layout) -> List<Text> {
+  var texts: List<Text> = [pins_heading]
+  for id in pins.list() {
+    texts.push("  {layout.lemma(id).name}  # in {layout.file_names[layout.homes[id]]}")
+  }
+
+  texts
 }
 
 // All but the names of the lemmas and their files is in comments, as reading works it out again.
-fn write_move(move: Move, layout: Layout) -> Text {
-  var text = "move to {move.destination}{if move.makes_file { "  # a new file" } else { "" }}\n"
+fn move_lines(move: Move, layout: Layout) -> List<Text> {
+  note = if move.makes_file { "  # a new file" } else { "" }
+  var texts: List<Text> = ["move to {move.destination}{note}"]
   for placement in move.placements {
     name = layout.lemma(placement.lemma).name
-    text.add("  {name} from {layout.file_names[placement.from]}  # {placement.position(layout)}\n")
+    texts.push("  {name} from {layout.file_names[placement.from]}  # {placement.position(layout)}")
   }
 
-  for dropped in move.dropped_imports { text.add("  # drop: {dropped.describe(layout)}\n") }
-  for added in move.added_imports { text.add("  # add: {added.describe(layout)}\n") }
-  text
+  for dropped in move.dropped_imports { texts.push("  # drop: {dropped.describe(layout)}") }
+  for added in move.added_imports { texts.push("  # add: {added.describe(layout)}") }
+  texts
 }
 
 // Makes the moves and the pins in `text`, from the layout that the library was loaded with. It

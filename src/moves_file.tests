@@ -125,3 +125,11 @@ test "following the list by hand gives the order and the imports that are on the
   by_hand.follow(user.list(), plain)
   expect by_hand == user.read_outline()
 }
+
+test "each line knows its move, even if its words look like another section's" {
+  library = library_file.parse("A\n move 1\n pinned 1 move")
+  (plan, pins) =
+    replay("move to pinned\n pinned from A\nmove to B\n move from A\npinned\n move", library)
+  expect list_lines(plan, pins).map(line => line.move else -1)
+    == [-1, -1, 0, 0, 0, -1, 1, 1, 1, 1, -1, -1, -1]
+}

@@ -79,8 +79,8 @@ fn top_dialog(edit app: App) {
     chain_dialog.show(edit app, position)
   } else if app.finder is some(search) {
     find_dialog.show(edit app, search)
-  } else if app.listing is some(lines) {
-    list_dialog.show(edit app, lines)
+  } else if app.listing is some(listing) {
+    list_dialog.show(edit app, listing)
   }
 }
 

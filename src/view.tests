@@ -198,7 +198,7 @@ const browsing: List<Text> = [up, down, down, down, home, end, "\x1b[5~", "\x1b[
 
 const openers: List<Text> = [
   "\t", "c", "/r", "/F", "/r\r", "/r\r\t", "/r\rm", "s", "h", "h\r", "hn", "b", "/r\rb", "a", "ap",
-  "/r\rpm",
+  "/r\rpm", "l", "h\rl",
 ]
 
 // The chosen row's text, whichever way it's broken into lines. The figures at the right of its
