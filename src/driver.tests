@@ -5,7 +5,7 @@ import ./layout { Layout }
 import ./library { LemmaId }
 import ./library_file
 import ./maintainer { Source, Sources }
-import ./model { Model }
+import ./model { Listed, Model }
 import ./moves_file
 import ./pins { Pins }
 import ./plan { Plan }
@@ -53,6 +53,16 @@ pub fn pins_of(names: [Text], layout: Layout) -> Pins {
   var pins = Pins.new()
   for name in names { pins.add(id_of(name, layout)) }
   pins
+}
+
+pub fn plan_of(list: [Listed], start: Layout) -> Plan {
+  var made = Plan.new(start)
+  for move in list {
+    ids = move.names.map(name => id_of(name, start))
+    made = made.with_move(ids, move.file) catch circle { panic("{circle}") }
+  }
+
+  made
 }
 
 // `lines` is the screen as it's drawn, and `screen` has one space between its words.

@@ -276,3 +276,49 @@ pub fn Step.names(self, model: Model) -> List<Text> {
 }
 
 pub fn Step.destination(self) -> Text { "F{@file}" }
+
+// One move of a list: some results, and the file that they go to.
+pub data Listed { names: List<Text>, file: Text }
+
+// What comes of following a list. It stops at a move that makes a circle, which is `circle_at`.
+pub data Followed { model: Model, made: List<Listed>, circle_at: Int? = none }
+
+// Follows the list from this library, as if the move at `struck` weren't in it.
+pub fn Model.follow_without(self, list: [Listed], struck: Int) -> Followed {
+  var model = copy self, made = List<Listed>()
+  for at, move in list {
+    names = move.names.filter(name => model.entry(name).file != move.file)
+    if at == struck or names.is_empty() { continue }
+    model = model.with_moved(names, move.file)
+    if model.has_circle() { return Followed { model, made, circle_at: at } }
+    made.push(Listed { names, file: move.file })
+  }
+
+  Followed { model, made }
+}
+
+// Up to 8 moves that can be made in order, with or without their helpers. They often move a result
+// again, to a file that it has been in or to one of a few new ones.
+pub fn Model.draw_list(self, edit rng: Rng) -> List<Listed> {
+  var model = copy self, list = List<Listed>()
+  files = @files() + ["New1", "New2", "New3"]
+  for _ in 0..16 {
+    moved = list.flat_map(move => copy move.names)
+    names = if not moved.is_empty() and rng.chance(0.5) {
+      moved
+    } else {
+      @entries.map(each => each.name)
+    }
+
+    name = names[rng.below(names.size)]
+    file = if rng.chance(0.3) { @entry(name).file } else { files[rng.below(files.size)] }
+    if list.size == 8 or model.entry(name).file == file { continue }
+    helpers = if rng.chance(0.5) { model.helpers([name], file) } else { List<Text>() }
+    after = model.with_moved(helpers + [name], file)
+    if after.has_circle() { continue }
+    list.push(Listed { names: helpers + [name], file })
+    model = after
+  }
+
+  list
+}

@@ -220,31 +220,82 @@ pub fn Plan.without_last_move(self) -> Plan {
   require not @moves.is_empty()
   claim @follows(result)
 
-  last = @last_move()
-  spec before = @earlier[@moves.size - 1]
-  prove last.leads(before, @layout)
+  @first_moves(@moves.size - 1)
+}
+
+// The layout that the first `count` moves led to.
+pub spec fn Plan.layout_after(self, count: Int) -> Layout { @earlier.get(count) else @layout }
+
+// Returns the plan as it was after `count` moves. It derives the imports just once.
+fn Plan.first_moves(self, count: Size) -> Plan {
+  require count < @moves.size
+  claim result.layout == @earlier[count]
+  claim result.moves == @moves[..count] and result.earlier == @earlier[..count]
+
   var file_names = @layout.file_names, homes = @layout.homes
-  for at, placement in last.placements {
+  for at in reverse count..@moves.size {
+    invariant @layout_after(at).library == @layout.library
+    invariant homes == @layout_after(at).homes and file_names == @layout_after(at).file_names
+
+    @moves[at].value.take_back(
+      edit file_names,
+      edit homes,
+      proof_only(@earlier[at]),
+      proof_only(@layout_after(at + 1)),
+    )
+  }
+
+  restored = Layout.new(@layout.library, file_names, homes) catch circle {
+    // This shows that the panic can't be reached.
+    prove false by { layout.no_layout_has_a_circle(@earlier[count], circle) }
+    panic("an earlier layout has no circle")
+  }
+
+  Plan { layout: restored, moves: @moves[..count], earlier: proof_only(@earlier[..count]) }
+}
+
+// Turns the files and homes that this move led to into those that it began with.
+fn Move.take_back(
+  self,
+  edit file_names: List<Text>,
+  edit homes: List<FileId>,
+  before: ProofOnly<Layout>,
+  after: ProofOnly<Layout>,
+) {
+  proved require @leads(before, after) and file_names == after.file_names and homes == after.homes
+  claim file_names == before.file_names and homes == before.homes
+
+  for at, placement in @placements {
     invariant homes.size == before.homes.size and every id, home in homes {
-      home == before.homes[id] or any waiting in last.placements[at..] { waiting.lemma == id }
+      home == before.homes[id] or any waiting in @placements[at..] { waiting.lemma == id }
     }
 
     homes[placement.lemma] = placement.from
   }
 
-  if last.makes_file { _ = file_names.pop() }
-  prove homes == before.homes and file_names == before.file_names
-  restored = Layout.new(@layout.library, file_names, homes) catch circle {
-    // This shows that the panic can't be reached.
-    prove false by { layout.no_layout_has_a_circle(before, circle) }
-    panic("an earlier layout has no circle")
+  if @makes_file { _ = file_names.pop() }
+}
+
+// The move at this position would make a circle, if an earlier one were struck.
+pub data LaterCircle { position: Size, circle: Circle }
+
+// Returns the plan as if the move at `struck` had never been made. It fails with a LaterCircle if
+// one of the others then can't be, even if a move after that would break the circle again.
+pub fn Plan.without_move(self, struck: Size) -> Plan {
+  require struck < @moves.size
+
+  var replayed = @first_moves(struck)
+  for position in struck + 1..@moves.size {
+    move = @moves[position].value
+    target = replayed.layout.find_file(move.destination)
+    lemmas = move.lemmas().filter(id => replayed.layout.homes[id] != target)
+    if lemmas.is_empty() { continue }
+    replayed = replayed.with_move(lemmas, move.destination) catch circle {
+      fail LaterCircle { position, circle }
+    }
   }
 
-  Plan {
-    layout: restored,
-    moves: @moves[..@moves.size - 1],
-    earlier: proof_only(@earlier[..@moves.size - 1]),
-  }
+  replayed
 }
 
 // So a move can be made again from its record.
