@@ -79,6 +79,14 @@ pub fn Layout.describe(self, ids: [LemmaId]) -> Text {
 
 pub fn Layout.find_file(self, name: Str) -> FileId? { @file_names.find_where(each => each == name) }
 
+// Returns the file whose name `file` has in `other`. Most have the same id in both.
+pub fn Layout.same_file(self, file: FileId, other: Layout) -> FileId? {
+  name = other.file_names[file]
+  if @file_names.get(file) == name { file } else { @find_file(name) }
+}
+
+pub fn Layout.home_name(self, id: LemmaId) -> Str { @file_names[@homes[id]] }
+
 pub fn Layout.files_by_name(self) -> List<FileId> {
   List.filled_by(@file_names.size, file => FileId(file)).sorted_by(file => @file_names[file][..])
 }
