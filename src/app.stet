@@ -11,6 +11,7 @@ import ./picker { Picker }
 import ./pins { Pins }
 import ./plan { Move, Plan }
 import ./splits { Split }
+import ./strikes
 
 // The offers to move some lemmas to one destination, while the user chooses among them.
 pub data Review {
@@ -30,6 +31,9 @@ pub data HomeList { scope: Scope, homes: List<Home>, is_complete: Bool, position
 
 // The list of moves and pins, with the position of its chosen line.
 pub data Listing { lines: Frozen<List<ListLine>>, position: Size = 0 }
+
+// The preview of striking the move at a position in the plan.
+pub data Strike { struck: Size, outcome: strikes.Outcome }
 
 // A move that can be redone, and the plan that it was undone from.
 pub data Undone { move: Frozen<Move>, plan: ProofOnly<Plan> }
@@ -74,6 +78,8 @@ pub type App {
   pub chain_position: Size? = none,
   pub finder: Finder? = none,
   pub listing: Listing? = none,
+  // This opens on top of the listing.
+  pub readonly strike: Strike? = none,
 }
   // What's on offer is one move from the current plan, and never from an earlier one.
   claim if @review is some(review) {
@@ -252,6 +258,7 @@ fn App.close_offers(edit self) {
   @picker = none
   @review = none
   @home_list = none
+  @strike = none
 }
 
 // Makes the highlighted move. One that's refused changes nothing.
@@ -306,6 +313,18 @@ pub fn App.list_moves(edit self) {
     @listing = Listing { lines: Frozen.of(moves_file.list_lines(@current.plan, @pins)) }
   }
 }
+
+pub fn App.review_strike(edit self) {
+  listing = @listing else panic("there's a line to strike")
+  struck = listing.lines.value[listing.position].move else {
+    @notice = "Choose a move to strike."
+    return
+  }
+
+  @strike = Strike { struck, outcome: strikes.try_strike(@current.plan, struck, @pins) }
+}
+
+pub fn App.close_strike(edit self) { @strike = none }
 
 pub fn App.request_save(edit self) { @revision += 1 }
 

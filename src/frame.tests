@@ -1,4 +1,4 @@
-import ./driver { Driver, basic, long_names, of_le, sample }
+import ./driver { Driver, basic, end, long_names, of_le, sample }
 
 // The open dialog's lines, without what's beside it. It's as tall as a screen of 24 rows.
 fn Driver.dialog(self) -> List<List<Char>> {
@@ -18,7 +18,16 @@ test "at 200 columns, no row of the chain is cut" {
 }
 
 // Between them, these open every dialog.
-const openers: List<Text> = ["c", "/l", "/ll\rm", "/ll\rm\r", "/ll\rm\r\rl", "h", "a"]
+const openers: List<Text> = [
+  "c",
+  "/l",
+  "/ll\rm",
+  "/ll\rm\r",
+  "/ll\rm\r\rl",
+  "/ll\rm\r\rl{end}d",
+  "h",
+  "a",
+]
 
 test "a dialog is 100 wide if its rows fit" {
   columns = each(80, 100, 101, 200)

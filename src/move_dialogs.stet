@@ -134,8 +134,16 @@ fn move_lines(move: Move, layout: Layout) -> List<Run> {
   })
 
   section("Moves {words.results(moved.size)} to {move.destination}", moved)
-    + import_lines("Drops", move.dropped_imports, layout, Style { color: :green })
-    + import_lines("Adds", move.added_imports, layout, Style { color: :yellow })
+    + dropped_lines(move.dropped_imports, layout)
+    + added_lines(move.added_imports, layout)
+}
+
+pub fn dropped_lines(dropped: [Import], layout: Layout) -> List<Run> {
+  import_lines("Drops", dropped, layout, Style { color: :green })
+}
+
+pub fn added_lines(added: [Import], layout: Layout) -> List<Run> {
+  import_lines("Adds", added, layout, Style { color: :yellow })
 }
 
 fn import_lines(verb: Str, changed: [Import], layout: Layout, style: Style) -> List<Run> {
@@ -145,11 +153,11 @@ fn import_lines(verb: Str, changed: [Import], layout: Layout, style: Style) -> L
   }))
 }
 
-fn section(title: Str, lines: [Run]) -> List<Run> {
+pub fn section(title: Str, lines: [Run]) -> List<Run> {
   [Run { text: title, style: Style { bold: true } }] + lines
 }
 
-fn circle_lines(circle: Circle) -> List<Run> {
+pub fn circle_lines(circle: Circle) -> List<Run> {
   files = circle.links.map(link => link.importer) + [circle.links[0].importer]
   heading: List<Run> = [
     Run { text: "Refused, because these files would import each other:", style: ui.theme().error },

@@ -13,6 +13,7 @@ import ./move_dialogs
 import ./outline { Row }
 import ./rows
 import ./split_dialog
+import ./strike_dialog
 import ./words
 
 const outline_columns = [
@@ -79,6 +80,8 @@ fn top_dialog(edit app: App) {
     chain_dialog.show(edit app, position)
   } else if app.finder is some(search) {
     find_dialog.show(edit app, search)
+  } else if app.strike is some(strike) {
+    strike_dialog.show(edit app, strike)
   } else if app.listing is some(listing) {
     list_dialog.show(edit app, listing)
   }

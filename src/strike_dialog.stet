@@ -1,0 +1,61 @@
+// The dialog that shows what would come of striking a move, or why that's refused.
+import extra/term_ui as ui
+import extra/tui { Run }
+import ./app { App, Strike }
+import ./figures
+import ./frame
+import ./layout { Layout }
+import ./move_dialogs
+import ./plan { Plan }
+import ./strikes { Effect }
+import ./words
+
+pub fn show(edit app: App, strike: Strike) {
+  title = "Strike {move_name(app.current.plan, strike.struck)}"
+  frame.dialog("strike", title, "up down scroll  esc back", () => {
+    lines = match strike.outcome {
+      :allowed(effect) => {
+        figures.compare(app.costs().summary, effect.after.costs.summary)
+        ui.separator()
+        effect_lines(effect, app.layout())
+      }
+      :circle(later) => {
+        cause = "Without it, {move_name(app.current.plan, later.position)} can't be made."
+        [Run { text: cause }] + move_dialogs.circle_lines(later.circle)
+      }
+      :pinned(ids) => {
+        heading = Run {
+          text: "Refused, because it would move what's pinned:",
+          style: ui.theme().error,
+        }
+
+        [heading] + ids.map(id => Run { text: "  {app.layout().lemma(id).name} is pinned." })
+      }
+    }
+
+    ui.scroll_list("preview", lines.size, at => ui.styled_text([lines[at]]))
+    if ui.is_pressed(:escape) { app.close_strike() }
+  })
+}
+
+fn move_name(plan: Plan, position: Size) -> Text {
+  move = plan.moves[position].value
+  "move {position + 1} ({plan.layout.describe(move.lemmas())} to {move.destination})"
+}
+
+fn effect_lines(effect: Effect, before: Layout) -> List<Run> {
+  after = effect.after.plan.layout
+  moved = effect.moved.map(id => Run {
+    text: "  {before.lemma(id).name} from {before.home_name(id)} to {after.home_name(id)}",
+  })
+
+  title = if moved.is_empty() {
+    "No result changes its file"
+  } else {
+    "Moves {words.results(moved.size)}"
+  }
+
+  move_dialogs.section(title, moved)
+    + move_dialogs.dropped_lines(effect.dropped_imports, before)
+    + move_dialogs.added_lines(effect.added_imports, after)
+}
