@@ -100,6 +100,7 @@ pub type App {
     accept_offer,
     accept_split,
     accept_home,
+    accept_strike,
     accept,
     undo,
     redo,
@@ -325,6 +326,24 @@ pub fn App.review_strike(edit self) {
 }
 
 pub fn App.close_strike(edit self) { @strike = none }
+
+// Strikes the move that's previewed, and goes back to the list. One that's refused changes nothing.
+pub fn App.accept_strike(edit self) {
+  strike = copy @strike else panic("there's a strike to accept")
+  :allowed(effect) = strike.outcome else return
+  before = copy @current
+  @outline.renumber_files(before.plan.layout, effect.after.plan.layout)
+  @switch_to(effect.after, [], before.plan.moves[strike.struck].value, "Struck the move of")
+  @listing = if @has_nothing_to_list() { none } else { @listing_at(strike.struck) }
+}
+
+// The list, at the heading of the move with this position, or else of the last one.
+fn App.listing_at(self, move: Size) -> Listing {
+  lines = moves_file.list_lines(@current.plan, @pins)
+  chosen = min(move, @current.plan.moves.size - 1)
+  position = lines.find_where(line => line.move == chosen) else 0
+  Listing { lines: Frozen.of(lines), position }
+}
 
 pub fn App.request_save(edit self) { @revision += 1 }
 

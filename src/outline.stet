@@ -50,6 +50,13 @@ pub fn Outline.go_to(edit self, layout: Layout, row: Row) {
   @position = @rows.value.find(row) else panic("every file has a row, and so has an open lemma")
 }
 
+// Keeps the same files open when their ids change. Call `go_to` next.
+pub fn Outline.renumber_files(edit self, before: Layout, after: Layout) {
+  // An undo leaves the id of the file that it removes.
+  existing = @open_files.keys().filter(file => file < before.file_names.size)
+  @open_files = Set.of(existing.filter_map(file => after.same_file(file, before)))
+}
+
 pub fn Outline.open(edit self, layout: Layout) {
   @open_files.add(@selected().home(layout))
   @go_to(layout, @selected())

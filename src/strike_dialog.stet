@@ -12,7 +12,7 @@ import ./words
 
 pub fn show(edit app: App, strike: Strike) {
   title = "Strike {move_name(app.current.plan, strike.struck)}"
-  frame.dialog("strike", title, "up down scroll  esc back", () => {
+  frame.dialog("strike", title, "up down scroll  enter strike  esc back", () => {
     lines = match strike.outcome {
       :allowed(effect) => {
         figures.compare(app.costs().summary, effect.after.costs.summary)
@@ -34,6 +34,7 @@ pub fn show(edit app: App, strike: Strike) {
     }
 
     ui.scroll_list("preview", lines.size, at => ui.styled_text([lines[at]]))
+    if ui.is_pressed(:enter) { app.accept_strike() }
     if ui.is_pressed(:escape) { app.close_strike() }
   })
 }

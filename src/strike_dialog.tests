@@ -1,4 +1,4 @@
-import ./driver { Driver, down, end, escape, home, maths }
+import ./driver { Driver, down, end, escape, home, left, maths }
 
 // The keys that move a result and leave its helpers behind.
 fn alone(name: Str, file: Str) -> Text { "/{name}\rm{file}\r{end}\r" }
@@ -28,6 +28,7 @@ fn Driver.preview_strike(edit self, line: Str) {
   @press("d")
 }
 
+const starting_figures = "5m24s, 5m29s, 7.8"
 const stable_to_sorting = alone("merge_sort_stable", "Computing.Sorting")
 const discriminant_to_inner = alone("discriminant", "LinearAlgebra.Inner")
 const binomial_to_polynomial = alone("binomial", "Algebra.Polynomial")
@@ -65,6 +66,13 @@ test "d previews a move from any of its lines, and on other lines only says to c
   }
 }
 
+fn Driver.expect_enter_to_do_nothing(edit self) {
+  before = copy self
+  @press("\r")
+  expect @screen == before.screen and @app.current == before.app.current
+  expect @app.revision == before.app.revision
+}
+
 test "a strike that would make a circle is refused, even if a later move would break it" {
   var user = after(
     alone("mul_self_nonneg", "Algebra.Order")
@@ -75,9 +83,132 @@ test "a strike that would make a circle is refused, even if a later move would b
   expect user.shows("Without it, move 2 (sq_nonneg to Algebra.Order) can't be made.")
   expect user.shows("Refused")
     and user.shows("Algebra.Order imports Analysis.Limits, as sq_nonneg uses")
+  user.expect_enter_to_do_nothing()
 }
 
 test "a strike that would move a pinned result is refused, and names it" {
-  user = after("{carrying("sq_nonneg", "Algebra.Group")}/mul_zero\rpl{down}{down}d")
+  var user = after("{carrying("sq_nonneg", "Algebra.Group")}/mul_zero\rpl{down}{down}d")
   expect user.shows("Refused") and user.shows("mul_zero is pinned.")
+  user.expect_enter_to_do_nothing()
+}
+
+test "Enter strikes the move, and goes back to the list at the next one" {
+  var user = after("{three_moves}l")
+  user.preview_strike("move to Computing.Sorting")
+  user.press("\r")
+  expect user.list() == after("{discriminant_to_inner}{binomial_to_polynomial}").list()
+  expect user.shows("Struck the move of merge_sort_stable to Computing.Sorting.")
+  expect user.selection == "move to Algebra.Polynomial" and not user.shows("merge_sort_stable from")
+  user.press(down)
+  expect user.selection.starts_with("binomial from")
+  user.press("d\r")
+  expect user.selection == "move to LinearAlgebra.Inner"
+}
+
+test "after a strike there's nothing to redo, and u undoes the last remaining move" {
+  var user = after("{three_moves}ul")
+  user.preview_strike("move to LinearAlgebra.Inner")
+  expect user.shows("discriminant from LinearAlgebra.Inner to Algebra.Polynomial")
+  expect user.shows("Adds 1 import") and user.shows("Algebra.Polynomial imports Analysis.Limits")
+  user.press("\r{escape}r")
+  expect user.figures() == "5m06s, 5m21s, 7.6" and user.shows("There's no move to redo.")
+  user.press("u")
+  expect user.shows("Undid the move of merge_sort_stable") and user.figures() == starting_figures
+}
+
+test "a strike that's only previewed leaves what there was to redo" {
+  user = after("{three_moves}ul{end}d{escape}{escape}r")
+  expect user.list() == after(three_moves).list()
+}
+
+test "a struck move's helpers go back too" {
+  var user = after(carrying("sq_nonneg", "Algebra.Group") + stable_to_sorting)
+  expect user.figures() == "3m12s, 4m13s, 6.1"
+  user.press("l")
+  user.preview_strike("# drop:")
+  expect user.previewed().size == 6
+    and user.shows("Drops 4 imports")
+    and user.shows("Adds 7 imports")
+  user.press("\r{escape}")
+  expect user.app.layout() == after(stable_to_sorting).app.layout()
+  expect user.figures() == "5m06s, 5m21s, 7.6" and user.shows("1 move saved")
+}
+
+test "the places and imports of the later moves are brought up to date" {
+  names = ["merge_sort_stable", "merge_sort_perm", "perm_refl", "merge_sorted"]
+  var user = after(names.map(name => alone(name, "Computing.Sorting")).join(""))
+  expect user.figures() == "4m43s, 4m57s, 6.9"
+  user.press("l")
+  expect user.shows("merge_sorted from Data.List # below perm_refl")
+  user.preview_strike("perm_refl from")
+  expect user.figures() == "4m43s, 5m05s, 7.1"
+  user.press("\r")
+  expect user.shows("merge_sorted from Data.List # at the top")
+  expect not user.shows("# drop") and not user.shows("# add")
+}
+
+const through_stable = "{alone("merge_sort_stable", "Data.Stable")}{stable_to_sorting}"
+
+test "a later move takes its result from where it then is, and the struck move's file is gone" {
+  var user = after("{through_stable}l")
+  user.preview_strike("move to Data.Stable")
+  expect user.shows("No result changes its file") and user.previewed().is_empty()
+  expect user.figures() == "5m06s, 5m21s, 7.6" and not user.shows("→")
+  user.press("\r")
+  expect user.shows("merge_sort_stable from Data.List")
+    and user.list() == after(stable_to_sorting).list()
+  user.press(escape)
+  expect not user.read_outline().files.has("Data.Stable")
+}
+
+test "striking a result's last move leaves it where the one before put it" {
+  var user = after("{through_stable}l")
+  user.preview_strike("move to Computing.Sorting")
+  user.press("\r{escape}")
+  expect user.read_outline().files["Data.Stable"].results == ["merge_sort_stable"]
+  expect user.figures() == "5m06s, 5m20s, 7.9"
+}
+
+test "a remaining move makes the file that the struck one made" {
+  var user = after(alone("galois_theorem", "Showcase") + alone("four_squares", "Showcase"))
+  expect user.figures() == "5m27s, 5m31s, 8.6"
+  user.press("l{down}{down}d\r")
+  expect user.shows("move to Showcase # a new file") and user.list().count("move to") == 1
+  user.press(escape)
+  expect user.figures() == "5m24s, 5m29s, 8.6"
+  expect user.read_outline().files["Showcase"].results == ["four_squares"]
+  user.press("u")
+  expect not user.read_outline().files.has("Showcase")
+}
+
+const there_and_back = "{stable_to_sorting}{alone("merge_sort_stable", "Data.List")}"
+
+test "a move with no result left goes too, and a list with nothing to show closes" {
+  user = after("{there_and_back}l{down}{down}d\r")
+  expect not user.shows("List of moves") and user.shows("Struck the move")
+  expect user.figures() == starting_figures and user.list() == after("").list()
+}
+
+test "a pin that keeps its file doesn't stop a strike, and keeps the list open" {
+  user = after("{there_and_back}pl{down}{down}d\r")
+  expect user.shows("List of moves") and user.shows("merge_sort_stable # in Data.List")
+  expect not user.shows("move to")
+}
+
+test "a result that's already in a later move's destination is left out of it" {
+  var user = after(stable_to_sorting + carrying("sort_lower_bound", "Data.List"))
+  expect user.figures() == "5m39s, 5m38s, 7.7"
+  user.press("l{down}{down}d\r")
+  expect user.list().count(" from ") == 1
+  expect user.shows("sort_lower_bound from Computing.Sorting # below merge_sort_stable")
+  user.press(escape)
+  expect user.figures() == "5m39s, 5m38s, 7.7"
+}
+
+test "the other new files stay open or closed, and the struck result is selected" {
+  var user = Driver.new("A\n a 1\n b 1\n c 1\n d 1", (80, 40))
+  user.press("{alone("a", "X")}{alone("b", "Y")}{left}{alone("c", "Z")}{alone("d", "Undone")}u")
+  user.press("l{down}{down}d\r{escape}")
+  expect user.shows("▸ Y") and user.shows("▾ Z") and not user.shows(" X ")
+  expect user.selection == "a 1.0s"
 }
