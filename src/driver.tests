@@ -22,6 +22,12 @@ pub const escape = "\x1b"
 // The keys that select `small` in the sample.
 pub const to_small = "{down}{down}{right}{down}{down}"
 
+// The keys that move a result and leave its helpers behind.
+pub fn alone(name: Str, file: Str) -> Text { "/{name}\rm{file}\r{end}\r" }
+
+// The same, with all its helpers.
+pub fn carrying(name: Str, file: Str) -> Text { "/{name}\rm{file}\r{home}\r" }
+
 // The helper `small` makes Polynomials and Galois wait for Limits, which they don't otherwise need.
 pub const sample = """
   Base

@@ -1,6 +1,6 @@
-// The box that every dialog is drawn in. It covers a small screen whole.
+// The box that every dialog is drawn in, which covers a small screen whole, and what screens share.
 import extra/term_ui as ui
-import extra/tui
+import extra/tui { Style }
 
 // Inside its border. A dialog is only wider if its title or the rows in view need that.
 const usual_width = 96
@@ -13,4 +13,9 @@ pub fn dialog(name: Str, title: Str, keys: Str, children: fn()) {
     children()
     ui.label(keys, style: ui.theme().muted)
   })
+}
+
+// This is on the main screen, and in the list of moves, which may cover that.
+pub fn save_failure(reason: Str) {
+  ui.text("Not saved: {reason}", style: Style { color: :red, bold: true })
 }

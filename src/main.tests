@@ -5,7 +5,7 @@ import system { FakeDisk, FakeEnv, FakeLog, FakeStdin, FakeStdout }
 import tasks
 import unix { FakeStderr, FakeTerminal }
 import extra/tui
-import ./driver { Driver, escape, maths, sample, to_small }
+import ./driver { Driver, alone, down, end, escape, maths, sample, to_small }
 import ./model { Model }
 
 fn disk_with_library() -> FakeDisk {
@@ -476,4 +476,71 @@ test "a save that failed is tried again while the screen is open" {
       expect saved_moves().contains("small from Limits") and Stdout.out.contains("1 move saved")
     },
   )
+}
+
+test "a strike is saved as soon as it's made, and a new start shows the same list and figures" {
+  run_as_written()
+  Fs.files["library.txt"] = copy maths.bytes
+  Stdin.after(1s, alone("discriminant", "LinearAlgebra.Inner"))
+  Stdin.after(2s, alone("merge_sort_stable", "Computing.Sorting"))
+  Stdin.after(3s, "{alone("binomial", "Algebra.Polynomial")}l{down.repeat(6)}d")
+  Stdin.after(5s, escape)
+  Stdin.after(7s, "d\r")
+  Stdin.after(9s, "\x03")
+  (_, listed) = tasks.all(
+    () => main(),
+    () => {
+      _ = tasks.sleep(4s)
+      before = saved_moves()
+      expect screen().contains("Strike move 2") and before.count("move to") == 3
+      _ = tasks.sleep(2s)
+      expect screen().contains("List of moves") and saved_moves() == before
+      _ = tasks.sleep(1100ms)
+      expect destinations_in(saved_moves().bytes) == ["LinearAlgebra.Inner", "Algebra.Polynomial"]
+      copy screen().lines()[..20].join("\n")
+    },
+  )
+
+  Stdin.after(2s, "l")
+  Stdin.after(4s, "\x03")
+  _ = tasks.all(
+    () => main(),
+    () => {
+      _ = tasks.sleep(1s)
+      expect ["3m21s", "4m16s", "5.7", "2 moves saved"].all(text => screen().contains(text))
+      _ = tasks.sleep(2s)
+      expect screen().starts_with(listed)
+    },
+  )
+}
+
+test "a later session can strike a move, and a new start has none if that was the last" {
+  run_as_written()
+  Fs.files["library.txt"] = copy maths.bytes
+  Stdin.after(1s, alone("merge_sort_stable", "Computing.Sorting"))
+  Stdin.after(2s, "{alone("merge_sort_stable", "Data.List")}q")
+  expect main() == 0 and saved_moves().count("move to") == 2
+  Stdin.after(1s, "l{down}{down}d\rq")
+  expect main() == 0 and saved_moves() == "{warning}\n"
+  Stdin.after(1s, "l")
+  Stdin.after(3s, "q")
+  expect main() == 0 and Stdout.out.contains("There are no moves yet.")
+}
+
+test "if a strike can't be saved, the list says so, since it covers the status line" {
+  run_as_written()
+  Stdin.after(1s, "{move_small}/galois\rmLast\r\r")
+  Stdin.after(3s, "l{end}d\r")
+  Stdin.after(5s, "\x03")
+  _ = tasks.all(
+    () => { expect main() == 1 },
+    () => {
+      _ = tasks.sleep(2s)
+      Fs.files["moves.txt"] = copy "theirs".bytes
+      _ = tasks.sleep(2s)
+      expect screen().contains("List of moves") and screen().contains("Not saved")
+    },
+  )
+
+  expect saved_moves() == "theirs"
 }

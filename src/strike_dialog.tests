@@ -1,10 +1,4 @@
-import ./driver { Driver, down, end, escape, home, left, maths }
-
-// The keys that move a result and leave its helpers behind.
-fn alone(name: Str, file: Str) -> Text { "/{name}\rm{file}\r{end}\r" }
-
-// The same, with all its helpers.
-fn carrying(name: Str, file: Str) -> Text { "/{name}\rm{file}\r{home}\r" }
+import ./driver { Driver, alone, carrying, down, end, escape, home, left, maths }
 
 fn after(keys: Str) -> Driver {
   var user = Driver.new(maths, (80, 24))

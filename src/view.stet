@@ -7,6 +7,7 @@ import ./details
 import ./figures
 import ./find_dialog
 import ./finder { Finder }
+import ./frame
 import ./homes_dialog
 import ./list_dialog
 import ./move_dialogs
@@ -88,9 +89,7 @@ fn top_dialog(edit app: App) {
 }
 
 fn status_line(app: App) {
-  if app.saving is :failed(reason) {
-    return ui.text("Not saved: {reason}", style: Style { color: :red, bold: true })
-  }
+  if app.saving is :failed(reason) { return frame.save_failure(reason) }
 
   if app.saving is :differs {
     ui.text("The list on disk isn't the one that l shows. Press w to save this one.", style: Style {
