@@ -79,7 +79,17 @@ fn Driver.files(self) -> Map<Text, Text> {
 
 // Each of these ends by accepting whatever it has opened. The last gives a split another file.
 const attempts: List<Text> = [
-  "u", "u", "r", "a\r", "b\r", "s\r", "h\r", "m\r\r", "mNew\r\r", "sn\x15F0\r\r",
+  "u",
+  "u",
+  "r",
+  "a\r",
+  "b\r",
+  "s\r",
+  "h\r",
+  "m\r\r",
+  "mNew\r\r",
+  "l{down}{down}d\r",
+  "sn\x15F0\r\r",
 ]
 
 test "whatever is tried, a pinned result stays in its file, and only p changes the pins" (

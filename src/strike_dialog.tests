@@ -1,4 +1,10 @@
-import ./driver { Driver, alone, carrying, down, end, escape, home, left, maths }
+import random
+import extra/term_ui as ui
+import ./driver { Driver, alone, carrying, down, end, escape, home, left, maths, plan_of }
+import ./library_file
+import ./model { Model }
+import ./moves_file
+import ./pins { Pins }
 
 fn after(keys: Str) -> Driver {
   var user = Driver.new(maths, (80, 24))
@@ -205,4 +211,50 @@ test "the other new files stay open or closed, and the struck result is selected
   user.press("l{down}{down}d\r{escape}")
   expect user.shows("▸ Y") and user.shows("▾ Z") and not user.shows(" X ")
   expect user.selection == "a 1.0s"
+}
+
+test "strike after strike gives what was previewed, and a list to follow, resume and undo" (
+  seed: u64,
+) {
+  var rng = random.new(seed)
+  plain = Model.tangled(edit rng)
+  start = library_file.parse(plain.text())
+  var list = plain.draw_list(edit rng)
+  var user = Driver {
+    app: App.new(start, plan_of(list, start), Pins.new()),
+    session: ui.Session.new((80, 70)),
+  }
+
+  for _ in 0..3 {
+    if list.is_empty() { break }
+    struck = rng.below(list.size)
+    wanted = plain.follow_without(list, struck)
+    before = copy user.app.layout()
+    line = moves_file.list_lines(user.app.current.plan, user.app.pins)
+        .find_where(each => each.move == struck)
+      else panic("it's listed")
+    user.press("l{down.repeat(line)}d")
+    expect user.shows("Refused") == (wanted.circle_at is not none)
+    (shown, previewed) = (user.figures(), user.previewed())
+    user.press("\r")
+    user.close_dialogs()
+    if wanted.circle_at is none {
+      expect previewed.all(name => list[struck].names.has(name)) and user.figures() == shown
+      user.expect_homes(wanted.model)
+      list = wanted.made
+    }
+
+    for id, lemma in start.library.lemmas {
+      expect previewed.has(lemma.name) == (user.app.layout().home_name(id) != before.home_name(id))
+    }
+
+    expect moves_file.replay(user.list(), start).0 == plan_of(list, start)
+    expect user.app.current.plan == plan_of(list, start)
+  }
+
+  var by_hand = Driver.new(plain.text()).read_outline()
+  by_hand.follow(user.list(), plain)
+  expect by_hand == user.read_outline()
+  user.press("u".repeat(list.size))
+  expect user.app.layout() == start
 }

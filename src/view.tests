@@ -163,6 +163,9 @@ const gestures: List<Text> = [
   "m{down}\r\r",
   "mNew\r\r",
   "h\r",
+  "d",
+  "l{end}d",
+  "l{down}{down}d\r",
 ]
 
 test "whatever is pressed, on a screen of any size, the list of moves gives what's shown" (
@@ -197,8 +200,25 @@ const alphabets: List<Text> = ["abcdefgh._", "abcdefghijklmnopqrstuvwxyzαβℝ'
 const browsing: List<Text> = [up, down, down, down, home, end, "\x1b[5~", "\x1b[6~", right, "\t"]
 
 const openers: List<Text> = [
-  "\t", "c", "/r", "/F", "/r\r", "/r\r\t", "/r\rm", "s", "h", "h\r", "hn", "b", "/r\rb", "a", "ap",
-  "/r\rpm", "l", "h\rl",
+  "\t",
+  "c",
+  "/r",
+  "/F",
+  "/r\r",
+  "/r\r\t",
+  "/r\rm",
+  "s",
+  "h",
+  "h\r",
+  "hn",
+  "b",
+  "/r\rb",
+  "a",
+  "ap",
+  "/r\rpm",
+  "l",
+  "h\rl",
+  "h\rh\rl{down}{down}d\r",
 ]
 
 // The chosen row's text, whichever way it's broken into lines. The figures at the right of its

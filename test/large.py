@@ -18,6 +18,7 @@ FILES, RESULTS_PER_FILE, USES = 5000, 40, 10
 HELPERS = 5000
 SECONDS_ALLOWED = 60
 ESCAPE = "\x1b[27u"  # A bare one would be read with the next key, as Alt.
+DOWN = "\x1b[B"
 FIRST_ROW = "may have missed some. │ │ "
 
 
@@ -151,6 +152,10 @@ with Session() as user:
     user.step("pin a file", "/Top\rp", "pins and 4 moves saved")
     user.step("preview with pins", "/goal\rpmGround\r", "Pinned, so not carried: must")
     user.step("close", 2 * ESCAPE, "tab details")
+    user.step("list", "l", "d strike")
+    user.step("preview a strike", 2 * DOWN + "d", "Strike move 1")
+    user.step("strike", "\r", "pins and 3 moves saved")
+    user.step("close", ESCAPE, "tab details")
     user.quit()
 
 os.remove("moves.txt")
@@ -162,6 +167,8 @@ with Session() as user:
     user.list_homes("all better homes", "a", FIRST_ROW + "tiny to Leaf, with 1 helper", 15)
     user.list_homes("pin the first", "p", "1 pin saved", 15)
     user.step("move", "\r", "1 pin and 1 move saved")
+    user.step("preview a strike", "l" + 2 * DOWN + "d", "Strike move 1")
+    user.step("strike", "\r" + ESCAPE, "1 pin saved")
     user.quit()
 
 os.remove("moves.txt")
@@ -172,4 +179,6 @@ with Session() as user:
     user.step("close", ESCAPE, "tab details")
     user.list_homes("all better homes, in one row", "a", FIRST_ROW + "tiny to Base, with 0 helpers −49% │ │ ──", 5)
     user.step("move", "\r", "3m22s → 1m42s")
+    user.step("preview a strike", "l" + 2 * DOWN + "d", "Drops 2,000 imports")
+    user.step("strike", "\r", "average 3m22s Files affected")
     user.quit()
