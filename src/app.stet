@@ -94,6 +94,7 @@ pub type App {
   claim if @suggestions is some(suggestions) {
     splits.all_follow(suggestions.splits, @current.plan, @pins)
   }
+  claim if @strike is some(strike) { strike.outcome.is_of(@current.plan, strike.struck, @pins) }
   claim lead_back(@undone, @current.plan)
   // Nothing else changes the plan.
   claim every method except [
@@ -329,6 +330,27 @@ pub fn App.close_strike(edit self) { @strike = none }
 
 // Strikes the move that's previewed, and goes back to the list. One that's refused changes nothing.
 pub fn App.accept_strike(edit self) {
+  claim if old @strike is some(strike) {
+    if strike.outcome is :allowed(effect) {
+      identical(@current, effect.after)
+        and effect.is_of(old @current.plan, strike.struck)
+        and @undone.is_empty()
+    } else {
+      identical(self, old self)
+    }
+  }
+
+  // It changes the file of no lemma but those that the struck move listed, and its preview too.
+  claim if old @strike is some(strike) {
+    every id, name in @current.plan.layout.home_names() {
+      (old @current.plan.layout).home_names().get(id) == name
+        or ((old @current.plan).moves.get(strike.struck) is some(move)
+          and move.value.lists(id)
+          and strike.outcome is :allowed(effect)
+          and effect.moved.has(id))
+    }
+  }
+
   strike = copy @strike else panic("there's a strike to accept")
   :allowed(effect) = strike.outcome else return
   before = copy @current

@@ -81,6 +81,8 @@ pub fn Layout.find_file(self, name: Str) -> FileId? { @file_names.find_where(eac
 
 // Returns the file whose name `file` has in `other`. Most have the same id in both.
 pub fn Layout.same_file(self, file: FileId, other: Layout) -> FileId? {
+  claim every id, name in @file_names { (result == id) == (name == other.file_names[file]) }
+
   name = other.file_names[file]
   if @file_names.get(file) == name { file } else { @find_file(name) }
 }
