@@ -235,6 +235,7 @@ fn Plan.first_moves(self, count: Size) -> Plan {
 
   var file_names = @layout.file_names, homes = @layout.homes
   for at in reverse count..@moves.size {
+    // It goes back through the earlier layouts, but builds none of them.
     invariant homes == @layout_after(at).homes and file_names == @layout_after(at).file_names
 
     @moves[at].value.take_back(
@@ -343,11 +344,8 @@ proof fn a_struck_move_does_nothing(plan: Plan, struck: Size) {
   require struck < plan.moves.size
   claim plan.home_names_without(struck, struck + 1) == plan.earlier[struck].home_names()
 
-  prove plan.moves[struck].value.leads(plan.earlier[struck], plan.layout_after(struck + 1))
   prove every id in 0..plan.layout.homes.size {
     plan.home_names_without(struck, struck + 1)[id] == plan.earlier[struck].home_names()[id]
-  } by {
-    a_move_takes_what_it_lists(plan, struck, id)
   }
 }
 
@@ -387,8 +385,6 @@ proof fn a_move_takes_what_it_lists(plan: Plan, position: Size, id: LemmaId) {
     } else {
       plan.layout_after(position).home_names().get(id)
     }
-
-  prove plan.moves[position].value.leads(plan.earlier[position], plan.layout_after(position + 1))
 }
 
 // So a move can be made again from its record.
@@ -413,7 +409,5 @@ pub proof fn a_move_has_one_result(
   require one.follows_by(before, lemmas, destination), other.follows_by(before, lemmas, destination)
   claim identical(one, other)
 
-  prove one.moves[before.moves.size].value.leads(before.layout, one.layout)
-  prove other.moves[before.moves.size].value.leads(before.layout, other.layout)
   prove one.layout.file_names == other.layout.file_names
 }
