@@ -20,12 +20,15 @@ To try it, press `c` to see the longest chain of waiting. Three lines down, Anal
 | `c` | Show the longest chain, with the reason for each import |
 | `/` | Find a file or a result |
 | `l` | Show the list of moves and pins |
+| `d` | In that list, strike the move on the chosen line, after a preview |
 | `w` | Save that list, if the screen says that the one on disk differs |
 | `u`, `r`, `q` | Undo, redo, quit |
 
 A **better home** is a file that holds something that the result uses directly, or that uses it directly, and where it would lower the average recheck. A list has the best ten. Up to 300 results and 3,000 uses, every such file is tried. In a larger library the likeliest are tried for about a second, and the list says so if it may have missed some. It's likeliest to miss a move with hundreds of helpers. `b` spends that second on fewer results than `a` does, so it misses less.
 
-A **pinned** result is marked ⚑, and so is its file. No move, split, undo or redo takes it out of that file, and it's never carried as a helper.
+A **pinned** result is marked ⚑, and so is its file. No move, split, strike, undo or redo takes it out of that file, and it's never carried as a helper.
+
+To **strike** a move from the middle of the list, press `l`, choose any of its lines, and press `d`. The preview has the figures, the results that would end in another file, and the imports that would change. After Enter it's as if you had never made that move, and the others keep their order, results and destinations. `u` doesn't bring it back. A strike is refused if a later move would then make a circle, or if a pinned result would end in another file.
 
 The chosen row runs on over several lines if its names are long, and a dialog grows with the terminal if its rows don't fit.
 
@@ -40,7 +43,7 @@ A line that isn't indented names a file. Each indented line below it has a resul
     Algebra.Ring
       mul_add   1.5  add_comm add_zero
 
-With 5,000 files, 200,000 results and 2 million uses, loading takes about half a second and 130 MB, a preview about a tenth of a second, and a list of better homes about 2 seconds. Each saved move adds about 8 ms to loading. If the library is also very deep, so that most files wait on most others below them, a preview takes up to a second, a list of better homes up to 4 seconds, and a session up to about 600 MB.
+With 5,000 files, 200,000 results and 2 million uses, loading takes about half a second and 130 MB, a preview about a tenth of a second, and a list of better homes about 2 seconds. Each saved move adds about 8 ms to loading, and as much to the preview of striking an earlier one. If the library is also very deep, so that most files wait on most others below them, a preview takes up to a second, a list of better homes up to 4 seconds, and a session up to about 600 MB.
 
 ## What's proved
 The proofs hold for libraries of any size. They're about calls that return, so they don't rule out a panic, and they stop short of the screen and of the two files' text.
@@ -57,14 +60,20 @@ The proofs hold for libraries of any size. They're about calls that return, so t
 - The first choice carries just the helpers that NOTES.md defines, and the last carries none. A choice between those two is always allowed, and carries fewer of the same helpers.
 - If a move can be made with some set of its helpers, one of the choices is allowed and carries no helper outside that set. So the allowed choice with the fewest carries none that could have stayed.
 - Accepting an offer moves just its results and its helpers, starting from the current layout. Accepting a refused one changes nothing. A suggested split is also one move from the current layout, and lowers the average recheck.
-- Unless a pin stops it, undo gives back exactly the layout and the moves from before the last move, and redo gives back exactly what was undone. Nothing but accepting, undo and redo changes them.
+- Unless a pin stops it, undo gives back exactly the layout and the moves from before the last move, and redo gives back exactly what was undone. Nothing but accepting, striking, undo and redo changes them.
 - Each move's record has just the results that changed files, where each came from and what it's now below, and just the imports that were added and dropped. One after another, the records lead to the current layout.
 
 **Pins:**
-- While a result is pinned, nothing that's done in a session takes it out of its file: no move, helper, split, better home, undo or redo.
+- While a result is pinned, nothing that's done in a session takes it out of its file: no move, helper, split, better home, strike, undo or redo.
 - An undo or a redo that would move a pinned result changes neither the layout nor the moves. Nothing but pinning and unpinning changes the pins.
 
 **Better homes.** Accepting one gives just the layout and the figures that the list holds for it. That layout comes of moving its result and its helpers from the current one. Finding them is only tested.
+
+**Strikes:**
+- A strike changes the file of no result but those that the struck move listed. Each of those goes back to where that move took it from, unless a later move lists it too, and then it stays where it is.
+- Accepting a strike gives just the layout and the figures that its preview holds, and leaves nothing to redo. Accepting a refused one changes nothing.
+- The preview holds just the results that would end in another file, and just the imports that would be dropped and added.
+- A strike is refused only with a real circle that a later move would make, or with just the pinned results that would end in another file.
 
 **Figures:**
 - The count of affected files includes indirect users, each once, and the recheck time adds up those files and the edited one.
@@ -90,7 +99,8 @@ Most of these are compared with a plain model, on generated libraries of up to 4
 - Which part of a split moves if one has a pin, which results `p` pins, and which pinned results a preview names.
 - Which better homes are listed, in what order, and that each has the helpers that a preview would highlight. The lists are compared with the model's on libraries of up to 14 results, and the quick figures that the search goes by with those of really making each move.
 - That a list says so if it may have missed some, that the estimate finds a misplaced result that's planted in a large library, and that lists open within 5 seconds at the size above, or 15 if it's very deep.
+- That after a strike the other moves keep their order, results and destinations, which of them go too, and which files are left. That a refusal names the first move that would make a circle, and that `d` strikes the move of the chosen line.
 - The text of the list of moves: that resuming from it gives the same layout and pins, and that following its lines by hand gives the order and the imports on the screen.
 - That a file which isn't a list of moves is refused at the start, and so left alone.
 - That a save follows each change, that the list on disk is checked every 2 seconds and at the end, and what happens with a failing disk, a power cut, or two sessions at once.
-- The screen and the keys, including that the offer that's previewed is the one that Enter accepts, and that the chosen row can be read whole from 80 by 24 up, with names of up to 100 characters.
+- The screen and the keys, including that the offer or the strike that's previewed is the one that Enter accepts, and that the chosen row can be read whole from 80 by 24 up, with names of up to 100 characters.
