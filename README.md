@@ -46,7 +46,7 @@ A line that isn't indented names a file. Each indented line below it has a resul
 With 5,000 files, 200,000 results and 2 million uses, loading takes about half a second and 130 MB, a preview about a tenth of a second, and a list of better homes about 2 seconds. Each saved move adds about 8 ms to loading, and as much to the preview of striking an earlier one. If the library is also very deep, so that most files wait on most others below them, a preview takes up to a second, a list of better homes up to 4 seconds, and a session up to about 600 MB.
 
 ## What's proved
-The proofs hold for libraries of any size. They're about calls that return, so they don't rule out a panic, and they stop short of the screen and of the two files' text.
+The proofs hold for libraries of any size, but they don't rule out a panic. Drawing the screen, taking the keys, and reading and writing the two files' text are only tested.
 
 **Loading.** If a library is accepted, it has just the files and results that its lines list, with their homes, times and uses. No two files share a name, and no two results do. This starts from lines that are already split into words, and from times that are already read as numbers.
 
@@ -56,24 +56,26 @@ The proofs hold for libraries of any size. They're about calls that return, so t
 
 **Moves:**
 - A move that succeeds puts the results that it was given in their destination, and leaves every other result in its file. It adds a file only if none has that name, and removes none.
-- A move is refused only if it would make a circle. The circle that comes with the refusal is real: each of its imports has a use behind it, and it leads back to where it began.
-- The first choice carries just the helpers that NOTES.md defines, and the last carries none. A choice between those two is always allowed, and carries fewer of the same helpers.
+- A move of results that aren't pinned is refused only if it would make a circle. The circle that comes with the refusal is real: each of its imports has a use behind it, and it leads back to where it began.
+- In a preview, the first choice carries just the helpers that NOTES.md defines, and the last carries none. A choice between those two is always allowed, and carries fewer of the same helpers.
 - If a move can be made with some set of its helpers, one of the choices is allowed and carries no helper outside that set. So the allowed choice with the fewest carries none that could have stayed.
-- Accepting an offer moves just its results and its helpers, starting from the current layout. Accepting a refused one changes nothing. A suggested split is also one move from the current layout, and lowers the average recheck.
+- Accepting a choice moves just its results and its helpers, starting from the current layout. Accepting a refused one changes nothing. A suggested split is also one move from the current layout, and lowers the average recheck.
 - Unless a pin stops it, undo gives back exactly the layout and the moves from before the last move, and redo gives back exactly what was undone. Nothing but accepting, striking, undo and redo changes them.
-- Each move's record has just the results that changed files, where each came from and what it's now below, and just the imports that were added and dropped. One after another, the records lead to the current layout.
+- Each move in the list has just the results that changed files, where each came from and what it was put below, and just the imports that were added and dropped.
+- Each move in the list starts where the one before it ended, and the last ends at the current layout. That the first starts from the library as it was loaded is only tested.
 
 **Pins:**
 - While a result is pinned, nothing that's done in a session takes it out of its file: no move, helper, split, better home, strike, undo or redo.
 - An undo or a redo that would move a pinned result changes neither the layout nor the moves. Nothing but pinning and unpinning changes the pins.
 
-**Better homes.** Accepting one gives just the layout and the figures that the list holds for it. That layout comes of moving its result and its helpers from the current one. Finding them is only tested.
+**Better homes.** Accepting one gives just the layout and the figures that were worked out for its preview. That layout comes of moving its result and its helpers from the current one. Finding them is only tested.
 
 **Strikes:**
 - A strike changes the file of no result but those that the struck move listed. Each of those goes back to where that move took it from, unless a later move lists it too, and then it stays where it is.
-- Accepting a strike gives just the layout and the figures that its preview holds, and leaves nothing to redo. Accepting a refused one changes nothing.
-- The preview holds just the results that would end in another file, and just the imports that would be dropped and added.
+- Accepting a strike gives just the layout and the figures that were worked out for its preview, and leaves nothing to redo. Accepting a refused one changes nothing.
+- The preview has just the results that would end in another file, and just the imports that would be dropped and added.
 - A strike is refused only with a real circle that a later move would make, or with just the pinned results that would end in another file.
+- Which moves the list has afterwards is only tested.
 
 **Figures:**
 - The count of affected files includes indirect users, each once, and the recheck time adds up those files and the edited one.
@@ -81,7 +83,11 @@ The proofs hold for libraries of any size. They're about calls that return, so t
 - The longest chain is a real chain of imports, its time is that of its files, and no chain takes longer.
 - The figures that are kept with a layout are that layout's, and not an earlier one's.
 
-**Saving.** A save only replaces a file that holds what this session read at its start, or has tried to write since, and no other code writes a file. Each time the list is saved or checked, it only counts as saved if the current list was just written, or just found on disk. A check before the first change writes nothing. This trusts the standard library's `io.update`, which can lose what another program writes in the instant before the file is replaced.
+**Saving:**
+- A save only replaces a file that holds what this session read at its start, or has tried to write since. Comments that you had added to the list before the start are replaced with it. Nothing else writes a file.
+- Each time the list is saved or checked, it only counts as saved if the current list was just written, or just found on disk. Before the first change, a session with no moves and no pins doesn't check.
+- Checking the list writes nothing until the first change, or `w`.
+- This trusts the standard library's `io.update`, which can lose what another program writes in the instant before the file is replaced.
 
 ## What's checked as it runs
 A slip in one of these would be a panic, and not a wrong answer.
