@@ -544,3 +544,35 @@ test "if a strike can't be saved, the list says so, since it covers the status l
 
   expect saved_moves() == "theirs"
 }
+
+// Runs a session in which these keys come `gap` apart, and returns its screen and its exit code. If
+// they don't quit, Ctrl-C does.
+fn session(keys: [Text], gap: Duration = 0s) -> (Text, u8) {
+  Stdout.out.clear()
+  if gap == 0s {
+    Stdin.after(1s, keys.join(""))
+  } else {
+    for at, key in keys { Stdin.after(1s + gap * at, key) }
+  }
+
+  Stdin.after(3s + gap * keys.size, "\x03")
+  ended = tasks.all(
+    () => {
+      _ = tasks.sleep(2500ms + gap * keys.size)
+      screen()
+    },
+    () => main(),
+  )
+
+  (Stdin.scheduled, Stdin.input) = ([], [])
+  ended
+}
+
+test "Escape cancels a list, even if the next keys come with it" {
+  run_as_written()
+  Fs.files["library.txt"] = copy maths.bytes
+  (shown, _) = session(["a", escape, down, "\r"])
+  expect shown.contains("▾ Algebra.Order") and not shown.contains("Better homes")
+  expect session(["a", escape, "q"]).1 == 0
+  expect not Fs.files.has("moves.txt")
+}

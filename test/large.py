@@ -104,6 +104,12 @@ class Session:
             output += os.read(self.terminal, 1 << 16)
         print(f"{time.monotonic() - start:6.2f} s  {title}")
 
+    def type_ahead(self, *keys):
+        """Presses each key without waiting for the screen."""
+        for key in keys:
+            os.write(self.terminal, key.encode())
+            time.sleep(0.2)
+
     def cpu_seconds(self):
         with open(f"/proc/{self.child.pid}/stat") as stat:
             fields = stat.read().rpartition(")")[2].split()
@@ -128,6 +134,9 @@ class Session:
 first_row = write_library()
 with Session() as user:
     user.step("load", "", first_row)
+    user.type_ahead("a", "\x1b", DOWN)
+    user.step("cancel during the search", "\r", "▾ F1 ")
+    assert not os.path.exists("moves.txt")
     user.step("chain", "c", "Each file waits")
     user.step("find", "\r/r4999_39", "in F4999")
     user.step("choose a home", "\rmF0", "Move r4999_39 to")
