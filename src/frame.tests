@@ -1,4 +1,5 @@
-import ./driver { Driver, basic, end, long_names, of_le, sample }
+import extra/tui
+import ./driver { Driver, basic, end, escape, long_names, of_le, sample }
 
 // The open dialog's lines, without what's beside it. It's as tall as a screen of 24 rows.
 fn Driver.dialog(self) -> List<List<Char>> {
@@ -49,5 +50,45 @@ test "a dialog whose rows don't fit grows until they do, or it fills the termina
     expect user.dialog_width() == columns
   } else {
     expect 100 < user.dialog_width() < 400 and not user.is_dialog_cut()
+  }
+}
+
+// Whether a terminal sends these bytes for one key that isn't an Alt key, or for a change of focus.
+fn is_one_key(bytes: Str) -> Bool {
+  var parser = tui.InputParser.new(bytes.size)
+  parser.push(bytes)
+  event = parser.next() else return false
+  event is :focus_gained | :focus_lost or (event is :key(_, mods) and not mods.has_alt)
+}
+
+fn expect_escape_to_count(opened: Driver, next_keys: [Text]) {
+  var quick = copy opened
+  quick.press("{escape}{next_keys.join("")}\r")
+  if quick.list() == opened.list() { return }
+
+  // The keys may rightly have opened another dialog, and accepted that.
+  var slow = copy opened
+  for key in [copy escape] + next_keys + ["\r"] { slow.press(key) }
+  expect quick.list() == slow.list()
+}
+
+type Printable = u8 where 32 <= it < 127
+
+test "whatever key comes with Escape, Enter doesn't then accept the dialog" {
+  var opened = Driver.new(size: (80, 24))
+  opened.press(each(openers))
+  for key in 32..127 { expect_escape_to_count(opened, ["{Char(u8(key))}"]) }
+}
+
+test "nor after keys that begin a terminal's codes, unless they spell a key" (drawn: Printable) {
+  for opener in openers {
+    var opened = Driver.new(size: (80, 24))
+    opened.press(opener)
+    for first in "[OP]_".chars {
+      for second in ['1', 'G', Char(drawn)] {
+        if is_one_key("{escape}{first}{second}") { continue }
+        expect_escape_to_count(opened, ["{first}", "{second}"])
+      }
+    }
   }
 }

@@ -5,7 +5,7 @@ import system { FakeDisk, FakeEnv, FakeLog, FakeStdin, FakeStdout }
 import tasks
 import unix { FakeStderr, FakeTerminal }
 import extra/tui
-import ./driver { Driver, alone, down, end, escape, maths, sample, to_small }
+import ./driver { Driver, alone, down, end, escape, left, maths, right, sample, to_small, up }
 import ./model { Model }
 
 fn disk_with_library() -> FakeDisk {
@@ -575,4 +575,28 @@ test "Escape cancels a list, even if the next keys come with it" {
   expect shown.contains("▾ Algebra.Order") and not shown.contains("Better homes")
   expect session(["a", escape, "q"]).1 == 0
   expect not Fs.files.has("moves.txt")
+}
+
+// Each of these opens a dialog from the main screen.
+const openers: List<Text> = ["a", "h", "hn", "c", "/", "/ti\rm", "/ti\rmZ\r", "h\rl"]
+
+const named_keys: List<Text> = [up, down, left, right, end, escape, "\r", "\t", "\x7f"]
+
+fn one_by_one(typed: Str) -> List<Text> { typed.char_list().map(key => "{key}") }
+
+test "any keys do just the same all at once as one at a time" (seed: u64) {
+  run_as_written()
+  var rng = random.new(seed), keys = List<Text>()
+  for _ in 0..4 {
+    keys.append(one_by_one(openers[rng.below(openers.size)]))
+    for _ in 0..rng.between(1, 4) {
+      if rng.chance(0.4) { keys.push(escape) }
+      choices = if rng.chance(0.6) { copy named_keys } else { one_by_one("\r abdlmnpqrsué") }
+      keys.push(choices[rng.below(choices.size)])
+    }
+  }
+
+  slowly = session(keys, gap: 200ms)
+  list = Fs.files.swap_remove("moves.txt")
+  expect session(keys) == slowly and Fs.files.swap_remove("moves.txt") == list
 }
