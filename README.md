@@ -24,6 +24,8 @@ To try it, press `c` to see the longest chain of waiting. Three lines down, Anal
 | `w` | Save that list, if the screen says that the one on disk differs |
 | `u`, `r`, `q` | Undo, redo, quit |
 
+Keys do the same however fast they come, even during a search, and there are no Alt keys. The exception is **Escape followed by `[` or `O`**, since that's how a terminal sends the arrows and other special keys. It only matters if they come within 50 ms, or while the program is busy. If they and the next characters spell such a key, they're read as that key: Escape `[` `A` is Up, and Escape `O` `M` is Enter. Otherwise Escape still closes the dialog, but the characters that were read with it are lost. They're lost too after Escape and `P`, `]` or `_`, if what follows looks like a terminal's reply.
+
 A **better home** is a file that holds something that the result uses directly, or that uses it directly, and where it would lower the average recheck. A list has the best ten. Up to 300 results and 3,000 uses, every such file is tried. In a larger library the likeliest are tried for about a second, and the list says so if it may have missed some. It's likeliest to miss a move with hundreds of helpers. `b` spends that second on fewer results than `a` does, so it misses less.
 
 A **pinned** result is marked ⚑, and so is its file. No move, split, strike, undo or redo takes it out of that file, and it's never carried as a helper.
@@ -109,4 +111,5 @@ Most of these are compared with a plain model, on generated libraries of up to 4
 - The text of the list of moves: that resuming from it gives the same layout and pins, and that following its lines by hand gives the order and the imports on the screen.
 - That a file which isn't a list of moves is refused at the start, and so left alone.
 - That a save follows each change, that the list on disk is checked every 2 seconds and at the end, and what happens with a failing disk, a power cut, or two sessions at once.
+- That keys do the same all at once as one at a time, and that Enter doesn't accept a dialog after Escape.
 - The screen and the keys, including that the offer or the strike that's previewed is the one that Enter accepts, and that the chosen row can be read whole from 80 by 24 up, with names of up to 100 characters.

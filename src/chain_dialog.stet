@@ -22,7 +22,7 @@ pub fn show(edit app: App, position: Size) {
       app.go_to(step(chain, selected).target(app.layout()) else panic("a step isn't a heading"))
     }
 
-    if ui.is_pressed(:escape) { app.chain_position = none }
+    if frame.is_escape_pressed() { app.chain_position = none }
   })
 }
 

@@ -24,6 +24,6 @@ pub fn show(edit app: App, take search: Finder) {
     )
     app.finder = search
     if is_chosen and matches.value.get(search.position) is some(row) { app.go_to(row) }
-    if ui.is_pressed(:escape) { app.finder = none }
+    if frame.is_escape_pressed() { app.finder = none }
   })
 }

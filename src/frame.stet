@@ -15,6 +15,24 @@ pub fn dialog(name: Str, title: Str, keys: Str, children: fn()) {
   })
 }
 
+// Dialogs ask this, and not `ui.is_pressed`. A terminal's codes begin with Escape and a character
+// such as [ or O, so those keys are read as one if they come together. Unless they spell a real
+// key, the Escape still has to count, or a later Enter would accept what was cancelled.
+pub fn is_escape_pressed() -> Bool {
+  var is_swallowed = false
+  ui.on_event(event => {
+    is_swallowed = match event {
+      :key(:char('[' | 'O'), :alt) => true
+      :unknown(bytes) => bytes.starts_with("\x1b")
+      else => false
+    }
+
+    is_swallowed
+  })
+
+  ui.is_pressed(:escape) or is_swallowed
+}
+
 // This is on the main screen, and in the list of moves, which may cover that.
 pub fn save_failure(reason: Str) {
   ui.text("Not saved: {reason}", style: Style { color: :red, bold: true })

@@ -44,7 +44,7 @@ pub fn show(edit app: App, list: HomeList) {
     )
     if ui.is_pressed(:enter) { app.accept_home() }
     if ui.is_pressed(:char('p')) { app.pin_highlighted_home() }
-    if ui.is_pressed(:escape) { app.close_home_list() }
+    if frame.is_escape_pressed() { app.close_home_list() }
   })
 }
 

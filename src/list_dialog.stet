@@ -17,6 +17,6 @@ pub fn show(edit app: App, listing: Listing) {
     if app.saving is :failed(reason) { frame.save_failure(reason) }
     if not app.notice.is_empty() { ui.text(app.notice, style: Style { color: :cyan }) }
     if ui.is_pressed(:char('d')) { app.review_strike() }
-    if ui.is_pressed(:escape) { app.listing = none }
+    if frame.is_escape_pressed() { app.listing = none }
   })
 }

@@ -111,8 +111,11 @@ fn State.save_or_print(edit self) {
 
 // Takes over the terminal, runs the view until it ends, and then puts the terminal back.
 fn run_on_screen(edit state: State) -> ui.Ending {
+  // Keys that are pressed during a search come together, and Escape and the next would pass for
+  // Alt.
+  options = ui.Options { uses_alt: false }
   (ending, received) = terminal.full_screen(time_to_stop, screen => with ScreenIo = screen.io() {
-    ui.run(edit state, (edit draft, edit provider) => with ui.View = edit provider {
+    ui.run(edit state, options, (edit draft, edit provider) => with ui.View = edit provider {
       draft.autosave()
       view.show(edit draft.app)
     })

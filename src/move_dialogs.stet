@@ -42,7 +42,7 @@ fn picker_dialog(edit app: App, take picker: Picker) {
       app.review_move(picker, chosen.name)
     }
 
-    if ui.is_pressed(:escape) { app.picker = none }
+    if frame.is_escape_pressed() { app.picker = none }
   })
 }
 
@@ -80,7 +80,7 @@ fn review_dialog(edit app: App, review: Review) {
     ui.separator()
     ui.component("{position}", () => preview(app, outcome, review.pinned))
     if ui.is_pressed(:enter) { app.accept_offer() }
-    if ui.is_pressed(:escape) { app.close_review() }
+    if frame.is_escape_pressed() { app.close_review() }
   })
 }
 

@@ -22,7 +22,7 @@ pub fn show(edit app: App, suggestions: Suggestions) {
     ui.component("{position}", () => move_dialogs.preview(app, :allowed(chosen.after)))
     if ui.is_pressed(:enter) { app.accept_split() }
     if ui.is_pressed(:char('n')) { app.rename_split(chosen) }
-    if ui.is_pressed(:escape) { app.close_suggestions() }
+    if frame.is_escape_pressed() { app.close_suggestions() }
   })
 }
 

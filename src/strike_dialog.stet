@@ -35,7 +35,7 @@ pub fn show(edit app: App, strike: Strike) {
 
     ui.scroll_list("preview", lines.size, at => ui.styled_text([lines[at]]))
     if ui.is_pressed(:enter) { app.accept_strike() }
-    if ui.is_pressed(:escape) { app.close_strike() }
+    if frame.is_escape_pressed() { app.close_strike() }
   })
 }
 

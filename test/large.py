@@ -17,7 +17,7 @@ import time
 FILES, RESULTS_PER_FILE, USES = 5000, 40, 10
 HELPERS = 5000
 SECONDS_ALLOWED = 60
-ESCAPE = "\x1b[27u"  # A bare one would be read with the next key, as Alt.
+ESCAPE = "\x1b"
 DOWN = "\x1b[B"
 FIRST_ROW = "may have missed some. │ │ "
 
@@ -134,7 +134,7 @@ class Session:
 first_row = write_library()
 with Session() as user:
     user.step("load", "", first_row)
-    user.type_ahead("a", "\x1b", DOWN)
+    user.type_ahead("a", ESCAPE, DOWN)
     user.step("cancel during the search", "\r", "▾ F1 ")
     assert not os.path.exists("moves.txt")
     user.step("chain", "c", "Each file waits")
