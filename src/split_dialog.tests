@@ -1,4 +1,4 @@
-import ./driver { Driver, down, escape }
+import ./driver { Driver, alone, basic, down, escape, id_of, long_names, maths, of_lt }
 
 test "the heavy file is found, previewed and split" {
   var user = Driver.new()
@@ -35,4 +35,37 @@ test "a pinned result stays, so the other part moves, unless that has one too" {
   user.press(escape)
   user.press("/small\rp{key}")
   expect user.shows("No useful split") and user.app.suggestions is none
+}
+
+fn after(library: Str, keys: Str) -> Driver {
+  var user = Driver.new(library, (80, 24))
+  user.press(keys)
+  user
+}
+
+test "a result that's between two pinned ones can be split off" {
+  var user = after("F\n a 100\n b 1\n c 1\n d 1\n e 1", "/a\rp/e\rp{each("s", "h")}")
+  expect user.shows("1m44s → 1m23s") and user.shows("some may have been missed")
+  user.press("\r")
+  expect ["a", "e"].all(name => user.app.layout().home_name(id_of(name, user.app.layout())) == "F")
+}
+
+test "so can one that's between a result and its user" {
+  user = after("F\n a 0.1\n b 0.1\n c 30 a", each("s", "h"))
+  expect user.previewed() == ["b"] and user.shows("30.2s → 20.1s")
+}
+
+test "with both ends of Data.List pinned, sum_append is split off, until that's pinned too" {
+  var user = after(maths, "/list_induction\rp/merge_sort_stable\rps")
+  expect user.app.suggestions?.splits.size == 1 and user.previewed() == ["sum_append"]
+  expect user.shows("1 result to Data.List.Extra") and user.shows("5m29s → 5m28s")
+  user.press("{escape}/sum_append\rps")
+  expect user.shows("No useful split of Data.List was found.")
+  expect user.shows("some may have been missed")
+}
+
+test "the notice says that some may have been missed, even beside a long name and a saved move" {
+  user = after(long_names, "{alone(of_lt, "New")}/{basic}\rs")
+  expect user.shows("No useful split of") and user.shows("1 move saved")
+  expect user.shows("some may have been missed")
 }
