@@ -91,3 +91,40 @@ test "with pins, each split moves its usual part, or else the other, or else isn
     expect of_file(library, file, pins_of(pinned, layout)).map(split => split.summary()) == wanted
   }
 }
+
+// The time to recheck after one edit to each result, once the first of these splits is made.
+fn Model.seconds_after_first(self, splits: [Split]) -> Int {
+  first = splits.first() else return @total_recheck_seconds()
+  @with_moved(first.moved_names(), "New").total_recheck_seconds()
+}
+
+test "by the model, s saves as much as any one result could, and h as much as any s" (seed: u64) {
+  var rng = random.new(seed)
+  plain = Model.tangled(edit rng).with_drawn_pins(edit rng)
+  library = loaded(plain.text())
+  pins = pins_of(plain.pinned(), library.plan.layout)
+  after_h = plain.seconds_after_first(of_heavy_files(library, pins))
+  for file, source in library.plan.layout.file_names {
+    after_s = plain.seconds_after_first(of_file(library, file, pins))
+    expect after_h <= after_s
+    for entry in plain.entries.filter(each => each.file == source and not each.is_pinned) {
+      alone = plain.with_moved([entry.name], "New")
+      expect alone.has_circle() or after_s <= alone.total_recheck_seconds()
+    }
+  }
+}
+
+fn first_average(splits: [Split]) -> F64 {
+  splits.first()?.after.costs.summary.average_recheck_time else F64.infinity()
+}
+
+test "h saves as much as any s, with more files than it has rows" (seed: u64) {
+  var rng = random.new(seed)
+  plain = Model.large(80, 3, edit rng).with_drawn_pins(edit rng)
+  library = loaded(plain.text())
+  pins = pins_of(plain.pinned(), library.plan.layout)
+  after_h = first_average(of_heavy_files(library, pins))
+  for file in 0..plain.files().size {
+    expect after_h <= first_average(of_file(library, file, pins))
+  }
+}
