@@ -34,6 +34,7 @@
 - A file that loses its last result stays in the outline. Undo removes a file that its move made.
 - A heavy file is one whose split would save the most rechecking, and not just one that's slow to check.
 - A split moves the part with fewer results to FILE.Base, if that's the lower part, or else to FILE.Extra. If that part holds a pinned result, the other moves instead, and if both do, the split isn't suggested. Only splits that lower the average recheck are suggested.
+- In a library of up to 300 results and 3,000 uses, `s` also lists the best split of one unpinned result, if that beats all its other rows. The result goes to FILE.Base if its file uses it, and otherwise to FILE.Extra. `h` there lists the best split of each file, for the six that save most.
 - A result's *nearby* files are the other files that hold something that it uses directly, or that uses it directly. One is a *better home* if the choice of helpers that a preview would highlight is allowed, and lowers the average recheck. A pinned result has none.
 - A list of better homes has the best ten at most, with the lowest average recheck first. Ties go to fewer helpers, then to the result's name, then to the file's name. For a file or the whole library, it has only each result's best home.
 - In a library of up to 300 results and 3,000 uses, every nearby file is tried. In a larger one an estimate may pick which to try. If any is left untried, the list says that it may have missed some, and so does the notice that none was found.

@@ -28,6 +28,8 @@ Keys do the same however fast they come, even during a search, and there are no 
 
 A **better home** is a file that holds something that the result uses directly, or that uses it directly, and where it would lower the average recheck. A list has the best ten. Up to 300 results and 3,000 uses, every such file is tried. In a larger library the likeliest are tried for about a second, and the list says so if it may have missed some. It's likeliest to miss a move with hundreds of helpers. `b` spends that second on fewer results than `a` does, so it misses less.
 
+A **split** moves part of a file to a new one. Not every split is tried, so some may be missed, and the screen says so. Up to 300 results and 3,000 uses, the first row of `s` saves at least as much as moving any one unpinned result of that file alone, and the first row of `h` at least as much as that of `s` on any file. In a larger library, only an estimate picks them.
+
 A **pinned** result is marked ⚑, and so is its file. No move, split, strike, undo or redo takes it out of that file, and it's never carried as a helper.
 
 To **strike** a move from the middle of the list, press `l`, choose any of its lines, and press `d`. The preview has the figures, the results that would end in another file, and the imports that would change. After Enter it's as if you had never made that move, and the others keep their order, results and destinations. `u` doesn't bring it back. A strike is refused if a later move would then make a circle, or if a pinned result would end in another file.
@@ -103,7 +105,7 @@ Most of these are compared with a plain model, on generated libraries of up to 4
 - Splitting the library's text into words, reading its times, that only a faulty library is refused, and that results keep the order that they were listed in.
 - That the circle shown is a shortest one, and that the cheapest choice is highlighted first.
 - That a third choice is only offered when leaving all the helpers is refused. That's compared with trying every set of helpers, on libraries of up to 14 results.
-- Which splits are suggested. They're found by an estimate, so a better one may exist, but the figures shown for them are exact.
+- Which splits are suggested, including that in a small library `s` does as well as any single result, and `h` as well as any `s`. A better split may exist, but the figures shown are exact.
 - Which part of a split moves if one has a pin, which results `p` pins, and which pinned results a preview names.
 - Which better homes are listed, in what order, and that each has the helpers that a preview would highlight. The lists are compared with the model's on libraries of up to 14 results, and the quick figures that the search goes by with those of really making each move.
 - That a list says so if it may have missed some, that the estimate finds a misplaced result that's planted in a large library, and that lists open within 5 seconds at the size above, or 15 if it's very deep.

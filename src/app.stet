@@ -66,7 +66,7 @@ pub type App {
   pub readonly undone: List<Undone> = [],
   pub outline: Outline,
   pub detail_position: Size = 0,
-  // A notice lasts until the next key.
+  // A notice lasts until the next key. Its first line may be cut, but a second one is shown whole.
   pub notice: Text = "",
   pub saving: Saving = :saved,
   // The open dialogs. Each can open on top of the one before it, which Escape goes back to.
@@ -202,7 +202,7 @@ fn App.suggest(edit self, take found: List<Split>, subject: Str) {
   proved require splits.all_follow(found, @current.plan, @pins)
 
   if found.is_empty() {
-    @notice = "No useful split of {subject} was found."
+    @notice = "No useful split of {subject} was found.\n{splits.caveat}"
   } else {
     @suggestions = Suggestions { splits: found }
   }

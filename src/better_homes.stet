@@ -14,11 +14,8 @@ import ./trials { Trial }
 
 const max_rows = 10
 
-// In a library no larger than this, every nearby file is tried, however long that takes.
-const small_lemma_count = 300
-const small_use_count = 3000
-
-// In a larger one, the trials stop after about a second's work.
+// In a small library every nearby file is tried, however long that takes. In any other, the trials
+// stop after about a second's work.
 const usual_steps = 1_000_000_000
 
 // The first round of trials is a quick one, so that no lemma can use up all the work. It has this
@@ -48,9 +45,7 @@ pub data Findings { homes: List<Home>, is_complete: Bool }
 pub fn find(current: MeasuredPlan, pins: Pins, scope: Scope, steps: Int = usual_steps) -> Findings {
   claim every home in result.homes { home.is_better(current, pins) }
 
-  lemmas = current.plan.layout.library.lemmas
-  is_small =
-    lemmas.size <= small_lemma_count and lemmas.sum(lemma => lemma.needs.size) <= small_use_count
+  is_small = current.plan.layout.library.is_small()
   (moves, is_complete) =
     propose(current, pins, scope, if is_small { Int.max_value() } else { steps })
   Findings { homes: moves.map(move => measure(current, move, pins)), is_complete }

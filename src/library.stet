@@ -30,3 +30,11 @@ pub fn Library.new(take lemmas: List<Lemma>) -> Library {
 
   Library { lemmas }
 }
+
+const small_lemma_count = 300
+const small_use_count = 3000
+
+// In a small library, the searches for better homes and for splits promise more.
+pub fn Library.is_small(self) -> Bool {
+  @lemmas.size <= small_lemma_count and @lemmas.sum(lemma => lemma.needs.size) <= small_use_count
+}

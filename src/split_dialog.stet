@@ -1,5 +1,6 @@
 // The dialog that lists suggested splits, with a preview of the highlighted one.
 import extra/term_ui as ui
+import extra/tui { Style }
 import ./app { App, Suggestions }
 import ./frame
 import ./move_dialogs
@@ -10,6 +11,7 @@ const keys = "up down choose  tab scroll  enter split  n name the new file  esc 
 
 pub fn show(edit app: App, suggestions: Suggestions) {
   frame.dialog("splits", "Suggested splits", keys, () => {
+    ui.label(splits.caveat, style: Style { color: :yellow })
     count = suggestions.splits.size
     position = ui.list("splits", count, suggestions.position, height: :fit, at => {
       split = suggestions.splits[at]

@@ -3,7 +3,8 @@
 // There are too many ways to try them all. So a file's lemmas are put in a few orders, in each of
 // which they come after what they use. Any cut in such an order leaves a lower part that doesn't
 // need the upper one, so it can't make a circle. The cuts are ranked by a quick estimate, and the
-// best are then measured like any other move.
+// best are then measured like any other move. In a small library each lemma is also tried alone,
+// and the cuts are ranked by what they really save.
 import bitset { BitSet }
 import ./costs { Costs }
 import ./dag { Weight }
@@ -17,10 +18,12 @@ import ./plan { Plan }
 // Each suggestion costs a measurement of the whole library.
 const heavy_file_count = 6
 
+pub const caveat = "Not every split is tried, so some may have been missed."
+
 pub data Split { file: FileId, after: Frozen<MeasuredPlan> }
 
-// `saving` estimates the time that's saved by the cut, over one edit to each lemma.
-data Cut { file: FileId, lower: List<LemmaId>, upper: List<LemmaId>, saving: i128 }
+// `saving` is the time that's saved by the cut, over one edit to each lemma, or an estimate of it.
+data Cut { file: FileId, lower: List<LemmaId>, upper: List<LemmaId>, saving: i128 = 0 }
 
 // What the estimates need to know about the whole library.
 data Survey {
@@ -50,7 +53,7 @@ pub fn of_file(current: MeasuredPlan, file: FileId, pins: Pins) -> List<Split> {
     split.after.costs.summary.average_recheck_time < current.costs.summary.average_recheck_time
   }
 
-  measure(current, Survey.of(current, pins).cuts(file), pins)
+  measure(current, candidates(current, Survey.of(current, pins), file), pins)
 }
 
 // Returns a way to split each of the files for which that would save the most, the best first.
@@ -63,11 +66,35 @@ pub fn of_heavy_files(current: MeasuredPlan, pins: Pins) -> List<Split> {
   survey = Survey.of(current, pins)
   var cuts = List<Cut>()
   for file in 0..survey.sizes.size {
-    if survey.cuts(file).max_by(cut => cut.saving) is some(best) { cuts.push(best) }
+    if candidates(current, survey, file).max_by(cut => cut.saving) is some(best) { cuts.push(best) }
   }
 
   cuts.sort_by(cut => -cut.saving)
   measure(current, cuts.first_items(heavy_file_count), pins)
+}
+
+// Returns the estimate's cuts. In a small library their savings are exact, and the best cut of one
+// lemma is added if it beats them all.
+fn candidates(current: MeasuredPlan, survey: Survey, file: FileId) -> List<Cut> {
+  if not survey.layout.library.is_small() { return survey.cuts(file) }
+  var cuts = survey.cuts(file).map(cut => cut.with_exact_saving(current, survey.pins))
+  singles = survey.single_cuts(file).map(cut => cut.with_exact_saving(current, survey.pins))
+  if singles.max_by(cut => cut.saving) is some(best) and cuts.all(cut => cut.saving < best.saving) {
+    cuts.push(best)
+  }
+
+  cuts
+}
+
+fn Cut.with_exact_saving(self, current: MeasuredPlan, pins: Pins) -> Cut {
+  [split] = measure(current, [self], pins) else return Cut { ..self, saving: 0 }
+  Cut { ..self, saving: total_recheck_time(current) - total_recheck_time(split.after.value) }
+}
+
+fn total_recheck_time(measured: MeasuredPlan) -> i128 {
+  var total: i128 = 0
+  for home in measured.plan.layout.homes { total += measured.costs.impacts[home].recheck_time }
+  total
 }
 
 // Moves a part of each cut to a new file, and keeps the splits that save something.
@@ -152,6 +179,25 @@ fn Survey.cuts(self, file: FileId) -> List<Cut> {
     if cut.moving_part(@pins) is none { continue }
     if not cuts.any(other => other.lower == cut.lower or other.lower == cut.upper) {
       cuts.push(cut)
+    }
+  }
+
+  cuts
+}
+
+// Returns a cut for each lemma that can leave alone. One that's used in its file can't if it also
+// uses something there, as the two files would import each other.
+fn Survey.single_cuts(self, file: FileId) -> List<Cut> {
+  ids = @layout.contents[file]
+  used_here = Set.of(ids.flat_map(id => copy @layout.lemma(id).needs))
+  var cuts = List<Cut>()
+  for id in ids {
+    rest = ids.filter(other => other != id)
+    if @pins.has(id) or rest.is_empty() { continue }
+    if not used_here.has(id) {
+      cuts.push(Cut { file, lower: rest, upper: [id] })
+    } else if @layout.lemma(id).needs.all(used => @layout.homes[used] != file) {
+      cuts.push(Cut { file, lower: [id], upper: rest })
     }
   }
 

@@ -66,7 +66,12 @@ test "files that pins hold together don't crowd out a lighter one" {
     == ["d to Light.Extra"]
 }
 
-test "with pins, each split moves its usual part, or else the other, or else isn't suggested" (
+// The splits that the estimate finds, which are all that a large library has.
+fn estimated(library: MeasuredPlan, file: FileId, pins: Pins) -> List<Split> {
+  measure(library, Survey.of(library, pins).cuts(file), pins)
+}
+
+test "with pins, the estimate moves its usual part, or else the other, or else neither" (
   seed: u64,
 ) {
   var rng = random.new(seed)
@@ -76,7 +81,7 @@ test "with pins, each split moves its usual part, or else the other, or else isn
   pinned = plain.pinned()
   for file, source in layout.file_names {
     var wanted = List<Text>()
-    for split in of_file(library, file, no_pins) {
+    for split in estimated(library, file, no_pins) {
       usual = split.moved_names()
       other =
         layout.contents[file].map(id => layout.lemma(id).name).filter(name => not usual.has(name))
@@ -88,7 +93,16 @@ test "with pins, each split moves its usual part, or else the other, or else isn
       }
     }
 
-    expect of_file(library, file, pins_of(pinned, layout)).map(split => split.summary()) == wanted
+    pins = pins_of(pinned, layout)
+    expect estimated(library, file, pins).map(split => split.summary()) == wanted
+
+    // All of those are suggested, below at most one split of a single result that saves more.
+    found = of_file(library, file, pins)
+    expect found.last_items(wanted.size).map(split => split.summary()) == wanted
+    if found.size > wanted.size {
+      expect found.size == wanted.size + 1 and found[0].moved_names().size == 1
+      expect first_average(found) < first_average(found[1..])
+    }
   }
 }
 
@@ -127,4 +141,22 @@ test "h saves as much as any s, with more files than it has rows" (seed: u64) {
   for file in 0..plain.files().size {
     expect after_h <= first_average(of_file(library, file, pins))
   }
+}
+
+test "a single result goes to .Base if its file uses it, and otherwise to .Extra" {
+  (uses, wanted) = each(("b", "b to F.Base"), ("", "b to F.Extra"))
+  library = loaded("F\n a 9\n b 1\n c 9 {uses}")
+  expect of_file(library, 0, pins_of(["a", "c"], library.plan.layout)).map(split => split.summary())
+    == [copy wanted]
+}
+
+test "each result is still tried alone with 300 results and 3,000 uses" {
+  var text = "F\n a 0.1\n b 0.1\n c 30 a\nOthers\n", uses_left = 2999
+  for id in 0..297 {
+    uses = List.filled_by(min(min(id, 20), uses_left), back => "r{id - 1 - back}")
+    uses_left -= uses.size
+    text.add(" r{id} 0 {uses.join(" ")}\n")
+  }
+
+  expect uses_left == 0 and of_heavy_files(loaded(text), no_pins)[0].summary() == "b to F.Extra"
 }

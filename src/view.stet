@@ -98,13 +98,19 @@ fn status_line(app: App) {
     })
   }
 
+  (notice, more) = app.notice.cut('\n')
+  notice_row(app, notice)
+  if more is some(line) { ui.text(line, style: Style { color: :cyan }) }
+}
+
+fn notice_row(app: App, notice: Str) {
   // It may name a pinned result, which has to be read whole to be found.
-  if not app.pins.is_empty() and tui.display_width(app.notice) > short_notice {
-    return ui.text(app.notice, style: Style { color: :cyan })
+  if not app.pins.is_empty() and tui.display_width(notice) > short_notice {
+    return ui.text(notice, style: Style { color: :cyan })
   }
 
   ui.row(gap: 2, () => {
-    if app.notice.is_empty() {
+    if notice.is_empty() {
       hint = if ui.has_focus("details") {
         "enter go to it  tab outline"
       } else {
@@ -113,7 +119,7 @@ fn status_line(app: App) {
 
       ui.label(hint, style: ui.theme().muted, width: :fill)
     } else {
-      ui.label(app.notice, style: Style { color: :cyan }, width: :fill)
+      ui.label(notice, style: Style { color: :cyan }, width: :fill)
     }
 
     if not app.has_nothing_to_list() and app.saving is :saved {
