@@ -64,11 +64,13 @@ fn is_one_key(bytes: Str) -> Bool {
 fn expect_escape_to_count(opened: Driver, next_keys: [Text]) {
   var quick = copy opened
   quick.press("{escape}{next_keys.join("")}\r")
-  if quick.list() == opened.list() { return }
 
   // The keys may rightly have opened another dialog, and accepted that.
   var slow = copy opened
-  for key in [copy escape] + next_keys + ["\r"] { slow.press(key) }
+  if quick.list() != opened.list() {
+    for key in [copy escape] + next_keys + ["\r"] { slow.press(key) }
+  }
+
   expect quick.list() == slow.list()
 }
 
