@@ -600,3 +600,57 @@ test "any keys do just the same all at once as one at a time" (seed: u64) {
   list = Fs.files.swap_remove("moves.txt")
   expect session(keys) == slowly and Fs.files.swap_remove("moves.txt") == list
 }
+
+const move_to_z = "/four_squares\rmZ\r\r"
+const offers_w = "The list on disk isn't the one that l shows. Press w"
+const changed_by_another = "another program has changed the list"
+
+// The list that a session on the example library saves after these keys.
+fn list_after(keys: Str) -> Text {
+  var user = Driver.new(maths)
+  user.press(keys)
+  user.list()
+}
+
+fn set_aside(list: Str) -> Text {
+  list.lines()
+    .map(line => if line == warning or line.is_empty() { "{line}\n" } else { "# {line}\n" })
+    .join("")
+}
+
+test "a list whose only move is set aside is said to differ, until w saves an empty one" {
+  run_as_written()
+  Fs.files["library.txt"] = copy maths.bytes
+  list = set_aside(list_after(move_to_z))
+  Fs.files["moves.txt"] = copy list.bytes
+  expect session([]).0.contains(offers_w)
+  expect session(["q"]).1 == 0 and saved_moves() == list
+  for keys in ["w", ""] {
+    (shown, _) = session([copy keys])
+    expect saved_moves() == "{warning}\n"
+    expect not ["on disk", "Not saved", changed_by_another].any(text => shown.contains(text))
+  }
+}
+
+test "if another program writes the list before any change, the screen says so, and has no w" {
+  run_as_written()
+  Fs.files["library.txt"] = copy maths.bytes
+  var theirs = list_after(move_to_z)
+  if each(false, true) {
+    Fs.files["moves.txt"] = copy theirs.bytes
+    theirs.add("# done up to here\n")
+  }
+
+  Stdin.after(5s, "wq")
+  _ = tasks.all(
+    () => { expect main() == 0 },
+    () => {
+      _ = tasks.sleep(1s)
+      Fs.files["moves.txt"] = copy theirs.bytes
+      _ = tasks.sleep(3s)
+      expect screen().contains(changed_by_another) and not screen().contains("Press w")
+    },
+  )
+
+  expect saved_moves() == theirs
+}
