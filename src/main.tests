@@ -654,3 +654,79 @@ test "if another program writes the list before any change, the screen says so, 
 
   expect saved_moves() == theirs
 }
+
+// What the list's file may hold. The last is a missing file.
+const holdings: List<Text?> = [
+  "",
+  "\n",
+  "{warning}\n",
+  "{warning}\n\n# move to Base\n#   tiny from Limits\n",
+  "{warning}\n\npinned\n  zero  # in Base\n",
+  "{warning}\n\npinned\n  zero  # in Base\n# done up to here\n",
+  "move to Base\n tiny from Limits\n",
+  none,
+]
+
+fn hold(contents: Text?) {
+  _ = Fs.files.swap_remove("moves.txt")
+  if contents is some(text) { Fs.files["moves.txt"] = copy text.bytes }
+}
+
+// Starts a session, lets `meddle` act, and presses the keys and q. Returns the screen from before
+// those, and the exit code.
+fn meddled_session(keys: Str, meddle: concurrent fn()) -> (Text, u8) {
+  Stdin.after(5s, "{keys}q")
+  tasks.all(
+    () => {
+      _ = tasks.sleep(1s)
+      meddle()
+      _ = tasks.sleep(3s)
+      screen()
+    },
+    () => main(),
+  )
+}
+
+test "whatever the file held and holds, w is offered just if it's needed and works" {
+  run_as_written()
+  (first, later) = (each(holdings), each(holdings))
+  (resumed, pins) = moves_file.replay(first else "", library_file.parse(sample))
+  list = moves_file.write(resumed, pins)
+  hold(first)
+  (shown, exit_code) = meddled_session("w", () => hold(later))
+  is_right = later == list or (list == "{warning}\n" and (later else "").is_empty())
+  is_theirs = not is_right and later is some(text) and text != (first else "")
+  expect exit_code == 0 and shown.contains(changed_by_another) == is_theirs
+  expect shown.contains("Press w") == not (is_theirs or is_right)
+  wanted: Text? = if shown.contains("Press w") { list } else { later }
+  expect Fs.files.get("moves.txt").map(found => found.utf8_lossy()) == wanted
+}
+
+test "and the first change is saved just if the screen didn't say that another had changed it" {
+  run_as_written()
+  later = each(holdings)
+  hold(each(holdings))
+  (shown, exit_code) = meddled_session("/galois\rp", () => hold(later))
+  if shown.contains(changed_by_another) {
+    expect exit_code == 1 and saved_moves() == later
+  } else {
+    expect exit_code == 0 and saved_moves().contains("galois")
+  }
+}
+
+test "w isn't offered if the list's folder is gone, or the list is no longer a text" {
+  run_as_written()
+  Env.arguments = ["library.txt", "lists/moves.txt"]
+  Fs.files["lists/moves.txt"] = copy "pinned\n zero\n".bytes
+  change = each("folder gone", "now a folder", "not text")
+  (shown, exit_code) = meddled_session("w", () => {
+    _ = Fs.files.swap_remove("lists/moves.txt")
+    match change {
+      "folder gone" => io.remove("lists") catch e { panic("{e}") }
+      "now a folder" => Fs.files["lists/moves.txt/other"] = []
+      else => Fs.files["lists/moves.txt"] = [0xff]
+    }
+  })
+
+  expect exit_code == 0 and shown.contains(changed_by_another) and not shown.contains("Press w")
+}
