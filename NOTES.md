@@ -43,7 +43,8 @@
 - A pin belongs to a result. `p` on a file pins those that are there now, or unpins them if all are pinned, and a result that arrives later isn't pinned.
 - Undo and redo leave pins alone. One that would move a pinned result does nothing, and names that result.
 - Pinning or unpinning is a change, and is saved like a move. The pins come last in the list of moves. A list is refused, with its line, if it pins an unknown result, or moves a result below the line that pins it.
-- The list of moves isn't written until the first change, or `w`. Until then, if the one on disk differs in any way from the one that `l` shows, the screen says so, and doesn't call the moves saved.
+- The list of moves isn't written until the first change, or `w`. Until then, if the one on disk differs in any way from the one that `l` shows, the screen says so, and doesn't call the moves saved. With no moves or pins, a missing or empty file doesn't differ.
+- Before the first change, if the list on disk differs and isn't what the session started from, or can't be read, or its folder is gone, the screen says that another program has changed it, and `w` does nothing. A file that doesn't differ may be replaced by a later save, whoever wrote it. A full or read-only disk is only found by trying to save.
 - In a list of moves, comments below the program's warning line are replaced at the next save. A file with any other comment is refused and left alone.
 - Undo reaches into earlier sessions' moves, and redo lasts for one session. An undo is saved at once, and quitting doesn't ask, so moves that are left undone are lost.
 - After a strike it's as if that move had never been made. The others keep their order, results and destinations, and their helpers aren't chosen again. Each takes its results from wherever they then are, leaves out any that's already in its destination, and goes too if none is left. A file that the struck move made is gone, unless a remaining move goes there.

@@ -4,7 +4,7 @@ An outline of a proof library's files, in the terminal. Move a result to another
     stet build
     tmp/main examples/maths.txt moves.txt
 
-The first file is the library, which is never changed. The second is the list of moves, which also has your pins. It's saved after every change, and the next session carries on from it. If the library has changed in between, the places and imports in the list may be out of date. The screen then says that the list differs, and `w` saves the new one.
+The first file is the library, which is never changed. The second is the list of moves, which also has your pins. It's saved after every change, and the next session carries on from it. If the library has changed in between, the places and imports in the list may be out of date. The screen then says that the list differs, and `w` saves the new one. If another program changes the list during a session, the screen says that instead, and the file is left alone.
 
 To try it, press `c` to see the longest chain of waiting. Three lines down, Analysis.Limits is waited for "only for sq_nonneg". Press Enter there, then `m`, type `Algebra.Squares`, and press Enter twice. The chain falls from 5m24s to 3m41s. Or press `a`, and let it find the misplaced results for you.
 
@@ -88,8 +88,8 @@ The proofs hold for libraries of any size, but they don't rule out a panic. Draw
 - The figures that are kept with a layout are that layout's, and not an earlier one's.
 
 **Saving:**
-- A save only replaces a file that holds what this session read at its start, or has tried to write since. Comments that you had added to the list before the start are replaced with it. Nothing else writes a file.
-- Each time the list is saved or checked, it only counts as saved if the current list was just written, or just found on disk. Before the first change, a session with no moves and no pins doesn't check.
+- A save only replaces a file that holds what this session read at its start, or has tried to write since, or found to be the same as its own list before the first change. An empty file counts as an empty list. Comments that you had added to the list before the start are replaced with it. Nothing else writes a file.
+- Each time the list is saved or checked, it only counts as saved if the current list was just written, or just found on disk. That leaves out a session with no moves and no pins before its first change, where the check is only tested.
 - Checking the list writes nothing until the first change, or `w`.
 - This trusts the standard library's `io.update`, which can lose what another program writes in the instant before the file is replaced.
 
@@ -112,6 +112,7 @@ Most of these are compared with a plain model, on generated libraries of up to 4
 - That after a strike the other moves keep their order, results and destinations, which of them go too, and which files are left. That a refusal names the first move that would make a circle, and that `d` strikes the move of the chosen line.
 - The text of the list of moves: that resuming from it gives the same layout and pins, and that following its lines by hand gives the order and the imports on the screen.
 - That a file which isn't a list of moves is refused at the start, and so left alone.
+- That `w` is offered just when it's needed and could save, and that the screen says so if another program has changed the list.
 - That a save follows each change, that the list on disk is checked every 2 seconds and at the end, and what happens with a failing disk, a power cut, or two sessions at once.
 - That keys do the same all at once as one at a time, and that Enter doesn't accept a dialog after Escape.
 - The screen and the keys, including that the offer or the strike that's previewed is the one that Enter accepts, and that the chosen row can be read whole from 80 by 24 up, with names of up to 100 characters.

@@ -51,8 +51,9 @@ pub spec fn has_pinned(move: Move, pins: Pins) -> Bool {
 }
 
 // Whether the list on disk is the current plan's. It's only left to differ before the first change,
-// as when it was saved for an earlier version of the library.
-pub type Saving = saved | differs | failed(Text)
+// as when it was saved for an earlier version of the library. A save could then replace it, unless
+// it was changed by another program.
+pub type Saving = saved | differs | changed_by_another | failed(Text)
 
 // The large parts are frozen because an App is copied for every key.
 pub type App {

@@ -3,6 +3,7 @@
 // Shows an outline of a proof library's files, in which results can be moved. The moves are
 // saved in MOVES as they're made, and if that's already there, the session carries on from it.
 import cli
+import file_details
 import io
 import screen_io { ScreenIo }
 import system
@@ -14,8 +15,9 @@ import ./moves_file
 import ./saver { Saver }
 import ./view
 
-// Nothing else writes to a file, so every save looks first at what it would replace.
-claim never uses files except [files.read, Saver.save]
+// Nothing else writes to a file, so every save looks first at what it would replace. `with_parent`
+// only opens the list's folder.
+claim never uses files except [files.read, file_details.with_parent, Saver.save]
 
 // Finds better homes for the results of a proof library.
 data Options {
@@ -64,22 +66,33 @@ fn State.is_save_due(self) -> Bool { @tried_revision != @app.revision }
 // compares the two, since a save would replace the comments of a user who just came to look.
 fn State.keep_saved(edit self) {
   // The moves only count as saved if those of the current plan were just written, or found there.
-  claim if @app.saving is :saved
-      and (@app.revision != 0
-        or not @app.current.plan.moves.is_empty()
-        or not @app.pins.is_empty()) {
+  claim if @app.saving is :saved and @app.revision != 0 {
     (any Saver.save(_, text) returned _ { text == moves_file.write(@app.current.plan, @app.pins) })
       or any Saver.holds(_, text) returned true {
         text == moves_file.write(@app.current.plan, @app.pins)
       }
   }
 
-  claim if @app.revision == 0 { Saver.save never called } else { @app.saving is not :differs }
+  claim if @app.saving is :saved and @app.revision == 0 {
+    any Saver.compare(_, text, is_blank) returned :same {
+      text == moves_file.write(@app.current.plan, @app.pins)
+        and is_blank == (@app.current.plan.moves.is_empty() and @app.pins.is_empty())
+    }
+  }
+
+  claim if @app.revision == 0 {
+    Saver.save never called
+  } else {
+    @app.saving is :saved | :failed(_)
+  }
 
   list = moves_file.write(@app.current.plan, @app.pins)
   if @app.revision == 0 {
-    is_same = @app.has_nothing_to_list() or @saver.holds(list)
-    @app.saving = if is_same { :saved } else { :differs }
+    @app.saving = match @saver.compare(list, is_blank: @app.has_nothing_to_list()) {
+      :same => :saved
+      :replaceable => :differs
+      :changed_by_another => :changed_by_another
+    }
   } else if @is_save_due() or @app.saving is not :saved or not @saver.holds(list) {
     @tried_revision = @app.revision
     @app.saving = :saved

@@ -15,7 +15,7 @@ fn disk_with_library() -> FakeDisk {
 }
 
 with Env = FakeEnv { vars: Map(), arguments: ["library.txt", "moves.txt"] },
-  Fs, Disk = disk_with_library(),
+  Fs, Disk, FileInfo, FileControl = disk_with_library(),
   Log = FakeLog.new(),
   Signals = FakeSignals.new(),
   Stderr = FakeStderr {},

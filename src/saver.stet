@@ -1,4 +1,5 @@
 // Keeps the list of moves on disk, without ever replacing what somebody else put there.
+import file_details
 import io
 
 pub type Saver {
@@ -33,6 +34,38 @@ pub fn Saver.holds(self, text: Str) -> Bool {
 
   found = io.read(@path) catch _ { return false }
   found == text.bytes
+}
+
+// Whether the file has a text already, or else whether a save could put it there.
+pub type Comparison = same | replaceable | changed_by_another
+
+// If `is_blank`, the text says nothing, so a file that's missing or empty counts as the same. One
+// that's the same has nothing of anybody else's in it, so from then on a save may replace it.
+pub fn Saver.compare(edit self, text: Str, is_blank: Bool) -> Comparison {
+  claim every each in @known {
+    each == text or (is_blank and each.is_empty()) or (old @known).has(each)
+  }
+
+  claim if result is :same and not is_blank {
+    any io.read(_, _) returned found { found == text.bytes }
+  }
+
+  found = io.read(@path) catch e {
+    if e.reason is not :missing { return :changed_by_another }
+    if is_blank { return :same }
+    return if @has_folder() { :replaceable } else { :changed_by_another }
+  }
+
+  if found == text.bytes or (is_blank and found.is_empty()) {
+    @known.push_unique(if found.is_empty() { "" } else { text })
+    return :same
+  }
+
+  if @known.any(each => each == found) { :replaceable } else { :changed_by_another }
+}
+
+fn Saver.has_folder(self) -> Bool {
+  file_details.with_parent(@path, (_, _) => true) catch _ { false }
 }
 
 pub fn Saver.save(edit self, text: Str) {

@@ -92,16 +92,17 @@ fn status_line(app: App) {
   if app.saving is :failed(reason) { return frame.save_failure(reason) }
 
   if app.saving is :differs {
-    ui.text("The list on disk isn't the one that l shows. Press w to save this one.", style: Style {
-      color: :yellow,
-      bold: true,
-    })
+    warn("The list on disk isn't the one that l shows. Press w to save this one.")
+  } else if app.saving is :changed_by_another {
+    warn("Changes here can't be saved: another program has changed the list of moves.")
   }
 
   (notice, more) = app.notice.cut('\n')
   notice_row(app, notice)
   if more is some(line) { ui.text(line, style: Style { color: :cyan }) }
 }
+
+fn warn(text: Str) { ui.text(text, style: Style { color: :yellow, bold: true }) }
 
 fn notice_row(app: App, notice: Str) {
   // It may name a pinned result, which has to be read whole to be found.
