@@ -730,3 +730,20 @@ test "w isn't offered if the list's folder is gone, or the list is no longer a t
 
   expect exit_code == 0 and shown.contains(changed_by_another) and not shown.contains("Press w")
 }
+
+fn start_with_no_folder() {
+  Env.arguments = ["library.txt", "lists/moves.txt"]
+  Fs.files["library.txt"] = copy maths.bytes
+}
+
+test "notices are shown while a save is failing" {
+  run_as_written()
+  start_with_no_folder()
+  (key, notice) = each(
+    ("u", "Can't undo: four_squares is pinned."),
+    ("m", "four_squares is pinned."),
+    ("b", "four_squares is pinned, so it has no better homes."),
+  )
+  (shown, _) = session(["{move_to_z}p{key}"])
+  expect shown.contains(notice) and shown.contains("Not saved")
+}
