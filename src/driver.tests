@@ -1,5 +1,6 @@
 // Runs the view with no terminal, for the tests of each screen.
 import extra/term_ui as ui
+import extra/tui { Style }
 import ./app { App }
 import ./layout { Layout }
 import ./library { LemmaId }
@@ -78,6 +79,8 @@ pub data Driver {
   lines: List<Text> = [],
   screen: Text = "",
   selection: Text = "",
+  // What's drawn in the color of notices.
+  notice: Text = "",
 }
 
 pub fn Driver.new(library: Str = sample, size: (Int, Int) = (80, 30)) -> Driver {
@@ -97,6 +100,8 @@ pub fn Driver.press(edit self, keys: Str) {
   @lines = frame.text().lines().map(line => copy line)
   @screen = @lines.map(line => squeezed(line)).join("\n")
   @selection = squeezed(ui.highlighted_text(frame))
+  runs = frame.runs().flat_map(row => row.filter(run => run.style == Style { color: :cyan }))
+  @notice = squeezed(runs.map(run => run.text).join(" "))
 }
 
 pub fn Driver.close_dialogs(edit self) {

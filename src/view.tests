@@ -1,4 +1,5 @@
 import random { Rng }
+import ./app { Saving }
 import ./driver { Driver, bounds, down, end, escape, home, left, long_names, right, to_small, up }
 import ./library_file
 import ./model { Model, Sketch, Small }
@@ -257,5 +258,41 @@ test "from 80 by 24 up, the chosen row of any list has all that it has on a huge
     huge.session.resize((1000, 24))
     huge.press("")
     expect not user.selection.contains("…") and user.chosen_text() == huge.chosen_text()
+  }
+}
+
+// Why a save might fail. The list's path is part of that, so it can be longer than the screen.
+fn draw_failure(edit rng: Rng) -> Text {
+  folder = ["lists/", "x", "定理", "a b/"][rng.below(4)]
+  "\"{folder.repeat(rng.below([10, 100, 1000][rng.below(3)]))}moves.txt\": no such file or folder"
+}
+
+// Each of these leaves a notice, or else opens a dialog.
+const noticed: List<Text> = ["u", "r", "p", "m", "s", "b", "l", "h\r", "/r\rpm", "h\rpu", "h\rld"]
+
+test "whatever has become of the list on disk, each notice is shown as it is when that's saved" (
+  seed: u64,
+) {
+  var rng = random.new(seed)
+  alphabet = alphabets[rng.below(alphabets.size)].char_list()
+  var plain = Model.drawn(edit rng)
+  if rng.chance(0.5) {
+    plain = plain.renamed(name => lengthened(name, alphabet, edit rng))
+  }
+
+  var user = Driver.new(plain.text(), (80, 24))
+  for _ in 0..8 {
+    user.close_dialogs()
+    user.press(noticed[rng.below(noticed.size)])
+    savings: List<Saving> = [:differs, :changed_by_another, :failed(draw_failure(edit rng))]
+    for saving in savings {
+      var troubled = copy user
+      troubled.app.saving = saving
+      troubled.press("")
+      expect troubled.notice.starts_with(user.notice.trim_suffix("…"))
+      if saving is :failed(_) and not user.app.notice.is_empty() {
+        expect troubled.shows("Not saved") and troubled.notice != ""
+      }
+    }
   }
 }
