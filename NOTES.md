@@ -17,6 +17,7 @@
 11. Striking a move changes the file of no result but those that it listed.
 12. A strike gives just the layout and figures that its preview showed.
 13. Once I've pressed Escape on a list or a preview, no later key accepts it.
+14. The screen never hides a notice behind a failed save, nor a failed save while I'm making changes.
 
 ## Other rules that a user would notice
 - A library may list its files and results in any order. If a result is listed above something that it uses in its file, that is lifted above it, along with what it uses in turn. The rest keep their order.
@@ -56,6 +57,7 @@
 - A list of moves that doesn't fit the library is refused, with its line, and left alone. So after making the moves for real, start a new list.
 - The list on disk is looked at every 2 seconds, and at the end. After the first change, one that's gone is written again.
 - If a save fails, or another program has changed the list, the screen says so and the save is tried again. If it still fails at the end, the moves are printed and the exit code is 1.
+- If the reason for a failed save is wider than 160 columns, as with a very long path, the screen has just its end.
 - On a terminal of 80 by 24 or more, the chosen row can be read whole with no further key, for names of up to 100 characters. That goes for the outline, the details, the chain, find, the choice of a destination, the suggested splits, the better homes and the list of moves. It runs on over several lines if it has to. Other rows may be cut, and then end in "…".
 - A special key that the program can't name, such as the keypad's middle one, closes a dialog as Escape does. It can't be told from Escape and some typing.
 - A dialog whose rows don't fit grows with the terminal, past 100 columns.

@@ -5,6 +5,10 @@ import extra/tui { Style }
 // Inside its border. A dialog is only wider if its title or the rows in view need that.
 const usual_width = 96
 
+// A reason begins with the list's path. A longer one loses its start, to leave room for the rest of
+// the screen.
+const max_reason_width = 160
+
 // `keys` is the dialog's line of help.
 pub fn dialog(name: Str, title: Str, keys: Str, children: fn()) {
   ui.dialog(name, title, width: :fit, height: :fixed(30), () => {
@@ -35,5 +39,7 @@ pub fn is_escape_pressed() -> Bool {
 
 // This is on the main screen, and in the list of moves, which may cover that.
 pub fn save_failure(reason: Str) {
-  ui.text("Not saved: {reason}", style: Style { color: :red, bold: true })
+  is_long = tui.display_width(reason) > max_reason_width
+  shown: Text = if is_long { "…{reason.last_bytes(max_reason_width)}" } else { reason }
+  ui.text("Not saved: {shown}", style: Style { color: :red, bold: true })
 }

@@ -89,12 +89,12 @@ fn top_dialog(edit app: App) {
 }
 
 fn status_line(app: App) {
-  if app.saving is :failed(reason) { return frame.save_failure(reason) }
-
-  if app.saving is :differs {
-    warn("The list on disk isn't the one that l shows. Press w to save this one.")
-  } else if app.saving is :changed_by_another {
-    warn("Changes here can't be saved: another program has changed the list of moves.")
+  match app.saving {
+    :saved => {}
+    :differs => warn("The list on disk isn't the one that l shows. Press w to save this one.")
+    :changed_by_another =>
+      warn("Changes here can't be saved: another program has changed the list of moves.")
+    :failed(reason) => frame.save_failure(reason)
   }
 
   (notice, more) = app.notice.cut('\n')

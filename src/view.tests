@@ -289,7 +289,9 @@ test "whatever has become of the list on disk, each notice is shown as it is whe
       var troubled = copy user
       troubled.app.saving = saving
       troubled.press("")
-      expect troubled.notice.starts_with(user.notice.trim_suffix("…"))
+
+      // Less of a long one may be cut, as there's no count of what's saved beside it.
+      expect user.notice.split_text("…").all(part => troubled.notice.contains(part))
       if saving is :failed(_) and not user.app.notice.is_empty() {
         expect troubled.shows("Not saved") and troubled.notice != ""
       }
