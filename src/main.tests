@@ -747,3 +747,22 @@ test "notices are shown while a save is failing" {
   (shown, _) = session(["{move_to_z}p{key}"])
   expect shown.contains(notice) and shown.contains("Not saved")
 }
+
+test "the list of better homes says that its pins aren't saved, until they are" {
+  run_as_written()
+  start_with_no_folder()
+  Stdin.after(1s, "app")
+  Stdin.after(9s, "\x03")
+  _ = tasks.all(
+    () => main(),
+    () => {
+      _ = tasks.sleep(1500ms)
+      expect screen().contains("Better homes") and screen().contains("Not saved")
+      expect screen().lines()[1].starts_with("│ factor_theorem to")
+      io.make_folders("lists") catch e { panic("{e}") }
+      _ = tasks.sleep(3s)
+      expect screen().contains("Better homes") and not screen().contains("Not saved")
+      expect Fs.files["lists/moves.txt"] == list_after("/sq_nonneg\rp/discriminant\rp").bytes
+    },
+  )
+}
