@@ -195,6 +195,12 @@ fn draw_size(edit rng: Rng) -> (Int, Int) {
   if rng.chance(0.5) { (80, 24) } else { (rng.between(80, 220), rng.between(24, 32)) }
 }
 
+// Why a save might fail. The list's path is part of that, so it can be longer than the screen.
+fn draw_failure(edit rng: Rng) -> Text {
+  folder = ["lists/", "x", "定理", "a b/"][rng.below(4)]
+  "\"{folder.repeat(rng.below([10, 100, 1000][rng.below(3)]))}moves.txt\": no such file or folder"
+}
+
 const alphabets: List<Text> = ["abcdefgh._", "abcdefghijklmnopqrstuvwxyzαβℝ'/-", "定理補題"]
 
 // Between them, these choose any row of each list.
@@ -261,12 +267,6 @@ test "from 80 by 24 up, the chosen row of any list has all that it has on a huge
   }
 }
 
-// Why a save might fail. The list's path is part of that, so it can be longer than the screen.
-fn draw_failure(edit rng: Rng) -> Text {
-  folder = ["lists/", "x", "定理", "a b/"][rng.below(4)]
-  "\"{folder.repeat(rng.below([10, 100, 1000][rng.below(3)]))}moves.txt\": no such file or folder"
-}
-
 // Each of these leaves a notice, or else opens a dialog.
 const noticed: List<Text> = ["u", "r", "p", "m", "s", "b", "l", "h\r", "/r\rpm", "h\rpu", "h\rld"]
 
@@ -296,5 +296,33 @@ test "whatever has become of the list on disk, each notice is shown as it is whe
         expect troubled.shows("Not saved") and troubled.notice != ""
       }
     }
+  }
+}
+
+test "a failed save is in view on every screen, and leaves the chosen row as it was" (seed: u64) {
+  var rng = random.new(seed)
+  alphabet = alphabets[rng.below(alphabets.size)].char_list()
+  plain = Model.drawn(edit rng).renamed(name => lengthened(name, alphabet, edit rng))
+  var user = Driver.new(plain.text(), draw_size(edit rng))
+  var failing = copy user
+  failing.app.saving = :failed(draw_failure(edit rng))
+  for step in 0..16 {
+    if step % 4 == 0 {
+      user.close_dialogs()
+      failing.close_dialogs()
+    }
+
+    // A page is shorter beside the message, so those keys would choose another row.
+    choices = if step % 4 == 0 {
+      openers + ["/r\rmNew\r", "h\rl{end}d"]
+    } else {
+      browsing.filter(key => not key.ends_with("~"))
+    }
+
+    keys = choices[rng.below(choices.size)]
+    user.press(keys)
+    failing.press(keys)
+    expect failing.shows("Not saved") and failing.shows("folder")
+    expect failing.chosen_text() == user.chosen_text()
   }
 }
