@@ -53,10 +53,10 @@
 - A strike is refused if any later move would then make a circle. Its preview names the first such move, and shows the circle. Failing that, it's refused if a pinned result would end in another file, and its preview names each one. A pinned result that would end where it is doesn't stop it.
 - The lines of a move, for `d`, are its heading and the indented lines below that. A blank line belongs to no move.
 - A strike's preview compares the layout now with the one at the end of the new list. The imports of a file that would be gone count as dropped.
-- After a strike the list's chosen line is the heading of the move that took its place, or else of the last move. The outline selects the struck move's result, as after an undo. The list stays open if it still has a move or a pin, and says so itself if the save failed.
+- After a strike the list's chosen line is the heading of the move that took its place, or else of the last move. The outline selects the struck move's result, as after an undo. The list stays open if it still has a move or a pin.
 - A list of moves that doesn't fit the library is refused, with its line, and left alone. So after making the moves for real, start a new list.
 - The list on disk is looked at every 2 seconds, and at the end. After the first change, one that's gone is written again.
-- If a save fails, or another program has changed the list, the screen says so and the save is tried again. If it still fails at the end, the moves are printed and the exit code is 1.
+- If a save fails, or another program has changed the list, the screen says so, in any dialog too, and the save is tried again. If it still fails at the end, the moves are printed and the exit code is 1.
 - If the reason for a failed save is wider than 160 columns, as with a very long path, the screen has just its end.
 - On a terminal of 80 by 24 or more, the chosen row can be read whole with no further key, for names of up to 100 characters. That goes for the outline, the details, the chain, find, the choice of a destination, the suggested splits, the better homes and the list of moves. It runs on over several lines if it has to. Other rows may be cut, and then end in "…".
 - A special key that the program can't name, such as the keypad's middle one, closes a dialog as Escape does. It can't be told from Escape and some typing.

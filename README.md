@@ -115,4 +115,5 @@ Most of these are compared with a plain model, on generated libraries of up to 4
 - That `w` is offered just when it's needed and could save, and that the screen says so if another program has changed the list.
 - That a save follows each change, that the list on disk is checked every 2 seconds and at the end, and what happens with a failing disk, a power cut, or two sessions at once.
 - That keys do the same all at once as one at a time, and that Enter doesn't accept a dialog after Escape.
+- That a failed save is in view on every screen, and hides no notice.
 - The screen and the keys, including that the offer or the strike that's previewed is the one that Enter accepts, and that the chosen row can be read whole from 80 by 24 up, with names of up to 100 characters.

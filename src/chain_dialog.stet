@@ -10,7 +10,7 @@ pub fn show(edit app: App, position: Size) {
   chain = copy app.costs().chain
   title =
     "Longest chain: {words.time(F64(app.costs().summary.chain_time))}, in {words.files(chain.size)}"
-  frame.dialog("chain", title, "up down choose  enter go to it  esc close", () => {
+  frame.dialog("chain", title, "up down choose  enter go to it  esc close", app.saving, () => {
     ui.label("Each file waits for the one below it.", style: ui.theme().muted)
     selected = ui.list("chain", chain.size, position, at => ui.row(() => {
       ui.label(words.time(F64(app.costs().times[chain[at]])), align: :right, width: :fixed(7))

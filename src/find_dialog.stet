@@ -6,7 +6,7 @@ import ./finder { Finder }
 import ./frame
 
 pub fn show(edit app: App, take search: Finder) {
-  frame.dialog("find", "Find", "up down choose  enter go to it  esc close", () => {
+  frame.dialog("find", "Find", "up down choose  enter go to it  esc close", app.saving, () => {
     var typed = copy search.typed
     is_chosen =
       ui.text_input("name", edit typed, placeholder: "Part of a file's or a result's name")

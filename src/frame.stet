@@ -1,6 +1,7 @@
 // The box that every dialog is drawn in, which covers a small screen whole, and what screens share.
 import extra/term_ui as ui
 import extra/tui { Style }
+import ./app { Saving }
 
 // Inside its border. A dialog is only wider if its title or the rows in view need that.
 const usual_width = 96
@@ -9,12 +10,13 @@ const usual_width = 96
 // the screen.
 const max_reason_width = 160
 
-// `keys` is the dialog's line of help.
-pub fn dialog(name: Str, title: Str, keys: Str, children: fn()) {
+// `keys` is the dialog's line of help. It may cover the status line, so it shows a failed save too.
+pub fn dialog(name: Str, title: Str, keys: Str, take saving: Saving, children: fn()) {
   ui.dialog(name, title, width: :fit, height: :fixed(30), () => {
     // This takes no room, and holds the dialog open.
     ui.row(width: :fixed(max(usual_width, tui.display_width(title))), height: :fixed(0), () => {})
     children()
+    if saving is :failed(reason) { save_failure(reason) }
     ui.label(keys, style: ui.theme().muted)
   })
 }
@@ -37,7 +39,6 @@ pub fn is_escape_pressed() -> Bool {
   ui.is_pressed(:escape) or is_swallowed
 }
 
-// This is on the main screen, and in the list of moves, which may cover that.
 pub fn save_failure(reason: Str) {
   is_long = tui.display_width(reason) > max_reason_width
   shown: Text = if is_long { "…{reason.last_bytes(max_reason_width)}" } else { reason }

@@ -13,7 +13,7 @@ const keys = "up down choose  tab scroll  enter move  p pin the result  esc canc
 const max_list_height = 12
 
 pub fn show(edit app: App, list: HomeList) {
-  frame.dialog("homes", "Better homes", keys, () => {
+  frame.dialog("homes", "Better homes", keys, app.saving, () => {
     if not list.is_complete {
       ui.label("An estimate picked which to try, so this list may have missed some.", style: Style {
         color: :yellow,

@@ -10,7 +10,7 @@ import ./words
 const keys = "up down choose  tab scroll  enter split  n name the new file  esc cancel"
 
 pub fn show(edit app: App, suggestions: Suggestions) {
-  frame.dialog("splits", "Suggested splits", keys, () => {
+  frame.dialog("splits", "Suggested splits", keys, app.saving, () => {
     ui.label(splits.caveat, style: Style { color: :yellow })
     count = suggestions.splits.size
     position = ui.list("splits", count, suggestions.position, height: :fit, at => {

@@ -12,7 +12,7 @@ import ./words
 
 pub fn show(edit app: App, strike: Strike) {
   title = "Strike {move_name(app.current.plan, strike.struck)}"
-  frame.dialog("strike", title, "up down scroll  enter strike  esc back", () => {
+  frame.dialog("strike", title, "up down scroll  enter strike  esc back", app.saving, () => {
     lines = match strike.outcome {
       :allowed(effect) => {
         figures.compare(app.costs().summary, effect.after.costs.summary)
