@@ -57,7 +57,7 @@
 - A list of moves that doesn't fit the library is refused, with its line, and left alone. So after making the moves for real, start a new list.
 - The list on disk is looked at every 2 seconds, and at the end. After the first change, one that's gone is written again.
 - If a save fails, or another program has changed the list, the screen says so, in any dialog too, and the save is tried again. If it still fails at the end, the moves are printed and the exit code is 1.
-- If the reason for a failed save is wider than 160 columns, as with a very long path, the screen has just its end.
+- If the reason for a failed save is wider than 160 columns, as with a very long path, the screen has just its end. Beside a notice of several lines, it's cut to one.
 - On a terminal of 80 by 24 or more, the chosen row can be read whole with no further key, for names of up to 100 characters. That goes for the outline, the details, the chain, find, the choice of a destination, the suggested splits, the better homes and the list of moves. It runs on over several lines if it has to. Other rows may be cut, and then end in "…".
 - A special key that the program can't name, such as the keypad's middle one, closes a dialog as Escape does. It can't be told from Escape and some typing.
 - A dialog whose rows don't fit grows with the terminal, past 100 columns.

@@ -6,10 +6,6 @@ import ./app { Saving }
 // Inside its border. A dialog is only wider if its title or the rows in view need that.
 const usual_width = 96
 
-// A reason begins with the list's path. A longer one loses its start, to leave room for the rest of
-// the screen.
-const max_reason_width = 160
-
 // `keys` is the dialog's line of help. It may cover the status line, so it shows a failed save too.
 pub fn dialog(name: Str, title: Str, keys: Str, take saving: Saving, children: fn()) {
   ui.dialog(name, title, width: :fit, height: :fixed(30), () => {
@@ -39,8 +35,11 @@ pub fn is_escape_pressed() -> Bool {
   ui.is_pressed(:escape) or is_swallowed
 }
 
-pub fn save_failure(reason: Str) {
-  is_long = tui.display_width(reason) > max_reason_width
-  shown: Text = if is_long { "…{reason.last_bytes(max_reason_width)}" } else { reason }
+// A reason begins with the list's path. One that's too wide loses its start, to leave room for the
+// rest of the screen. If `is_brief`, it takes just one row of 80 columns.
+pub fn save_failure(reason: Str, is_brief: Bool = false) {
+  max_width = if is_brief { 68 } else { 160 }
+  is_cut = tui.display_width(reason) > max_width
+  shown: Text = if is_cut { "…{reason.last_bytes(max_width)}" } else { reason }
   ui.text("Not saved: {shown}", style: Style { color: :red, bold: true })
 }

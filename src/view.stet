@@ -94,7 +94,7 @@ fn status_line(app: App) {
     :differs => warn("The list on disk isn't the one that l shows. Press w to save this one.")
     :changed_by_another =>
       warn("Changes here can't be saved: another program has changed the list of moves.")
-    :failed(reason) => frame.save_failure(reason)
+    :failed(reason) => frame.save_failure(reason, is_brief: tui.display_width(app.notice) > 80)
   }
 
   (notice, more) = app.notice.cut('\n')

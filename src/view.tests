@@ -1,6 +1,8 @@
 import random { Rng }
 import ./app { Saving }
-import ./driver { Driver, bounds, down, end, escape, home, left, long_names, right, to_small, up }
+import ./driver {
+  Driver, bounds, down, end, escape, home, left, long_names, right, sample, to_small, up,
+}
 import ./library_file
 import ./model { Model, Sketch, Small }
 import ./moves_file
@@ -325,4 +327,24 @@ test "a failed save is in view on every screen, and leaves the chosen row as it 
     expect failing.shows("Not saved") and failing.shows("folder")
     expect failing.chosen_text() == user.chosen_text()
   }
+}
+
+test "the widest names, a notice and a failed save still leave the chosen row whole, at 80 by 24" {
+  var library = copy sample
+  for name in ["Base", "Galois", "Limits", "Polynomials", "zero", "tiny", "small", "roots"] {
+    library = library.replace(name, name + "定".repeat(100 - name.size))
+  }
+
+  var user = Driver.new(library, (80, 24))
+  user.press("/small\rmNew\r\rp/{each("Base", "zero", "small")}\r{each("", "\t{down}", "\t{end}")}")
+  user.press(each("", "s", "u", "m", "b"))
+  var huge = copy user
+  huge.session.resize((1000, 24))
+  huge.press("")
+  notice = copy user.notice
+  folders = "{"x".repeat(50)}/".repeat(each(0, 2, 9))
+  user.app.saving = :failed("\"{folders}moves.txt\": no such file or folder")
+  user.press("")
+  expect user.shows("Not saved") and user.notice == notice
+  expect user.chosen_text() == huge.chosen_text()
 }
