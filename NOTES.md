@@ -1,7 +1,7 @@
 # Notes
 
 ## Open questions about the spec
-- **What should a strike do if it would make a circle, or move a pinned result?** The ticket doesn't say, so rules 2, 7 and 9 decide, and it's refused. That goes even for a circle that a later move in the list would break again, since the list couldn't be followed in order, resumed or undone. Is that too strict? To allow it, a strike would have to reorder or merge the other moves.
+None.
 
 ## Rules that must always hold
 1. Every result comes after the ones that it uses within its file.
@@ -50,7 +50,7 @@
 - Undo reaches into earlier sessions' moves, and redo lasts for one session. An undo is saved at once, and quitting doesn't ask, so moves that are left undone are lost.
 - After a strike it's as if that move had never been made. The others keep their order, results and destinations, and their helpers aren't chosen again. Each takes its results from wherever they then are, leaves out any that's already in its destination, and goes too if none is left. A file that the struck move made is gone, unless a remaining move goes there.
 - A strike can't be undone, and leaves nothing to redo. `u` then undoes the last remaining move.
-- A strike is refused if any later move would then make a circle. Its preview names the first such move, and shows the circle. Failing that, it's refused if a pinned result would end in another file, and its preview names each one. A pinned result that would end where it is doesn't stop it.
+- A strike is refused if any later move would then make a circle, even one that a move after it would break again, since the list has to be followed in order. Its preview names the first such move, and shows the circle. Failing that, it's refused if a pinned result would end in another file, and its preview names each one. A pinned result that would end where it is doesn't stop it.
 - The lines of a move, for `d`, are its heading and the indented lines below that. A blank line belongs to no move.
 - A strike's preview compares the layout now with the one at the end of the new list. The imports of a file that would be gone count as dropped.
 - After a strike the list's chosen line is the heading of the move that took its place, or else of the last move. The outline selects the struck move's result, as after an undo. The list stays open if it still has a move or a pin.
