@@ -16,7 +16,7 @@ None.
 10. A suggested move makes no circle, lowers the average recheck, and gives just the layout and figures that were shown.
 11. Striking a move changes the file of no result but those that it listed.
 12. A strike gives just the layout and figures that its preview showed.
-13. Once I've pressed Escape on a list or a preview, no later key accepts it.
+13. Once I've pressed Escape on a list or a preview, no later key accepts it. README.md says which keys can't be told from a single one.
 14. The screen never hides a notice behind a failed save, nor a failed save while I'm making changes.
 
 ## Other rules that a user would notice

@@ -4,24 +4,20 @@ import extra/tui { Style }
 import ./app { App, Listing }
 import ./frame
 
+const keys = "up down choose  d strike the move  esc close"
+
 pub fn show(edit app: App, listing: Listing) {
-  frame.dialog(
-    "moves",
-    "List of moves",
-    "up down choose  d strike the move  esc close",
-    app.saving,
-    () => {
-      position = ui.list("lines", listing.lines.value.size, listing.position, at => {
-        line = listing.lines.value[at].text
-        ui.text(line, style: Style { dim: line.trim_start().starts_with("#") })
-      })
+  frame.dialog("moves", "List of moves", keys, app.saving, () => {
+    position = ui.list("lines", listing.lines.value.size, listing.position, at => {
+      line = listing.lines.value[at].text
+      ui.text(line, style: Style { dim: line.trim_start().starts_with("#") })
+    })
 
-      app.listing = Listing { ..listing, position }
+    app.listing = Listing { ..listing, position }
 
-      // The dialog may cover the status line.
-      if not app.notice.is_empty() { ui.text(app.notice, style: Style { color: :cyan }) }
-      if ui.is_pressed(:char('d')) { app.review_strike() }
-      if frame.is_escape_pressed() { app.listing = none }
-    },
-  )
+    // The dialog may cover the status line.
+    if not app.notice.is_empty() { ui.text(app.notice, style: Style { color: :cyan }) }
+    if ui.is_pressed(:char('d')) { app.review_strike() }
+    if frame.is_escape_pressed() { app.listing = none }
+  })
 }

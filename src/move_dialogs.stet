@@ -62,32 +62,28 @@ fn draw_destination(destination: Destination, is_chosen: Bool) {
   rows.draw("", runs, is_chosen)
 }
 
+const review_keys = "up down choose  tab scroll  enter move  esc back"
+
 fn review_dialog(edit app: App, review: Review) {
   title = "Move {app.layout().describe(review.lemmas)} to {review.destination}"
-  frame.dialog(
-    "review",
-    title,
-    "up down choose  tab scroll  enter move  esc back",
-    app.saving,
-    () => {
-      count = review.offers.size
-      position = ui.list("offers", count, review.position, height: :fit, at => {
-        draw_choice(
-          app,
-          offer_title(review.offers, at),
-          review.offers[at].outcome,
-          at == review.position,
-        )
-      })
+  frame.dialog("review", title, review_keys, app.saving, () => {
+    count = review.offers.size
+    position = ui.list("offers", count, review.position, height: :fit, at => {
+      draw_choice(
+        app,
+        offer_title(review.offers, at),
+        review.offers[at].outcome,
+        at == review.position,
+      )
+    })
 
-      app.highlight_offer(position)
-      outcome = review.offers[position].outcome
-      ui.separator()
-      ui.component("{position}", () => preview(app, outcome, review.pinned))
-      if ui.is_pressed(:enter) { app.accept_offer() }
-      if frame.is_escape_pressed() { app.close_review() }
-    },
-  )
+    app.highlight_offer(position)
+    outcome = review.offers[position].outcome
+    ui.separator()
+    ui.component("{position}", () => preview(app, outcome, review.pinned))
+    if ui.is_pressed(:enter) { app.accept_offer() }
+    if frame.is_escape_pressed() { app.close_review() }
+  })
 }
 
 fn offer_title(offers: [Offer], at: Size) -> Text {
