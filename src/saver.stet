@@ -43,7 +43,9 @@ pub type Comparison = same | replaceable | changed_by_another
 // that's the same has nothing of anybody else's in it, so from then on a save may replace it.
 pub fn Saver.compare(edit self, text: Str, is_blank: Bool) -> Comparison {
   claim every each in @known {
-    each == text or (is_blank and each.is_empty()) or (old @known).has(each)
+    (old @known).has(each)
+      or ((each == text or (is_blank and each.is_empty()))
+        and any io.read(_, _) returned found { found == each.bytes })
   }
 
   claim if result is :same and not is_blank {
