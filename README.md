@@ -4,7 +4,7 @@ An outline of a proof library's files, in the terminal. Move a result to another
     stet build
     tmp/main examples/maths.txt moves.txt
 
-The first file is the library, which is never changed. The second is the list of moves, which also has your pins. It's saved after every change, and the next session carries on from it. If the library has changed in between, the places and imports in the list may be out of date. The screen then says that the list differs, and `w` saves the new one. If another program changes the list during a session, the screen says that instead, and the file is left alone.
+The first file is the library, which is never changed. The second is the list of moves, which also has your pins. It's saved after every change, and the next session carries on from it. If the library has changed in between, the places and imports in the list may be out of date. The screen then says that the list differs, and `w` saves the new one. If another program changes the list during a session, the screen says that instead, and the file is left alone. Undo reaches into earlier sessions' moves, but redo lasts for one session, so moves that you leave undone are lost when you quit. After making the moves for real, start a new list.
 
 To try it, press `c` to see the longest chain of waiting. Three lines down, Analysis.Limits is waited for "only for sq_nonneg". Press Enter there, then `m`, type `Algebra.Squares`, and press Enter twice. The chain falls from 5m24s to 3m41s. Or press `a`, and let it find the misplaced results for you.
 
