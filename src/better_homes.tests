@@ -1,12 +1,7 @@
 import random
-import ./driver { pins_of }
-import ./library_file
+import ./fixtures { id_of, loaded, pins_of }
 import ./model { BetterHome, Entry, Model }
-import ./plan { Plan }
-
-fn loaded(text: Str) -> MeasuredPlan {
-  MeasuredPlan.of(Plan.new(library_file.parse(text) catch e { panic("{e}") }))
-}
+import ./samples
 
 // Reads what each move really did from its plan, as the model would put it.
 fn as_in_model(found: Findings) -> List<BetterHome> {
@@ -68,21 +63,10 @@ test "a move that saves nothing isn't a better home" {
   expect listed("A\n a 0\n other 0\nB\n b 0 a", :library).is_empty()
 }
 
-// Each file has two results, and each of those uses up to 20 that are just before it.
-fn library_of(count: Int, use_count: Int) -> Text {
-  var text = "", uses_left = use_count
-  for id in 0..count {
-    uses = List.filled_by(min(min(id, 20), uses_left), back => "r{id - 1 - back}")
-    uses_left -= uses.size
-    text.add("F{id / 2}\n".repeat(1 - id % 2) + " r{id} 1 {uses.join(" ")}\n")
-  }
-
-  text
-}
-
 test "up to 300 results and 3,000 uses, every nearby file is tried, whatever the work allowed" {
   (count, use_count, is_small) = each((300, 3000, true), (301, 3000, false), (300, 3001, false))
-  found = find(loaded(library_of(count, use_count)), Pins.new(), :library, steps: 0)
+  library = loaded(samples.counted(count, use_count, per_file: 2, seconds: 1))
+  found = find(library, Pins.new(), :library, steps: 0)
   expect found.is_complete == is_small
 }
 
@@ -116,7 +100,7 @@ test "a move with many helpers is only put off, and a complete search has it" {
   count = 2 * quick_helper_count
   helpers = List.filled_by(count, at => " h{at + 1} 1 h{at}\n").join("")
   library = loaded("Base\n h0 1\nHeavy\n big 9000\n{helpers} goal 1 h0 h{count}\nUser\n u 5 goal")
-  found = find(library, Pins.new(), :row(:lemma(driver.id_of("goal", library.plan.layout))))
+  found = find(library, Pins.new(), :row(:lemma(id_of("goal", library.plan.layout))))
   expect found.is_complete
   expect as_in_model(found).any(home => home.file == "Base" and home.helpers.size == count)
 }

@@ -1,4 +1,5 @@
-import ./driver { Driver, basic, down, escape, long_names, of_le, to_small }
+import ./driver { Driver, down, escape, to_small }
+import ./samples { basic, long_names, of_le }
 
 test "the chain shows why each file waits, and leads to the result that's to blame" {
   var user = Driver.new()

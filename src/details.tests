@@ -1,4 +1,5 @@
-import ./driver { Driver, bounds, down, end, long_names, of_le, right }
+import ./driver { Driver, down, end, right }
+import ./samples { bounds, long_names, of_le }
 
 test "a file's details have its imports, their reasons, and its indirect users" {
   var user = Driver.new(size: each((80, 30), (140, 20)))

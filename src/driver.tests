@@ -2,14 +2,13 @@
 import extra/term_ui as ui
 import extra/tui { Style }
 import ./app { App }
-import ./layout { Layout }
-import ./library { LemmaId }
 import ./library_file
 import ./maintainer { Source, Sources }
-import ./model { Listed, Model }
+import ./model { Model }
 import ./moves_file
 import ./pins { Pins }
 import ./plan { Plan }
+import ./samples { sample }
 import ./view
 
 pub const up = "\x1b[A"
@@ -28,49 +27,6 @@ pub fn alone(name: Str, file: Str) -> Text { "/{name}\rm{file}\r{end}\r" }
 
 // The same, with all its helpers.
 pub fn carrying(name: Str, file: Str) -> Text { "/{name}\rm{file}\r{home}\r" }
-
-// The helper `small` makes Polynomials and Galois wait for Limits, which they don't otherwise need.
-pub const sample = """
-  Base
-    zero 1
-  Galois
-    galois 30 roots
-  Limits
-    tiny 1 zero
-    small 1 tiny
-    squeeze 20 small
-  Polynomials
-    roots 10 small
-  """
-
-// Names as long as Mathlib's, which only differ at their ends.
-pub const basic = "Mathlib.Analysis.SpecialFunctions.Trigonometric.Basic"
-pub const bounds = "Mathlib.Analysis.SpecialFunctions.Trigonometric.Bounds"
-pub const of_le = "MeasureTheory.Measure.integral_cos_sq_sub_sin_sq_of_le"
-pub const of_lt = "MeasureTheory.Measure.integral_cos_sq_sub_sin_sq_of_lt"
-pub const long_names = "{basic}\n  {of_le} 10\n{bounds}\n  {of_lt} 20 {of_le}\n"
-
-pub const maths: Str = embed "../examples/maths.txt"
-
-pub fn id_of(name: Str, layout: Layout) -> LemmaId {
-  layout.library.lemmas.find_where(lemma => lemma.name == name) else panic("no {name}")
-}
-
-pub fn pins_of(names: [Text], layout: Layout) -> Pins {
-  var pins = Pins.new()
-  for name in names { pins.add(id_of(name, layout)) }
-  pins
-}
-
-pub fn plan_of(list: [Listed], start: Layout) -> Plan {
-  var made = Plan.new(start)
-  for move in list {
-    ids = move.names.map(name => id_of(name, start))
-    made = made.with_move(ids, move.file) catch circle { panic("{circle}") }
-  }
-
-  made
-}
 
 // `lines` is the screen as it's drawn, and `screen` has one space between its words.
 pub data Driver {

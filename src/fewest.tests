@@ -1,13 +1,13 @@
 import random
+import ./fixtures { ids_of }
 import ./library_file
 import ./model { Model }
 
 // Returns the names of the helpers that must come, by the program's rule.
 fn found_in(plain: Model, names: [Text], destination: Str) -> List<Text> {
   layout = library_file.parse(plain.text())
-  ids = Map.of(layout.contents.flat_map(each => copy each), id => (layout.lemma(id).name, id))
-  helpers = plain.helpers(names, destination).map(name => ids[name])
-  Request { layout, lemmas: names.map(name => ids[name]), helpers, destination }.fewest_helpers()
+  helpers = ids_of(plain.helpers(names, destination), layout)
+  Request { layout, lemmas: ids_of(names, layout), helpers, destination }.fewest_helpers()
     .map(id => layout.lemma(id).name)
 }
 

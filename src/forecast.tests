@@ -1,11 +1,10 @@
 import random { Rng }
-import ./library_file
+import ./fixtures { loaded }
 import ./model { Model }
-import ./plan { Plan }
 
 // Compares a few dozen forecasts with what comes of really making each move.
 fn expect_forecasts_to_hold(library: Str, edit rng: Rng) {
-  current = MeasuredPlan.of(Plan.new(library_file.parse(library) catch e { panic("{e}") }))
+  current = loaded(library)
   layout = current.plan.layout
   forecaster = Forecaster.of(current)
   var effort = Effort {}

@@ -1,5 +1,6 @@
 import extra/tui
-import ./driver { Driver, basic, end, escape, long_names, of_le, sample }
+import ./driver { Driver, end, escape }
+import ./samples { basic, long_names, of_le, sample }
 
 // The open dialog's lines, without what's beside it. It's as tall as a screen of 24 rows.
 fn Driver.dialog(self) -> List<List<Char>> {

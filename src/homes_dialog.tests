@@ -1,6 +1,7 @@
 import random
-import ./driver { Driver, down, end, escape, maths }
+import ./driver { Driver, down, end, escape }
 import ./model { Model }
+import ./samples { maths }
 
 // Goes down the open list, and reads each row's title and figures.
 fn Driver.rows(self) -> List<Text> {

@@ -5,8 +5,9 @@ import system { FakeDisk, FakeEnv, FakeLog, FakeStdin, FakeStdout }
 import tasks
 import unix { FakeStderr, FakeTerminal }
 import extra/tui
-import ./driver { Driver, alone, down, end, escape, left, maths, right, sample, to_small, up }
+import ./driver { Driver, alone, down, end, escape, left, right, to_small, up }
 import ./model { Model }
+import ./samples { maths, sample }
 
 fn disk_with_library() -> FakeDisk {
   var disk = FakeDisk.new()

@@ -1,5 +1,6 @@
 import extra/term_ui as ui
-import ./driver { Driver, down, escape, home, maths, to_small }
+import ./driver { Driver, down, escape, home, to_small }
+import ./samples { maths }
 
 test "a move is previewed with its helpers, its imports and its figures" {
   var user = Driver.new()

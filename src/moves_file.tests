@@ -1,7 +1,8 @@
 import random
-import ./driver { Driver, down, sample }
+import ./driver { Driver, down }
 import ./library_file
 import ./model { Model, Sketch, Step }
+import ./samples { sample }
 
 fn mistake_in(text: Str) -> Text {
   _ = replay(text, library_file.parse(sample)) catch mistake { return "{mistake}" }

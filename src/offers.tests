@@ -1,9 +1,7 @@
 import random
-import ./driver { id_of, pins_of, sample }
-import ./library_file
+import ./fixtures { id_of, loaded, pins_of }
 import ./model { Model, Sketch, Small }
-
-fn loaded(text: Str) -> MeasuredPlan { MeasuredPlan.of(Plan.new(library_file.parse(text))) }
+import ./samples { sample }
 
 fn MeasuredPlan.offers_for(self, name: Str, destination: Str, pinned: [Text] = []) -> List<Offer> {
   @offers([id_of(name, @plan.layout)], destination, pins_of(pinned, @plan.layout))

@@ -1,6 +1,7 @@
 import random
-import ./driver { Driver, down, end, maths, sample, to_small }
+import ./driver { Driver, down, end, to_small }
 import ./model { Model }
+import ./samples { maths, sample }
 
 test "p pins a result, which marks it and its file, and p again unpins it" {
   var user = Driver.new()

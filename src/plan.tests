@@ -1,18 +1,14 @@
 import random
-import ./driver { plan_of, sample }
+import ./fixtures { ids_of, plan_of }
 import ./imports { Circle }
 import ./library_file
 import ./model { Listed, Model, Sketch, Step }
-
-fn Plan.ids(self, names: [Text]) -> List<LemmaId> {
-  names.map(name => {
-    LemmaId(@layout.library.lemmas.find_where(lemma => lemma.name == name) else panic("no {name}"))
-  })
-}
+import ./samples { sample }
 
 test "a move records where its lemmas go, and which imports change" {
   start = Plan.new(library_file.parse(sample))
-  [zero, tiny, small] = start.ids(["zero", "tiny", "small"]) else panic("there are three")
+  [zero, tiny, small] =
+    ids_of(["zero", "tiny", "small"], start.layout) else panic("there are three")
   (base, limits, polynomials) = (0, 2, 3)
   expect start.with_move([small, tiny], "Base").moves[0].value == Move {
     destination: "Base",
@@ -59,7 +55,8 @@ test "moves agree with the model's, and can all be undone" (
   expect_same(current.layout, plain)
   for step in steps.first_items(12) {
     wanted = plain.with_moved(step.names(plain), step.destination())
-    next = current.with_move(current.ids(step.names(plain)), step.destination()) catch circle {
+    lemmas = ids_of(step.names(plain), current.layout)
+    next = current.with_move(lemmas, step.destination()) catch circle {
       expect wanted.has_circle()
       expect_real(circle, wanted)
       continue
@@ -84,7 +81,7 @@ test "in a larger library, a refused move shows a shortest circle" (seed: u64) {
   for _ in 0..8 {
     (name, destination) = plain.draw_move(edit rng)
     wanted = plain.with_moved([name], destination)
-    current = current.with_move(current.ids([name]), destination) catch circle {
+    current = current.with_move(ids_of([name], current.layout), destination) catch circle {
       expect_real(circle, wanted)
       expect circle.links.size == wanted.shortest_circle()
       continue

@@ -1,7 +1,5 @@
-import ./driver { id_of }
+import ./fixtures { id_of, loaded, pins_of }
 import ./library_file
-import ./offers { MeasuredPlan }
-import ./plan { Plan }
 
 // Left only waits on Heavy for `tiny` and its helper, and Heavy only waits on Base for them.
 const sample = """
@@ -21,7 +19,7 @@ const sample = """
   """
 
 fn prospect_of(name: Str, pins: Pins = Pins.new()) -> Prospect {
-  current = MeasuredPlan.of(Plan.new(library_file.parse(sample)))
+  current = loaded(sample)
   id = id_of(name, current.plan.layout)
   found = of_file(
     current.plan.layout.homes[id],
@@ -46,5 +44,5 @@ test "its whole file waits for a lemma that's used there" {
 }
 
 test "a pinned helper isn't in its group" {
-  expect prospect_of("tiny", driver.pins_of(["helper"], library_file.parse(sample))).freed == 0.0
+  expect prospect_of("tiny", pins_of(["helper"], library_file.parse(sample))).freed == 0.0
 }

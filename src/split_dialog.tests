@@ -1,4 +1,6 @@
-import ./driver { Driver, alone, basic, down, escape, id_of, long_names, maths, of_lt }
+import ./driver { Driver, alone, down, escape }
+import ./fixtures { id_of }
+import ./samples { basic, long_names, maths, of_lt }
 
 test "the heavy file is found, previewed and split" {
   var user = Driver.new()

@@ -1,11 +1,9 @@
 import random
-import ./driver { pins_of }
-import ./library_file
+import ./fixtures { loaded, pins_of }
 import ./model { Model, Sketch }
+import ./samples
 
 const no_pins = Pins.new()
-
-fn loaded(text: Str) -> MeasuredPlan { MeasuredPlan.of(Plan.new(library_file.parse(text))) }
 
 fn Split.moved_names(self) -> List<Text> {
   @after.plan.last_move().lemmas().map(id => @after.plan.layout.lemma(id).name)
@@ -151,12 +149,7 @@ test "a single result goes to .Base if its file uses it, and otherwise to .Extra
 }
 
 test "each result is still tried alone with 300 results and 3,000 uses" {
-  var text = "F\n a 0.1\n b 0.1\n c 30 a\nOthers\n", uses_left = 2999
-  for id in 0..297 {
-    uses = List.filled_by(min(min(id, 20), uses_left), back => "r{id - 1 - back}")
-    uses_left -= uses.size
-    text.add(" r{id} 0 {uses.join(" ")}\n")
-  }
-
-  expect uses_left == 0 and of_heavy_files(loaded(text), no_pins)[0].summary() == "b to F.Extra"
+  others = samples.counted(297, 2999, per_file: 297, seconds: 0)
+  library = loaded("F\n a 0.1\n b 0.1\n c 30 a\n{others}")
+  expect of_heavy_files(library, no_pins)[0].summary() == "b to F.Extra"
 }

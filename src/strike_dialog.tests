@@ -1,10 +1,12 @@
 import random
 import extra/term_ui as ui
-import ./driver { Driver, alone, carrying, down, end, escape, home, left, maths, plan_of }
+import ./driver { Driver, alone, carrying, down, end, escape, home, left }
+import ./fixtures { plan_of }
 import ./library_file
 import ./model { Model }
 import ./moves_file
 import ./pins { Pins }
+import ./samples { maths }
 
 fn after(keys: Str) -> Driver {
   var user = Driver.new(maths, (80, 24))

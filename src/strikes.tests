@@ -1,5 +1,5 @@
 import random
-import ./driver { pins_of, plan_of }
+import ./fixtures { pins_of, plan_of }
 import ./library_file
 import ./model { Model }
 

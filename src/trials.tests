@@ -1,9 +1,7 @@
 import random
-import ./driver { pins_of }
-import ./library_file
+import ./fixtures { loaded, pins_of }
 import ./model { Model }
 import ./offers { MeasuredPlan }
-import ./plan { Plan }
 
 fn highlighted(current: MeasuredPlan, lemma: LemmaId, name: Str, pins: Pins) -> Choice? {
   found = current.offers([lemma], name, pins)
@@ -16,7 +14,7 @@ test "a trial chooses what a preview highlights, wherever the lemma goes" (seed:
   var rng = random.new(seed)
   drawn = if rng.chance(0.3) { Model.drawn(edit rng) } else { Model.tangled(edit rng) }
   plain = drawn.with_drawn_pins(edit rng)
-  current = MeasuredPlan.of(Plan.new(library_file.parse(plain.text())))
+  current = loaded(plain.text())
   layout = current.plan.layout
   pins = pins_of(plain.pinned(), layout)
   forecaster = Forecaster.of(current)
@@ -32,7 +30,7 @@ test "a trial chooses what a preview highlights, wherever the lemma goes" (seed:
 }
 
 test "the search for helpers gives up just if there are too many" {
-  current = MeasuredPlan.of(Plan.new(library_file.parse("A\n a 1\nB\n b 1 a\n c 1 b\n d 1 b c")))
+  current = loaded("A\n a 1\nB\n b 1 a\n c 1 b\n d 1 b c")
   forecaster = Forecaster.of(current)
   trial = Trial { forecaster, lemma: 3, file: 0 }
   var effort = Effort {}

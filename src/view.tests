@@ -1,11 +1,10 @@
 import random { Rng }
 import ./app { Saving }
-import ./driver {
-  Driver, bounds, down, end, escape, home, left, long_names, right, sample, to_small, up,
-}
+import ./driver { Driver, down, end, escape, home, left, right, to_small, up }
 import ./library_file
 import ./model { Model, Sketch, Small }
 import ./moves_file
+import ./samples { bounds, long_names, sample }
 
 test "the outline lists each file with its time, the files that it affects and their time" {
   user = Driver.new()
