@@ -28,6 +28,26 @@ pub fn alone(name: Str, file: Str) -> Text { "/{name}\rm{file}\r{end}\r" }
 // The same, with all its helpers.
 pub fn carrying(name: Str, file: Str) -> Text { "/{name}\rm{file}\r{home}\r" }
 
+// Each of these opens a dialog from the main screen, and between them they open every one, over
+// each that it can lie on. `name` is part of the name of a result that can be moved.
+pub fn openers(name: Str) -> List<Text> {
+  picker = "/{name}\rm"
+  [
+    "c",
+    "/{name[..1]}",
+    "a",
+    "h",
+    "hn",
+    "hn\r",
+    "h\rl",
+    picker,
+    "{picker}\r",
+    "{picker}New\r",
+    "{picker}\r\rl",
+    "{picker}\r\rl{end}d",
+  ]
+}
+
 // `lines` is the screen as it's drawn, and `screen` has one space between its words.
 pub data Driver {
   app: App,
@@ -47,6 +67,13 @@ pub fn Driver.new(library: Str = sample, size: (Int, Int) = (80, 30)) -> Driver 
   }
 
   driver.press("")
+  driver
+}
+
+// A session at 80 by 24, in which these keys have been pressed.
+pub fn after(library: Str, keys: Str) -> Driver {
+  var driver = Driver.new(library, (80, 24))
+  driver.press(keys)
   driver
 }
 

@@ -1,5 +1,5 @@
 import extra/tui
-import ./driver { Driver, end, escape }
+import ./driver { Driver, escape, openers }
 import ./samples { basic, long_names, of_le, sample }
 
 // The open dialog's lines, without what's beside it. It's as tall as a screen of 24 rows.
@@ -19,22 +19,12 @@ test "at 200 columns, no row of the chain is cut" {
   expect user.shows("10.0s {basic} only for {of_le} │") and not user.is_dialog_cut()
 }
 
-// Between them, these open every dialog.
-const openers: List<Text> = [
-  "c",
-  "/l",
-  "/ll\rm",
-  "/ll\rm\r",
-  "/ll\rm\r\rl",
-  "/ll\rm\r\rl{end}d",
-  "h",
-  "a",
-]
+const sample_openers = openers("ll")
 
 test "a dialog is 100 wide if its rows fit" {
   columns = each(80, 100, 101, 200)
   var user = Driver.new(sample, (columns, 24))
-  user.press(each(openers))
+  user.press(each(sample_openers))
   expect user.dialog_width() == min(100, columns) and not user.is_dialog_cut()
 }
 
@@ -46,7 +36,7 @@ test "a dialog whose rows don't fit grows until they do, or it fills the termina
 
   columns = each(80, 101, 400)
   var user = Driver.new(library, (columns, 24))
-  user.press(each(openers))
+  user.press(each(sample_openers))
   if columns < 400 {
     expect user.dialog_width() == columns
   } else {
@@ -79,12 +69,12 @@ type Printable = u8 where 32 <= it < 127
 
 test "whatever key comes with Escape, Enter doesn't then accept the dialog" {
   var opened = Driver.new(size: (80, 24))
-  opened.press(each(openers))
+  opened.press(each(sample_openers))
   for key in 32..127 { expect_escape_to_count(opened, ["{Char(u8(key))}"]) }
 }
 
 test "nor after keys that begin a terminal's codes, unless they spell a key" (drawn: Printable) {
-  for opener in openers {
+  for opener in sample_openers {
     var opened = Driver.new(size: (80, 24))
     opened.press(opener)
     for first in "[OP]_".chars {

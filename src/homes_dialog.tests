@@ -1,5 +1,5 @@
 import random
-import ./driver { Driver, down, end, escape }
+import ./driver { Driver, after, down, end, escape }
 import ./model { Model }
 import ./samples { maths }
 
@@ -12,12 +12,6 @@ fn Driver.rows(self) -> List<Text> {
   }
 
   found
-}
-
-fn after(library: Str, keys: Str) -> Driver {
-  var user = Driver.new(library, (80, 24))
-  user.press(keys)
-  user
 }
 
 test "a lists the best ten in the library, and Enter makes one as an ordinary move" {

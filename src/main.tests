@@ -5,7 +5,7 @@ import system { FakeDisk, FakeEnv, FakeLog, FakeStdin, FakeStdout }
 import tasks
 import unix { FakeStderr, FakeTerminal }
 import extra/tui
-import ./driver { Driver, alone, down, end, escape, left, right, to_small, up }
+import ./driver { Driver, after, alone, down, end, escape, left, openers, right, to_small, up }
 import ./model { Model }
 import ./samples { maths, sample }
 
@@ -578,18 +578,28 @@ test "Escape cancels a list, even if the next keys come with it" {
   expect not Fs.files.has("moves.txt")
 }
 
-// Each of these opens a dialog from the main screen.
-const openers: List<Text> = ["a", "h", "hn", "c", "/", "/ti\rm", "/ti\rmZ\r", "h\rl"]
-
 const named_keys: List<Text> = [up, down, left, right, end, escape, "\r", "\t", "\x7f"]
 
-fn one_by_one(typed: Str) -> List<Text> { typed.char_list().map(key => "{key}") }
+// Cuts what's typed into its keys. An Escape there has to begin the code of a key such as End.
+fn one_by_one(typed: Str) -> List<Text> {
+  var keys = List<Text>()
+  for char in typed.chars {
+    if edit keys.last() is some(code) and code.starts_with(escape) and code.size < end.size {
+      code.push_char(char)
+    } else {
+      keys.push("{char}")
+    }
+  }
+
+  keys
+}
 
 test "any keys do just the same all at once as one at a time" (seed: u64) {
   run_as_written()
   var rng = random.new(seed), keys = List<Text>()
+  ways_in = openers("ti") + ["/"]
   for _ in 0..4 {
-    keys.append(one_by_one(openers[rng.below(openers.size)]))
+    keys.append(one_by_one(ways_in[rng.below(ways_in.size)]))
     for _ in 0..rng.between(1, 4) {
       if rng.chance(0.4) { keys.push(escape) }
       choices = if rng.chance(0.6) { copy named_keys } else { one_by_one("\r abdlmnpqrsué") }
@@ -606,13 +616,6 @@ const move_to_z = "/four_squares\rmZ\r\r"
 const offers_w = "The list on disk isn't the one that l shows. Press w"
 const changed_by_another = "another program has changed the list"
 
-// The list that a session on the example library saves after these keys.
-fn list_after(keys: Str) -> Text {
-  var user = Driver.new(maths)
-  user.press(keys)
-  user.list()
-}
-
 fn set_aside(list: Str) -> Text {
   list.lines()
     .map(line => if line == warning or line.is_empty() { "{line}\n" } else { "# {line}\n" })
@@ -622,7 +625,7 @@ fn set_aside(list: Str) -> Text {
 test "a list whose only move is set aside is said to differ, until w saves an empty one" {
   run_as_written()
   Fs.files["library.txt"] = copy maths.bytes
-  list = set_aside(list_after(move_to_z))
+  list = set_aside(after(maths, move_to_z).list())
   Fs.files["moves.txt"] = copy list.bytes
   expect session([]).0.contains(offers_w)
   expect session(["q"]).1 == 0 and saved_moves() == list
@@ -636,7 +639,7 @@ test "a list whose only move is set aside is said to differ, until w saves an em
 test "if another program writes the list before any change, the screen says so, and has no w" {
   run_as_written()
   Fs.files["library.txt"] = copy maths.bytes
-  var theirs = list_after(move_to_z)
+  var theirs = after(maths, move_to_z).list()
   if each(false, true) {
     Fs.files["moves.txt"] = copy theirs.bytes
     theirs.add("# done up to here\n")
@@ -763,7 +766,8 @@ test "the list of better homes says that its pins aren't saved, until they are" 
       io.make_folders("lists") catch e { panic("{e}") }
       _ = tasks.sleep(3s)
       expect screen().contains("Better homes") and not screen().contains("Not saved")
-      expect Fs.files["lists/moves.txt"] == list_after("/sq_nonneg\rp/discriminant\rp").bytes
+      expect Fs.files["lists/moves.txt"]
+        == after(maths, "/sq_nonneg\rp/discriminant\rp").list().bytes
     },
   )
 }

@@ -1,4 +1,4 @@
-import ./driver { Driver, alone, down, escape }
+import ./driver { Driver, after, alone, down, escape }
 import ./fixtures { id_of }
 import ./samples { basic, long_names, maths, of_lt }
 
@@ -37,12 +37,6 @@ test "a pinned result stays, so the other part moves, unless that has one too" {
   user.press(escape)
   user.press("/small\rp{key}")
   expect user.shows("No useful split") and user.app.suggestions is none
-}
-
-fn after(library: Str, keys: Str) -> Driver {
-  var user = Driver.new(library, (80, 24))
-  user.press(keys)
-  user
 }
 
 test "a result that's between two pinned ones can be split off" {

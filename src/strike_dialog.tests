@@ -1,18 +1,12 @@
 import random
 import extra/term_ui as ui
-import ./driver { Driver, alone, carrying, down, end, escape, home, left }
+import ./driver { Driver, after, alone, carrying, down, end, escape, home, left }
 import ./fixtures { plan_of }
 import ./library_file
 import ./model { Model }
 import ./moves_file
 import ./pins { Pins }
 import ./samples { maths }
-
-fn after(keys: Str) -> Driver {
-  var user = Driver.new(maths, (80, 24))
-  user.press(keys)
-  user
-}
 
 // Goes down the open list to the first line that begins with this text.
 fn Driver.choose(edit self, text: Str) {
@@ -37,7 +31,7 @@ const binomial_to_polynomial = alone("binomial", "Algebra.Polynomial")
 const three_moves = "{discriminant_to_inner}{stable_to_sorting}{binomial_to_polynomial}"
 
 test "d previews striking a move, and Escape goes back to the list and changes nothing" {
-  var user = after(three_moves)
+  var user = after(maths, three_moves)
   expect user.figures() == "3m03s, 4m11s, 5.6"
   user.press("l")
   expect user.shows("d strike")
@@ -54,7 +48,7 @@ test "d previews striking a move, and Escape goes back to the list and changes n
 }
 
 test "d previews a move from any of its lines, and on other lines only says to choose one" {
-  var user = after("{three_moves}/em\rpl")
+  var user = after(maths, "{three_moves}/em\rpl")
   var number = 0, is_in_move = false
   for line in user.list().lines() {
     if line.starts_with("move to") { number += 1 }
@@ -77,9 +71,10 @@ fn Driver.expect_enter_to_do_nothing(edit self) {
 
 test "a strike that would make a circle is refused, even if a later move would break it" {
   var user = after(
+    maths,
     alone("mul_self_nonneg", "Algebra.Order")
       + alone("sq_nonneg", "Algebra.Order")
-      + each("", alone("sq_nonneg", "Analysis.Limits"))
+      + each("", alone("sq_nonneg", "Analysis.Limits")),
   )
   user.press("l{down}{down}d")
   expect user.shows("Without it, move 2 (sq_nonneg to Algebra.Order) can't be made.")
@@ -89,16 +84,16 @@ test "a strike that would make a circle is refused, even if a later move would b
 }
 
 test "a strike that would move a pinned result is refused, and names it" {
-  var user = after("{carrying("sq_nonneg", "Algebra.Group")}/mul_zero\rpl{down}{down}d")
+  var user = after(maths, "{carrying("sq_nonneg", "Algebra.Group")}/mul_zero\rpl{down}{down}d")
   expect user.shows("Refused") and user.shows("mul_zero is pinned.")
   user.expect_enter_to_do_nothing()
 }
 
 test "Enter strikes the move, and goes back to the list at the next one" {
-  var user = after("{three_moves}l")
+  var user = after(maths, "{three_moves}l")
   user.preview_strike("move to Computing.Sorting")
   user.press("\r")
-  expect user.list() == after("{discriminant_to_inner}{binomial_to_polynomial}").list()
+  expect user.list() == after(maths, "{discriminant_to_inner}{binomial_to_polynomial}").list()
   expect user.shows("Struck the move of merge_sort_stable to Computing.Sorting.")
   expect user.selection == "move to Algebra.Polynomial" and not user.shows("merge_sort_stable from")
   user.press(down)
@@ -108,7 +103,7 @@ test "Enter strikes the move, and goes back to the list at the next one" {
 }
 
 test "after a strike there's nothing to redo, and u undoes the last remaining move" {
-  var user = after("{three_moves}ul")
+  var user = after(maths, "{three_moves}ul")
   user.preview_strike("move to LinearAlgebra.Inner")
   expect user.shows("discriminant from LinearAlgebra.Inner to Algebra.Polynomial")
   expect user.shows("Adds 1 import") and user.shows("Algebra.Polynomial imports Analysis.Limits")
@@ -119,12 +114,12 @@ test "after a strike there's nothing to redo, and u undoes the last remaining mo
 }
 
 test "a strike that's only previewed leaves what there was to redo" {
-  user = after("{three_moves}ul{end}d{escape}{escape}r")
-  expect user.list() == after(three_moves).list()
+  user = after(maths, "{three_moves}ul{end}d{escape}{escape}r")
+  expect user.list() == after(maths, three_moves).list()
 }
 
 test "a struck move's helpers go back too" {
-  var user = after(carrying("sq_nonneg", "Algebra.Group") + stable_to_sorting)
+  var user = after(maths, carrying("sq_nonneg", "Algebra.Group") + stable_to_sorting)
   expect user.figures() == "3m12s, 4m13s, 6.1"
   user.press("l")
   user.preview_strike("# drop:")
@@ -132,13 +127,13 @@ test "a struck move's helpers go back too" {
     and user.shows("Drops 4 imports")
     and user.shows("Adds 7 imports")
   user.press("\r{escape}")
-  expect user.app.layout() == after(stable_to_sorting).app.layout()
+  expect user.app.layout() == after(maths, stable_to_sorting).app.layout()
   expect user.figures() == "5m06s, 5m21s, 7.6" and user.shows("1 move saved")
 }
 
 test "the places and imports of the later moves are brought up to date" {
   names = ["merge_sort_stable", "merge_sort_perm", "perm_refl", "merge_sorted"]
-  var user = after(names.map(name => alone(name, "Computing.Sorting")).join(""))
+  var user = after(maths, names.map(name => alone(name, "Computing.Sorting")).join(""))
   expect user.figures() == "4m43s, 4m57s, 6.9"
   user.press("l")
   expect user.shows("merge_sorted from Data.List # below perm_refl")
@@ -152,19 +147,19 @@ test "the places and imports of the later moves are brought up to date" {
 const through_stable = "{alone("merge_sort_stable", "Data.Stable")}{stable_to_sorting}"
 
 test "a later move takes its result from where it then is, and the struck move's file is gone" {
-  var user = after("{through_stable}l")
+  var user = after(maths, "{through_stable}l")
   user.preview_strike("move to Data.Stable")
   expect user.shows("No result changes its file") and user.previewed().is_empty()
   expect user.figures() == "5m06s, 5m21s, 7.6" and not user.shows("→")
   user.press("\r")
   expect user.shows("merge_sort_stable from Data.List")
-    and user.list() == after(stable_to_sorting).list()
+    and user.list() == after(maths, stable_to_sorting).list()
   user.press(escape)
   expect not user.read_outline().files.has("Data.Stable")
 }
 
 test "striking a result's last move leaves it where the one before put it" {
-  var user = after("{through_stable}l")
+  var user = after(maths, "{through_stable}l")
   user.preview_strike("move to Computing.Sorting")
   user.press("\r{escape}")
   expect user.read_outline().files["Data.Stable"].results == ["merge_sort_stable"]
@@ -172,7 +167,7 @@ test "striking a result's last move leaves it where the one before put it" {
 }
 
 test "a remaining move makes the file that the struck one made" {
-  var user = after(alone("galois_theorem", "Showcase") + alone("four_squares", "Showcase"))
+  var user = after(maths, alone("galois_theorem", "Showcase") + alone("four_squares", "Showcase"))
   expect user.figures() == "5m27s, 5m31s, 8.6"
   user.press("l{down}{down}d\r")
   expect user.shows("move to Showcase # a new file") and user.list().count("move to") == 1
@@ -186,19 +181,19 @@ test "a remaining move makes the file that the struck one made" {
 const there_and_back = "{stable_to_sorting}{alone("merge_sort_stable", "Data.List")}"
 
 test "a move with no result left goes too, and a list with nothing to show closes" {
-  user = after("{there_and_back}l{down}{down}d\r")
+  user = after(maths, "{there_and_back}l{down}{down}d\r")
   expect not user.shows("List of moves") and user.shows("Struck the move")
-  expect user.figures() == starting_figures and user.list() == after("").list()
+  expect user.figures() == starting_figures and user.list() == after(maths, "").list()
 }
 
 test "a pin that keeps its file doesn't stop a strike, and keeps the list open" {
-  user = after("{there_and_back}pl{down}{down}d\r")
+  user = after(maths, "{there_and_back}pl{down}{down}d\r")
   expect user.shows("List of moves") and user.shows("merge_sort_stable # in Data.List")
   expect not user.shows("move to")
 }
 
 test "a result that's already in a later move's destination is left out of it" {
-  var user = after(stable_to_sorting + carrying("sort_lower_bound", "Data.List"))
+  var user = after(maths, stable_to_sorting + carrying("sort_lower_bound", "Data.List"))
   expect user.figures() == "5m39s, 5m38s, 7.7"
   user.press("l{down}{down}d\r")
   expect user.list().count(" from ") == 1

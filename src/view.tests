@@ -1,6 +1,6 @@
 import random { Rng }
 import ./app { Saving }
-import ./driver { Driver, down, end, escape, home, left, right, to_small, up }
+import ./driver { Driver, down, end, escape, home, left, openers, right, to_small, up }
 import ./library_file
 import ./model { Model, Sketch, Small }
 import ./moves_file
@@ -207,25 +207,21 @@ const alphabets: List<Text> = ["abcdefgh._", "abcdefghijklmnopqrstuvwxyzαβℝ'
 // Between them, these choose any row of each list.
 const browsing: List<Text> = [up, down, down, down, home, end, "\x1b[5~", "\x1b[6~", right, "\t"]
 
-const openers: List<Text> = [
+// These lead to each list of a drawn library, in the panels as well as in the dialogs.
+const ways_to_lists = openers("r") + more_ways_to_lists
+
+const more_ways_to_lists: List<Text> = [
   "\t",
-  "c",
-  "/r",
   "/F",
   "/r\r",
   "/r\r\t",
-  "/r\rm",
   "s",
-  "h",
   "h\r",
-  "hn",
   "b",
   "/r\rb",
-  "a",
   "ap",
   "/r\rpm",
   "l",
-  "h\rl",
   "h\rh\rl{down}{down}d\r",
 ]
 
@@ -254,7 +250,7 @@ test "from 80 by 24 up, the chosen row of any list has all that it has on a huge
 
   for step in 0..24 {
     if step % 6 == 3 { user.close_dialogs() }
-    keys = if step % 6 == 3 { openers } else { browsing }
+    keys = if step % 6 == 3 { ways_to_lists } else { browsing }
     user.press(keys[rng.below(keys.size)])
     if rng.chance(0.1) {
       user.session.resize(draw_size(edit rng))
@@ -315,7 +311,7 @@ test "a failed save is in view on every screen, and leaves the chosen row as it 
 
     // A page is shorter beside the message, so those keys would choose another row.
     choices = if step % 4 == 0 {
-      openers + ["/r\rmNew\r", "h\rl{end}d"]
+      ways_to_lists + ["h\rl{end}d"]
     } else {
       browsing.filter(key => not key.ends_with("~"))
     }
