@@ -1,7 +1,8 @@
 // These tests run the real main on a fake terminal. Time is simulated, so waiting takes no time.
+import queue
 import random
 import sockets { FakeSignals }
-import system { FakeDisk, FakeEnv, FakeLog, FakeStdin, FakeStdout }
+import system { FakeDisk, FakeEnv, FakeLog, FakeStdout }
 import tasks
 import unix { FakeStderr, FakeTerminal }
 import extra/tui
@@ -15,34 +16,131 @@ fn disk_with_library() -> FakeDisk {
   disk
 }
 
+// Each item is the keys that were pressed together.
+type Keys = List<u8>
+
+shared port Keyboard = queue.Queue<Keys> { handle }
+
+fn keyboard(take request: queue.Request<Keys>) -> queue.Response<Keys> { Keyboard.handle(request) }
+
+// A read from std's FakeStdin doesn't wake for keys that are typed after it has begun to wait.
+type KeyboardInput {}
+
+KeyboardInput is Stdin {
+  fn read(self, _max_bytes: Int) -> Stdin.read {
+    if queue.pop(keyboard) is :ok(keys) { :ok(keys) } else { :canceled }
+  }
+
+  fn read_into(self, edit _into: [u8]) -> Stdin.read_into { panic("the screen calls read") }
+
+  fn open_file(self) -> Stdin.open_file { :stream }
+
+  fn stat_file(self) -> Stdin.stat_file { :stream }
+}
+
 with Env = FakeEnv { vars: Map(), arguments: ["library.txt", "moves.txt"] },
   Fs, Disk, FileInfo, FileControl = disk_with_library(),
+  Keyboard = queue.Queue<Keys>.new(100),
   Log = FakeLog.new(),
   Signals = FakeSignals.new(),
   Stderr = FakeStderr {},
-  Stdin = FakeStdin { input: [], stays_open: true },
+  Stdin = KeyboardInput {},
   Stdout, Console = FakeStdout.new(),
   Terminal = FakeTerminal.new()
+
+// Runs the program while `user` acts, and returns its exit code. If it's still running after that,
+// Ctrl-C stops it.
+pub fn session(user: fn()) -> u8 {
+  Stdout.out.clear()
+  (_, exit_code) = tasks.all(
+    () => {
+      wait(moment)
+      user()
+      press(ctrl_c)
+    },
+    () => main(),
+  )
+
+  _ = queue.drain(keyboard)
+  exit_code
+}
+
+// Long enough for a lone Escape to be read, and far shorter than the time between looks at the
+// disk.
+const moment = 100ms
+
+const ctrl_c = "\x03"
+
+// Types these keys all at once, and lets the program deal with them.
+pub fn press(keys: Str) {
+  // The queue only fills once the program has ended, and then the keys are dropped.
+  if not keys.is_empty() { _ = queue.try_put(keyboard, copy keys.bytes) }
+  wait(moment)
+}
+
+fn wait(time: Duration) { _ = tasks.sleep(time) }
+
+// The program has looked at the list on disk by the end of this.
+pub fn wait_for_check() { wait(3s) }
+
+pub fn screen() -> Text {
+  var pane = tui.Pane.new(80, 24, 0)
+  _ = pane.push(Stdout.out)
+  pane.frame(0).text()
+}
+
+pub fn shows(text: Str) -> Bool { screen().contains(text) }
+
+// Whether the last session wrote this at any time, on the screen or after it had closed.
+pub fn has_written(text: Str) -> Bool { Stdout.out.contains(text) }
+
+pub fn put_library(text: Str) { Fs.files["library.txt"] = copy text.bytes }
+
+// Puts this in the list's file, or removes that.
+pub fn put_list(contents: Str?) {
+  _ = Fs.files.swap_remove("moves.txt")
+  if contents is some(text) { Fs.files["moves.txt"] = copy text.bytes }
+}
+
+pub fn has_list() -> Bool { Fs.files.has("moves.txt") }
+
+pub fn saved_moves() -> Text { Fs.files["moves.txt"].utf8_lossy() }
+
+pub fn destinations_in(list: [u8]) -> List<Text> {
+  list.utf8_lossy().lines().filter_map(line => copy (try line.strip_prefix("move to ")).cut(' ').0)
+}
+
+pub const warning = "# Make these moves in order. Saving again replaces any comments that you add."
+
+// These make a move in the sample, and one in the example library.
+pub const move_small = "{to_small}mBase\r\r"
+pub const move_to_z = "/four_squares\rmZ\r\r"
 
 test "q quits, and the terminal is put back" {
   // If the q were lost, the program would rightly keep running.
   run_as_written()
-  Stdin.after(2s, "q")
-  expect main() == 0 and Terminal.mode is :normal
-  expect Stdout.out.contains("Polynomials")
+  exit_code = session(() => {
+    wait_for_check()
+    press("q")
+  })
+
+  expect exit_code == 0 and Terminal.mode is :normal and has_written("Polynomials")
 }
 
 test "Ctrl-C isn't a success" {
   run_as_written()
-  Stdin.after(1s, "\x03")
-  expect main() == 130
+  expect session(() => press(ctrl_c)) == 130
 }
 
 test "the terminal is put back after SIGTERM" {
   run_as_written()  // If the signal were lost, the program would rightly keep running.
   Signals.after(1s, :term)
-  _ = main()
-  expect Terminal.mode is :normal and Signals.exit_signal == :term
+  _ = session(() => {
+    wait(1s)
+    expect Terminal.mode is :normal
+  })
+
+  expect Signals.exit_signal == :term
 }
 
 test "it says so if there's no terminal" {
@@ -56,141 +154,120 @@ test "it says so if the library is missing" {
 }
 
 test "a mistake in the library is reported with its line" {
-  Fs.files["library.txt"] = copy "A\n  a 1 b\n".bytes
+  put_library("A\n  a 1 b\n")
   expect main() == 1
     and Stderr.bytes == "homes: library.txt: line 2: a uses b, which isn't listed\n"
 }
 
-const move_small = "{to_small}mBase\r\r"
-
-fn saved_moves() -> Text { Fs.files["moves.txt"].utf8_lossy() }
-
 test "a move is saved as soon as it's made" {
   run_as_written()
-  Stdin.after(1s, move_small)
-  Stdin.after(3s, "q")
-  _ = tasks.all(
-    () => { expect main() == 0 },
-    () => {
-      _ = tasks.sleep(2s)
-      expect saved_moves().contains("move to Base\n  tiny from Limits")
-    },
-  )
+  exit_code = session(() => {
+    press(move_small)
+    expect saved_moves().contains("move to Base\n  tiny from Limits")
+    press("q")
+  })
+
+  expect exit_code == 0
 }
 
 test "a move is saved however the session ends" {
   run_as_written()
-  Stdin.after(1s, move_small + each("q", "\x03", ""))
-  Signals.after(2s, :hup)
-  _ = main()
+  last_key = each("q", ctrl_c, "")
+  Signals.after(1s, :hup)
+  _ = session(() => {
+    press(move_small + last_key)
+    wait(1s)
+    expect Terminal.mode is :normal
+  })
+
   expect saved_moves().contains("small from Limits")
 }
 
 test "a later session carries on from the saved moves, and can undo them" {
   run_as_written()
-  var earlier = Driver.new()
-  earlier.press(move_small)
-  Fs.files["moves.txt"] = copy earlier.list().bytes
-  Stdin.after(1s, "uq")
-  expect main() == 0 and Stdout.out.contains("−32%") and Stdout.out.contains("1 move saved")
+  put_list(after(sample, move_small).list())
+  expect session(() => press("uq")) == 0 and has_written("−32%") and has_written("1 move saved")
   expect not saved_moves().contains("move to")
 }
 
 test "a move with only some of its helpers is saved as one, resumed and undone" {
   run_as_written()
-  Fs.files["library.txt"] = copy maths.bytes
-  Stdin.after(1s, "/heine_borel\rmData.Real\r\rq")
-  expect main() == 0 and saved_moves().count("move to") == 1
+  put_library(maths)
+  expect session(() => press("/heine_borel\rmData.Real\r\rq")) == 0
+  expect saved_moves().count("move to") == 1
   expect saved_moves()
       .lines()
       .filter(line => line.contains(" from "))
       .map(line => line.trim().cut(' ').0)
     == ["limit_unique", "squeeze", "heine_borel"]
 
-  Stdin.after(2s, "u")
-  Stdin.after(4s, "q")
-  _ = tasks.all(
-    () => { expect main() == 0 },
-    () => {
-      _ = tasks.sleep(1s)
-      expect ["3m41s", "4m52s", "6.7", "1 move saved"].all(text => screen().contains(text))
-      _ = tasks.sleep(2s)
-      expect ["5m24s", "5m29s", "7.8"].all(text => screen().contains(text))
-      expect not screen().contains("→")
-    },
-  )
+  exit_code = session(() => {
+    expect ["3m41s", "4m52s", "6.7", "1 move saved"].all(text => shows(text))
+    press("u")
+    expect ["5m24s", "5m29s", "7.8"].all(text => shows(text)) and not shows("→")
+    press("q")
+  })
+
+  expect exit_code == 0
 }
 
 test "a pin is saved as soon as it's made, and a later session has it" {
   run_as_written()
-  Fs.files["library.txt"] = copy maths.bytes
-  Stdin.after(1s, "/sq_nonneg\rp")
-  Stdin.after(3s, "q")
-  _ = tasks.all(
-    () => { expect main() == 0 },
-    () => {
-      _ = tasks.sleep(1500ms)
-      expect saved_moves().ends_with("\npinned\n  sq_nonneg  # in Analysis.Limits\n")
-    },
-  )
+  put_library(maths)
+  first = session(() => {
+    press("/sq_nonneg\rp")
+    expect saved_moves().ends_with("\npinned\n  sq_nonneg  # in Analysis.Limits\n")
+    press("q")
+  })
 
-  Stdin.after(1s, "/sq_nonneg\rm")
-  Stdin.after(3s, "l")
-  Stdin.after(5s, escape)
-  Stdin.after(7s, "pq")
-  _ = tasks.all(
-    () => { expect main() == 0 },
-    () => {
-      _ = tasks.sleep(2s)
-      expect ["⚑ Analysis.Limits", "⚑ sq_nonneg", "sq_nonneg is pinned.", "1 pin saved"].all(
-        text => screen().contains(text)
-      )
-      _ = tasks.sleep(2s)
-      expect screen().contains("sq_nonneg  # in Analysis.Limits")
-    },
-  )
+  later = session(() => {
+    press("/sq_nonneg\rm")
+    expect shows("⚑ Analysis.Limits") and shows("⚑ sq_nonneg")
+    expect shows("sq_nonneg is pinned.") and shows("1 pin saved")
+    press("l")
+    expect shows("sq_nonneg  # in Analysis.Limits")
+    press(escape)
+    press("pq")
+  })
 
-  expect saved_moves() == "{warning}\n"
+  expect (first, later) == (0, 0) and saved_moves() == "{warning}\n"
 }
 
 test "a result that was moved and then pinned isn't moved back by a later session's undo" {
   run_as_written()
-  Stdin.after(1s, "{move_small}pq")
-  expect main() == 0
+  expect session(() => press("{move_small}pq")) == 0
   list = saved_moves()
-  Stdin.after(1s, "u")
-  Stdin.after(3s, "q")
-  expect main() == 0 and saved_moves() == list
-  expect ["Can't undo: small is pinned.", "1 pin and 1 move saved"].all(
-    text => Stdout.out.contains(text)
-  )
+  exit_code = session(() => {
+    press("u")
+    expect shows("Can't undo: small is pinned.") and shows("1 pin and 1 move saved")
+    wait_for_check()
+    press("q")
+  })
+
+  expect exit_code == 0 and saved_moves() == list
 }
 
 test "pins that were written by hand aren't called saved, and are printed if they can't be" {
   run_as_written()
-  Fs.files["moves.txt"] = copy "pinned\n zero\n".bytes
+  put_list("pinned\n zero\n")
   Fs.free_bytes = 0
-  Stdin.after(1s, "wq")
-  expect main() == 1 and Stdout.out.contains("Press w") and not Stdout.out.contains("pin saved")
-  expect Stdout.out.contains("\n  zero  # in Base")
+  expect session(() => press("wq")) == 1 and has_written("Press w") and not has_written("pin saved")
+  expect has_written("\n  zero  # in Base")
 }
 
 test "a list that differs, such as one written by hand, is brought up to date by w" {
   run_as_written()
-  Fs.files["moves.txt"] = copy "move to Base\n tiny from Limits\n small from Limits\n".bytes
-  Stdin.after(5s, "w")
-  Stdin.after(7s, "q")
-  _ = tasks.all(
-    () => { expect main() == 0 },
-    () => {
-      _ = tasks.sleep(4s)
-      expect screen().contains("−32%") and screen().contains("Press w to save this one.")
-      expect not saved_moves().contains("#")
-      _ = tasks.sleep(2s)
-      expect screen().contains("1 move saved") and not screen().contains("Press w")
-      expect saved_moves().contains("# add: Polynomials imports Base")
-    },
-  )
+  put_list("move to Base\n tiny from Limits\n small from Limits\n")
+  exit_code = session(() => {
+    wait_for_check()
+    expect shows("−32%") and shows("Press w to save this one.") and not saved_moves().contains("#")
+    press("w")
+    expect shows("1 move saved") and not shows("Press w")
+    expect saved_moves().contains("# add: Polynomials imports Base")
+    press("q")
+  })
+
+  expect exit_code == 0
 }
 
 test "a list that was saved before the library changed isn't passed off as the current one" {
@@ -199,11 +276,10 @@ test "a list that was saved before the library changed isn't passed off as the c
   // `squeeze` has gained a use of `zero` since, so Squeeze would have to import Base too.
   list = "{warning}\n\nmove to Squeeze  # a new file\n  squeeze from Limits  # at the top\n"
     + "  # add: Squeeze imports Limits\n"
-  Fs.files["moves.txt"] = copy list.bytes
-  Fs.files["library.txt"] = copy sample.replace("squeeze 20 small", "squeeze 20 small zero").bytes
-  Stdin.after(1s, "q")
-  expect main() == 0 and saved_moves() == list
-  expect not Stdout.out.contains("1 move saved")
+  put_list(list)
+  put_library(sample.replace("squeeze 20 small", "squeeze 20 small zero"))
+  expect session(() => press("q")) == 0 and saved_moves() == list
+  expect not has_written("1 move saved")
 }
 
 // Returns the list that a few drawn moves leave.
@@ -235,10 +311,9 @@ test "whatever has changed since, a list is called saved just if it's the one fo
   }
 
   list = parts.join("\n\n") + "\n"
-  Fs.files["moves.txt"] = copy list.bytes
-  Fs.files["library.txt"] = copy plain.text().bytes
-  Stdin.after(1s, "q")
-  exit_code = main()
+  put_list(list)
+  put_library(plain.text())
+  exit_code = session(() => press("q"))
   expect saved_moves() == list
   if exit_code != 0 {
     expect Stderr.bytes.starts_with("homes: moves.txt: line ")
@@ -247,7 +322,7 @@ test "whatever has changed since, a list is called saved just if it's the one fo
 
   (resumed, pins) = moves_file.replay(list, library_file.parse(plain.text()))
   current = moves_file.write(resumed, pins)
-  is_called_saved = Stdout.out.contains("move saved") or Stdout.out.contains("moves saved")
+  is_called_saved = has_written("move saved") or has_written("moves saved")
   expect is_called_saved == (list == current)
   if is_called_saved {
     var by_hand = Driver.new(plain.text()).read_outline()
@@ -257,42 +332,35 @@ test "whatever has changed since, a list is called saved just if it's the one fo
 
 test "a session with no moves writes nothing" {
   run_as_written()
-  Stdin.after(1s, "q")
-  expect main() == 0 and not Fs.files.has("moves.txt")
+  expect session(() => press("q")) == 0 and not has_list()
 }
 
 test "a file that isn't a list of moves is left alone, even if it's a library" {
   contents = each("shopping list", sample)
-  Fs.files["moves.txt"] = copy contents.bytes
-  Stdin.after(1s, "{move_small}q")
-  expect main() == 1 and saved_moves() == contents
+  put_list(contents)
+  expect session(() => press("{move_small}q")) == 1 and saved_moves() == contents
   expect Stderr.bytes == "homes: moves.txt: line 1: expected `move to FILE`\n"
 }
 
 test "so is a file that has nothing but comments" {
   notes = "# Ideas\n\n## Split Limits\n"
-  Fs.files["moves.txt"] = copy notes.bytes
-  Stdin.after(1s, "{move_small}q")
-  expect main() == 1 and saved_moves() == notes
+  put_list(notes)
+  expect session(() => press("{move_small}q")) == 1 and saved_moves() == notes
   expect Stderr.bytes.starts_with("homes: moves.txt: line 1: saving would replace this comment")
 }
-
-const warning = "# Make these moves in order. Saving again replaces any comments that you add."
 
 test "so are notes that have a list of moves pasted below them" {
   run_as_written()
   notes = "# Ideas\n## Ask Ann about Limits\n\n{warning}\n\nmove to Base\n  tiny from Limits\n"
-  Fs.files["moves.txt"] = copy notes.bytes
-  Stdin.after(1s, "/galois\rmLast\r\rq")
-  expect main() == 1 and saved_moves() == notes
+  put_list(notes)
+  expect session(() => press("/galois\rmLast\r\rq")) == 1 and saved_moves() == notes
   expect Stderr.bytes.starts_with("homes: moves.txt: line 1: saving would replace this comment")
 }
 
 test "so is a file that isn't text" {
   contents: List<u8> = ['#', 0xff, 0xfe]
   Fs.files["moves.txt"] = contents
-  Stdin.after(1s, "{move_small}q")
-  expect main() == 1 and Fs.files["moves.txt"] == contents
+  expect session(() => press("{move_small}q")) == 1 and Fs.files["moves.txt"] == contents
 }
 
 // These make lists of moves, and files that only look like one.
@@ -327,9 +395,8 @@ fn words_to_keep(text: Str) -> List<Str> {
 
 fn expect_words_to_be_kept(held: Text) {
   run_as_written()
-  Fs.files["moves.txt"] = copy held.bytes
-  Stdin.after(1s, "/galois\rmLast\r\rq")
-  if main() == 0 {
+  put_list(held)
+  if session(() => press("/galois\rmLast\r\rq")) == 0 {
     saved = saved_moves()
     expect saved.contains("move to Last")
     expect words_to_keep(held).all(word => saved.words().has(word))
@@ -354,51 +421,34 @@ test "what another program writes during a session is left alone, and the moves 
   theirs: Text,
 ) {
   run_as_written()
-  Stdin.after(1s, move_small)
-  Stdin.after(3s, "mLater\r\r")
-  Stdin.after(9s, "q")
-  _ = tasks.all(
-    () => { expect main() == 1 },
-    () => {
-      _ = tasks.sleep(2s)
-      Fs.files["moves.txt"] = copy theirs.bytes
-    },
-  )
+  exit_code = session(() => {
+    press(move_small)
+    put_list(theirs)
+    press("mLater\r\r")
+    wait_for_check()
+    wait_for_check()
+    press("q")
+  })
 
-  expect saved_moves() == theirs
-  expect Stdout.out.contains("Not saved") and Stdout.out.contains("\nmove to Later")
+  expect exit_code == 1 and saved_moves() == theirs
+  expect has_written("Not saved") and has_written("\nmove to Later")
 }
 
 test "moves aren't lost if their list is replaced or removed after the last save" {
   run_as_written()
   is_removed = each(false, true)
-  Stdin.after(1s, move_small)
-  Stdin.after(3s, "q")
-  (exit_code, _) = tasks.all(
-    () => main(),
-    () => {
-      _ = tasks.sleep(2900ms)
-      _ = Fs.files.swap_remove("moves.txt")
-      if not is_removed { Fs.files["moves.txt"] = copy "theirs".bytes }
-    },
-  )
+  exit_code = session(() => {
+    press(move_small)
+    put_list(if is_removed { none } else { some("theirs") })
+    press("q")
+  })
 
   if is_removed {
     expect exit_code == 0 and saved_moves().contains("\n  small from Limits")
   } else {
-    expect exit_code == 1 and Stdout.out.contains("\n  small from Limits")
+    expect exit_code == 1 and has_written("\n  small from Limits")
     expect saved_moves() == "theirs"
   }
-}
-
-fn screen() -> Text {
-  var pane = tui.Pane.new(80, 24, 0)
-  _ = pane.push(Stdout.out)
-  pane.frame(0).text()
-}
-
-fn destinations_in(list: [u8]) -> List<Text> {
-  list.utf8_lossy().lines().filter_map(line => copy (try line.strip_prefix("move to ")).cut(' ').0)
 }
 
 fn is_on_disk(destinations: [Text]) -> Bool {
@@ -408,21 +458,19 @@ fn is_on_disk(destinations: [Text]) -> Bool {
 // The first two are the user's, and the rest are done to the list by another program.
 type Event = move | undo | remove | overwrite | cut_short
 
-fn Event.keys(self, at: Int) -> Text {
-  match self {
-    :move => "/galois\rmNew{at}\r\r"
-    :undo => "u"
-    else => ""
-  }
-}
-
 fn Event.happen(self, at: Int, edit destinations: List<Text>) {
   match self {
-    :move => destinations.push("New{at}")
-    :undo => _ = destinations.pop()
-    :remove => _ = Fs.files.swap_remove("moves.txt")
-    :overwrite => Fs.files["moves.txt"] = copy "move to Theirs\n  galois from Galois\n".bytes
-    :cut_short => Fs.files["moves.txt"] = copy "{warning}\n".bytes
+    :move => {
+      press("/galois\rmNew{at}\r\r")
+      destinations.push("New{at}")
+    }
+    :undo => {
+      press("u")
+      _ = destinations.pop()
+    }
+    :remove => put_list(none)
+    :overwrite => put_list("move to Theirs\n  galois from Galois\n")
+    :cut_short => put_list("{warning}\n")
   }
 }
 
@@ -431,19 +479,16 @@ test "whatever happens to the list, moves that are called saved are on disk, and
 ) {
   run_as_written()
   events = [Event.move] + drawn.first_items(6)
-  for at, event in events { Stdin.after(10s * at + 1s, event.keys(at)) }
-  Stdin.after(10s * events.size, "q")
   var destinations = List<Text>()
-  (_, exit_code) = tasks.all(
-    () => for at, event in events {
-      _ = tasks.sleep(2s)
+  exit_code = session(() => {
+    for at, event in events {
       event.happen(at, edit destinations)
-      _ = tasks.sleep(3s)
-      expect screen().contains("Not saved") or is_on_disk(destinations)
-      _ = tasks.sleep(5s)
-    },
-    () => main(),
-  )
+      wait_for_check()
+      expect shows("Not saved") or is_on_disk(destinations)
+    }
+
+    press("q")
+  })
 
   if exit_code == 0 {
     expect is_on_disk(destinations)
@@ -457,125 +502,92 @@ test "whatever happens to the list, moves that are called saved are on disk, and
 test "moves that can't be saved are printed at the end" {
   run_as_written()
   Fs.free_bytes = 0
-  Stdin.after(1s, move_small)
-  Stdin.after(2s, "q")
-  expect main() == 1
-  expect Stdout.out.contains("Not saved") and Stdout.out.contains("\n  small from Limits")
+  exit_code = session(() => {
+    press(move_small)
+    expect shows("Not saved")
+    press("q")
+  })
+
+  expect exit_code == 1 and has_written("\n  small from Limits")
 }
 
 test "a save that failed is tried again while the screen is open" {
   run_as_written()
   Fs.free_bytes = 0
-  Stdin.after(1s, move_small)
-  Stdin.after(20s, "q")
-  _ = tasks.all(
-    () => { expect main() == 0 },
-    () => {
-      _ = tasks.sleep(5s)
-      Fs.free_bytes = 1_000_000
-      _ = tasks.sleep(5s)
-      expect saved_moves().contains("small from Limits") and Stdout.out.contains("1 move saved")
-    },
-  )
+  exit_code = session(() => {
+    press(move_small)
+    wait_for_check()
+    Fs.free_bytes = 1_000_000
+    wait_for_check()
+    expect saved_moves().contains("small from Limits") and shows("1 move saved")
+    press("q")
+  })
+
+  expect exit_code == 0
 }
 
 test "a strike is saved as soon as it's made, and a new start shows the same list and figures" {
   run_as_written()
-  Fs.files["library.txt"] = copy maths.bytes
-  Stdin.after(1s, alone("discriminant", "LinearAlgebra.Inner"))
-  Stdin.after(2s, alone("merge_sort_stable", "Computing.Sorting"))
-  Stdin.after(3s, "{alone("binomial", "Algebra.Polynomial")}l{down.repeat(6)}d")
-  Stdin.after(5s, escape)
-  Stdin.after(7s, "d\r")
-  Stdin.after(9s, "\x03")
-  (_, listed) = tasks.all(
-    () => main(),
-    () => {
-      _ = tasks.sleep(4s)
-      before = saved_moves()
-      expect screen().contains("Strike move 2") and before.count("move to") == 3
-      _ = tasks.sleep(2s)
-      expect screen().contains("List of moves") and saved_moves() == before
-      _ = tasks.sleep(1100ms)
-      expect destinations_in(saved_moves().bytes) == ["LinearAlgebra.Inner", "Algebra.Polynomial"]
-      copy screen().lines()[..20].join("\n")
-    },
-  )
+  put_library(maths)
+  var listed = ""
+  _ = session(() => {
+    press(alone("discriminant", "LinearAlgebra.Inner"))
+    press(alone("merge_sort_stable", "Computing.Sorting"))
+    press("{alone("binomial", "Algebra.Polynomial")}l{down.repeat(6)}d")
+    before = saved_moves()
+    expect shows("Strike move 2") and before.count("move to") == 3
+    press(escape)
+    wait_for_check()
+    expect shows("List of moves") and saved_moves() == before
+    press("d\r")
+    expect destinations_in(saved_moves().bytes) == ["LinearAlgebra.Inner", "Algebra.Polynomial"]
+    listed = screen().lines()[..20].join("\n")
+  })
 
-  Stdin.after(2s, "l")
-  Stdin.after(4s, "\x03")
-  _ = tasks.all(
-    () => main(),
-    () => {
-      _ = tasks.sleep(1s)
-      expect ["3m21s", "4m16s", "5.7", "2 moves saved"].all(text => screen().contains(text))
-      _ = tasks.sleep(2s)
-      expect screen().starts_with(listed)
-    },
-  )
+  _ = session(() => {
+    expect ["3m21s", "4m16s", "5.7", "2 moves saved"].all(text => shows(text))
+    press("l")
+    expect screen().starts_with(listed)
+  })
 }
 
 test "a later session can strike a move, and a new start has none if that was the last" {
   run_as_written()
-  Fs.files["library.txt"] = copy maths.bytes
-  Stdin.after(1s, alone("merge_sort_stable", "Computing.Sorting"))
-  Stdin.after(2s, "{alone("merge_sort_stable", "Data.List")}q")
-  expect main() == 0 and saved_moves().count("move to") == 2
-  Stdin.after(1s, "l{down}{down}d\rq")
-  expect main() == 0 and saved_moves() == "{warning}\n"
-  Stdin.after(1s, "l")
-  Stdin.after(3s, "q")
-  expect main() == 0 and Stdout.out.contains("There are no moves yet.")
+  put_library(maths)
+  there_and_back =
+    alone("merge_sort_stable", "Computing.Sorting") + alone("merge_sort_stable", "Data.List")
+  expect session(() => press("{there_and_back}q")) == 0 and saved_moves().count("move to") == 2
+  expect session(() => press("l{down}{down}d\rq")) == 0 and saved_moves() == "{warning}\n"
+  exit_code = session(() => {
+    press("l")
+    expect shows("There are no moves yet.")
+    press("q")
+  })
+
+  expect exit_code == 0
 }
 
 test "if a strike can't be saved, the list says so, since it covers the status line" {
   run_as_written()
-  Stdin.after(1s, "{move_small}/galois\rmLast\r\r")
-  Stdin.after(3s, "l{end}d\r")
-  Stdin.after(5s, "\x03")
-  _ = tasks.all(
-    () => { expect main() == 1 },
-    () => {
-      _ = tasks.sleep(2s)
-      Fs.files["moves.txt"] = copy "theirs".bytes
-      _ = tasks.sleep(2s)
-      expect screen().contains("List of moves") and screen().contains("Not saved")
-    },
-  )
+  exit_code = session(() => {
+    press("{move_small}/galois\rmLast\r\r")
+    put_list("theirs")
+    press("l{end}d\r")
+    expect shows("List of moves") and shows("Not saved")
+  })
 
-  expect saved_moves() == "theirs"
-}
-
-// Runs a session in which these keys come `gap` apart, and returns its screen and its exit code. If
-// they don't quit, Ctrl-C does.
-fn session(keys: [Text], gap: Duration = 0s) -> (Text, u8) {
-  Stdout.out.clear()
-  if gap == 0s {
-    Stdin.after(1s, keys.join(""))
-  } else {
-    for at, key in keys { Stdin.after(1s + gap * at, key) }
-  }
-
-  Stdin.after(3s + gap * keys.size, "\x03")
-  ended = tasks.all(
-    () => {
-      _ = tasks.sleep(2500ms + gap * keys.size)
-      screen()
-    },
-    () => main(),
-  )
-
-  (Stdin.scheduled, Stdin.input) = ([], [])
-  ended
+  expect exit_code == 1 and saved_moves() == "theirs"
 }
 
 test "Escape cancels a list, even if the next keys come with it" {
   run_as_written()
-  Fs.files["library.txt"] = copy maths.bytes
-  (shown, _) = session(["a", escape, down, "\r"])
-  expect shown.contains("▾ Algebra.Order") and not shown.contains("Better homes")
-  expect session(["a", escape, "q"]).1 == 0
-  expect not Fs.files.has("moves.txt")
+  put_library(maths)
+  _ = session(() => {
+    press("a{escape}{down}\r")
+    expect shows("▾ Algebra.Order") and not shows("Better homes")
+  })
+
+  expect session(() => press("a{escape}q")) == 0 and not has_list()
 }
 
 const named_keys: List<Text> = [up, down, left, right, end, escape, "\r", "\t", "\x7f"]
@@ -594,6 +606,17 @@ fn one_by_one(typed: Str) -> List<Text> {
   keys
 }
 
+// The last screen, the exit code and the list of a session that starts with no list.
+fn outcome_of(presses: [Text]) -> (Text, u8, List<u8>?) {
+  var shown = ""
+  exit_code = session(() => {
+    for keys in presses { press(keys) }
+    shown = screen()
+  })
+
+  (shown, exit_code, Fs.files.swap_remove("moves.txt"))
+}
+
 test "any keys do just the same all at once as one at a time" (seed: u64) {
   run_as_written()
   var rng = random.new(seed), keys = List<Text>()
@@ -607,12 +630,9 @@ test "any keys do just the same all at once as one at a time" (seed: u64) {
     }
   }
 
-  slowly = session(keys, gap: 200ms)
-  list = Fs.files.swap_remove("moves.txt")
-  expect session(keys) == slowly and Fs.files.swap_remove("moves.txt") == list
+  expect outcome_of([keys.join("")]) == outcome_of(keys)
 }
 
-const move_to_z = "/four_squares\rmZ\r\r"
 const offers_w = "The list on disk isn't the one that l shows. Press w"
 const changed_by_another = "another program has changed the list"
 
@@ -624,39 +644,44 @@ fn set_aside(list: Str) -> Text {
 
 test "a list whose only move is set aside is said to differ, until w saves an empty one" {
   run_as_written()
-  Fs.files["library.txt"] = copy maths.bytes
+  put_library(maths)
   list = set_aside(after(maths, move_to_z).list())
-  Fs.files["moves.txt"] = copy list.bytes
-  expect session([]).0.contains(offers_w)
-  expect session(["q"]).1 == 0 and saved_moves() == list
+  put_list(list)
+  exit_code = session(() => {
+    wait_for_check()
+    expect shows(offers_w)
+    press("q")
+  })
+
+  expect exit_code == 0 and saved_moves() == list
   for keys in ["w", ""] {
-    (shown, _) = session([copy keys])
+    _ = session(() => {
+      press(keys)
+      wait_for_check()
+      expect not ["on disk", "Not saved", changed_by_another].any(text => shows(text))
+    })
+
     expect saved_moves() == "{warning}\n"
-    expect not ["on disk", "Not saved", changed_by_another].any(text => shown.contains(text))
   }
 }
 
 test "if another program writes the list before any change, the screen says so, and has no w" {
   run_as_written()
-  Fs.files["library.txt"] = copy maths.bytes
+  put_library(maths)
   var theirs = after(maths, move_to_z).list()
   if each(false, true) {
-    Fs.files["moves.txt"] = copy theirs.bytes
+    put_list(theirs)
     theirs.add("# done up to here\n")
   }
 
-  Stdin.after(5s, "wq")
-  _ = tasks.all(
-    () => { expect main() == 0 },
-    () => {
-      _ = tasks.sleep(1s)
-      Fs.files["moves.txt"] = copy theirs.bytes
-      _ = tasks.sleep(3s)
-      expect screen().contains(changed_by_another) and not screen().contains("Press w")
-    },
-  )
+  exit_code = session(() => {
+    put_list(theirs)
+    wait_for_check()
+    expect shows(changed_by_another) and not shows("Press w")
+    press("wq")
+  })
 
-  expect saved_moves() == theirs
+  expect exit_code == 0 and saved_moves() == theirs
 }
 
 // What the list's file may hold. The last is a missing file.
@@ -671,47 +696,39 @@ const holdings: List<Text?> = [
   none,
 ]
 
-fn hold(contents: Text?) {
-  _ = Fs.files.swap_remove("moves.txt")
-  if contents is some(text) { Fs.files["moves.txt"] = copy text.bytes }
-}
-
-// Starts a session, lets `meddle` act, and presses the keys and q. Returns the screen from before
-// those, and the exit code.
-fn meddled_session(keys: Str, meddle: concurrent fn()) -> (Text, u8) {
-  Stdin.after(5s, "{keys}q")
-  tasks.all(
-    () => {
-      _ = tasks.sleep(1s)
-      meddle()
-      _ = tasks.sleep(3s)
-      screen()
-    },
-    () => main(),
-  )
-}
-
 test "whatever the file held and holds, w is offered just if it's needed and works" {
   run_as_written()
   (first, later) = (each(holdings), each(holdings))
   (resumed, pins) = moves_file.replay(first else "", library_file.parse(sample))
   list = moves_file.write(resumed, pins)
-  hold(first)
-  (shown, exit_code) = meddled_session("w", () => hold(later))
   is_right = later == list or (list == "{warning}\n" and (later else "").is_empty())
   is_theirs = not is_right and later is some(text) and text != (first else "")
-  expect exit_code == 0 and shown.contains(changed_by_another) == is_theirs
-  expect shown.contains("Press w") == not (is_theirs or is_right)
-  wanted: Text? = if shown.contains("Press w") { list } else { later }
-  expect Fs.files.get("moves.txt").map(found => found.utf8_lossy()) == wanted
+  is_w_needed = not (is_theirs or is_right)
+  put_list(first)
+  exit_code = session(() => {
+    put_list(later)
+    wait_for_check()
+    expect shows(changed_by_another) == is_theirs and shows("Press w") == is_w_needed
+    press("wq")
+  })
+
+  wanted: Text? = if is_w_needed { list } else { later }
+  expect exit_code == 0 and Fs.files.get("moves.txt").map(found => found.utf8_lossy()) == wanted
 }
 
 test "and the first change is saved just if the screen didn't say that another had changed it" {
   run_as_written()
   later = each(holdings)
-  hold(each(holdings))
-  (shown, exit_code) = meddled_session("/galois\rp", () => hold(later))
-  if shown.contains(changed_by_another) {
+  put_list(each(holdings))
+  var was_warned = false
+  exit_code = session(() => {
+    put_list(later)
+    wait_for_check()
+    was_warned = shows(changed_by_another)
+    press("/galois\rpq")
+  })
+
+  if was_warned {
     expect exit_code == 1 and saved_moves() == later
   } else {
     expect exit_code == 0 and saved_moves().contains("galois")
@@ -723,21 +740,25 @@ test "w isn't offered if the list's folder is gone, or the list is no longer a t
   Env.arguments = ["library.txt", "lists/moves.txt"]
   Fs.files["lists/moves.txt"] = copy "pinned\n zero\n".bytes
   change = each("folder gone", "now a folder", "not text")
-  (shown, exit_code) = meddled_session("w", () => {
+  exit_code = session(() => {
     _ = Fs.files.swap_remove("lists/moves.txt")
     match change {
       "folder gone" => io.remove("lists") catch e { panic("{e}") }
       "now a folder" => Fs.files["lists/moves.txt/other"] = []
       else => Fs.files["lists/moves.txt"] = [0xff]
     }
+
+    wait_for_check()
+    expect shows(changed_by_another) and not shows("Press w")
+    press("wq")
   })
 
-  expect exit_code == 0 and shown.contains(changed_by_another) and not shown.contains("Press w")
+  expect exit_code == 0
 }
 
 fn start_with_no_folder() {
   Env.arguments = ["library.txt", "lists/moves.txt"]
-  Fs.files["library.txt"] = copy maths.bytes
+  put_library(maths)
 }
 
 test "notices are shown while a save is failing" {
@@ -748,26 +769,24 @@ test "notices are shown while a save is failing" {
     ("m", "four_squares is pinned."),
     ("b", "four_squares is pinned, so it has no better homes."),
   )
-  (shown, _) = session(["{move_to_z}p{key}"])
-  expect shown.contains(notice) and shown.contains("Not saved")
+  _ = session(() => {
+    press("{move_to_z}p{key}")
+    wait_for_check()
+    expect shows(notice) and shows("Not saved")
+  })
 }
 
 test "the list of better homes says that its pins aren't saved, until they are" {
   run_as_written()
   start_with_no_folder()
-  Stdin.after(1s, "app")
-  Stdin.after(9s, "\x03")
-  _ = tasks.all(
-    () => main(),
-    () => {
-      _ = tasks.sleep(1500ms)
-      expect screen().contains("Better homes") and screen().contains("Not saved")
-      expect screen().lines()[1].starts_with("│ factor_theorem to")
-      io.make_folders("lists") catch e { panic("{e}") }
-      _ = tasks.sleep(3s)
-      expect screen().contains("Better homes") and not screen().contains("Not saved")
-      expect Fs.files["lists/moves.txt"]
-        == after(maths, "/sq_nonneg\rp/discriminant\rp").list().bytes
-    },
-  )
+  _ = session(() => {
+    press("app")
+    expect shows("Better homes") and shows("Not saved")
+    expect screen().lines()[1].starts_with("│ factor_theorem to")
+    io.make_folders("lists") catch e { panic("{e}") }
+    wait_for_check()
+    expect shows("Better homes") and not shows("Not saved")
+    both_pins = after(maths, "/sq_nonneg\rp/discriminant\rp").list()
+    expect Fs.files["lists/moves.txt"] == both_pins.bytes
+  })
 }
