@@ -16,7 +16,7 @@ test "the cycle that's reported takes the short way round" {
   expect Dag.of([[1, 3], [2], [3], [0]]) fails Cycle { nodes: [0, 3] }
 }
 
-test "it's a shortest one, even if the first node that's met isn't on it" {
+test "the cycle that's reported is a shortest one, even if the first node that's met isn't on it" {
   expect Dag.of([[1], [2], [3], [0, 4], [3]]) fails Cycle { nodes: [3, 4] }
 }
 

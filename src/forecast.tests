@@ -30,7 +30,7 @@ test "a forecast is just what's measured after the move, or none if that's refus
   expect_forecasts_to_hold(plain.text() + "Empty\n", edit rng)
 }
 
-test "that holds with more files than a word has bits, and with totals that don't fit an Int" (
+test "a forecast is exact with more files than a word has bits, and totals that don't fit an Int" (
   seed: u64,
 ) {
   var rng = random.new(seed)

@@ -73,7 +73,9 @@ test "whatever key comes with Escape, Enter doesn't then accept the dialog" {
   for key in 32..127 { expect_escape_to_count(opened, ["{Char(u8(key))}"]) }
 }
 
-test "nor after keys that begin a terminal's codes, unless they spell a key" (drawn: Printable) {
+test "Escape still counts if a terminal's code begins with it, unless that spells a key" (
+  drawn: Printable,
+) {
   for opener in sample_openers {
     var opened = Driver.new(size: (80, 24))
     opened.press(opener)

@@ -41,7 +41,7 @@ test "a lists the best ten in the library, and Enter makes one as an ordinary mo
   expect user.rows()[0].starts_with("binomial") and user.figures() == "3m21s, 4m16s, 5.7"
 }
 
-test "Escape changes nothing" {
+test "Escape closes the better homes, and changes nothing" {
   var user = after(maths, "")
   before = copy user.screen
   user.press("a{down}{escape}")
@@ -85,7 +85,7 @@ test "p pins a row's result, and the list is worked out again" {
   expect user.rows() == first_rows
 }
 
-test "it pins the chosen row's, and the new list starts from its top" {
+test "p pins the chosen row's result, and the new list starts from its top" {
   user = after(maths, "/Algebra.Polynomial\rb{down}p")
   expect user.list().ends_with("pinned\n  factor_theorem  # in Algebra.Polynomial\n")
   expect user.selection.starts_with("discriminant") and user.rows().size == 2

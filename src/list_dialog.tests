@@ -8,7 +8,7 @@ test "the list has the moves so far" {
   expect user.shows("There are no moves yet.")
 }
 
-test "it has the pins, even with no moves" {
+test "the list has the pins, even with no moves" {
   var user = Driver.new()
   user.press("{to_small}pl")
   expect user.shows("pinned") and user.shows("small # in Limits")

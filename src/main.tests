@@ -59,12 +59,12 @@ test "the terminal is put back after SIGTERM" {
   expect Signals.exit_signal == :term
 }
 
-test "it says so if there's no terminal" {
+test "with no terminal, the program says so and fails" {
   Terminal.attached = false
   expect main() == 1 and Stderr.bytes.contains("can't use the terminal")
 }
 
-test "it says so if the library is missing" {
+test "if the library is missing, the program says so and fails" {
   _ = Fs.files.swap_remove("library.txt")
   expect main() == 1 and Stderr.bytes == "homes: can't read library.txt: no such file or folder\n"
 }

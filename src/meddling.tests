@@ -95,14 +95,14 @@ test "a file that isn't a list of moves is left alone, even if it's a library" {
   expect Stderr.bytes == "homes: moves.txt: line 1: expected `move to FILE`\n"
 }
 
-test "so is a file that has nothing but comments" {
+test "a file that has nothing but comments is refused and left alone" {
   notes = "# Ideas\n\n## Split Limits\n"
   put_list(notes)
   expect session(() => press("{move_small}q")) == 1 and saved_moves() == notes
   expect Stderr.bytes.starts_with("homes: moves.txt: line 1: saving would replace this comment")
 }
 
-test "so are notes that have a list of moves pasted below them" {
+test "notes that have a list of moves pasted below them are refused and left alone" {
   run_as_written()
   notes = "# Ideas\n## Ask Ann about Limits\n\n{warning}\n\nmove to Base\n  tiny from Limits\n"
   put_list(notes)
@@ -110,7 +110,7 @@ test "so are notes that have a list of moves pasted below them" {
   expect Stderr.bytes.starts_with("homes: moves.txt: line 1: saving would replace this comment")
 }
 
-test "so is a file that isn't text" {
+test "a file that isn't text is refused and left alone" {
   contents: List<u8> = ['#', 0xff, 0xfe]
   Fs.files["moves.txt"] = contents
   expect session(() => press("{move_small}q")) == 1 and Fs.files["moves.txt"] == contents
@@ -124,7 +124,7 @@ test "whatever the file held, a session only loses the comments that it has warn
   expect_words_to_be_kept(drawn.join("") + (tail else ""))
 }
 
-test "that holds for every three pieces, in every order" {
+test "with any three pieces of a list in the file, a session only loses the warned comments" {
   expect_words_to_be_kept("{each(pieces)}{each(pieces)}{each(pieces)}")
 }
 
@@ -226,7 +226,7 @@ test "whatever the file held and holds, w is offered just if it's needed and wor
   expect exit_code == 0 and Fs.files.get("moves.txt").map(found => found.utf8_lossy()) == wanted
 }
 
-test "and the first change is saved just if the screen didn't say that another had changed it" {
+test "the first change is saved just if the screen didn't say that another had changed the list" {
   run_as_written()
   later = each(holdings)
   put_list(each(holdings))

@@ -138,7 +138,7 @@ test "a helper can stay if carrying another ends its file's wait" {
   expect user.shows("average 1m17s → 1m43s")
 }
 
-test "it has to come if a result that stays keeps its file waiting" {
+test "a helper has to come if a result that stays keeps its file waiting" {
   user = previewing(slow_spare.replace("Top", " other 1 h\nTop"), "r", "Base")
   [all, alone] = user.choices() else panic("there are two choices")
   expect all.starts_with("Carry 2 helpers along") and alone.ends_with("refused")

@@ -20,7 +20,7 @@ test "helpers in the same file are offered" {
   expect offered("small", "Base") == ["tiny allowed", "refused"]
 }
 
-test "so are helpers in the files between, which would otherwise make a circle" {
+test "helpers in the files between are offered, as they would otherwise make a circle" {
   expect offered("galois", "Base") == ["tiny small roots allowed", "refused"]
 }
 
@@ -87,7 +87,7 @@ test "the helpers that are offered are just the needed ones, and the cheapest of
   expect_outcomes(found, carried.map(helpers => plain.with_moved(helpers + [name], destination)))
 }
 
-test "the smallest set that makes no circle is offered too, unless it's empty or all" (seed: u64) {
+test "the fewest helpers that make no circle are offered, unless that's none or all" (seed: u64) {
   var rng = random.new(seed)
   plain = Model.tangled(edit rng)
   start = loaded(plain.text())

@@ -53,7 +53,7 @@ test "undo and redo won't move a pinned result, and name it" {
   expect user.app.current == moved
 }
 
-test "nor will they move one that was a helper, and its name is shown whole" {
+test "undo won't move a pinned result that was a helper, and shows its name whole" {
   name = "tiny".pad_end(100, 'x')
   var user = Driver.new(sample.replace("tiny", name), (80, 24))
   user.press("{to_small}mBase\r\r/tiny\rp/small\ru")

@@ -39,7 +39,7 @@ test "a lemma is credited with the waits that it and its helpers cause together"
     == (60e6, 2.0, 2.0, 7e6, 0.0)
 }
 
-test "its whole file waits for a lemma that's used there" {
+test "if a lemma is used in its own file, that whole file waits for it" {
   expect prospect_of("helper").waiting == 75e6
 }
 

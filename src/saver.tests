@@ -19,7 +19,7 @@ test "a saver replaces what it read or wrote, and makes a file that's gone" {
   expect contents() == "fourth"
 }
 
-test "it leaves alone what somebody else has written since" {
+test "a saver leaves alone what somebody else has written since it saved" {
   var saver = Saver.open("moves.txt").0
   saver.save("mine")
   io.save("moves.txt", "theirs")

@@ -46,7 +46,7 @@ test "a result that's between two pinned ones can be split off" {
   expect ["a", "e"].all(name => user.app.layout().home_name(id_of(name, user.app.layout())) == "F")
 }
 
-test "so can one that's between a result and its user" {
+test "a result that's between another and its user can be split off" {
   user = after("F\n a 0.1\n b 0.1\n c 30 a", each("s", "h"))
   expect user.previewed() == ["b"] and user.shows("30.2s → 20.1s")
 }
