@@ -115,4 +115,5 @@ pub const warning = "# Make these moves in order. Saving again replaces any comm
 pub const move_small = "{to_small}mBase\r\r"
 pub const move_to_z = "/four_squares\rmZ\r\r"
 
+pub const offers_w = "The list on disk isn't the one that l shows. Press w"
 pub const changed_by_another = "another program has changed the list"

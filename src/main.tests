@@ -101,3 +101,35 @@ test "any keys do just the same all at once as one at a time" (seed: u64) {
 
   expect outcome_of([keys.join("")]) == outcome_of(keys)
 }
+
+test "Escape goes back from a split's preview a dialog at a time, and no list is written" {
+  run_as_written()
+  put_library(maths)
+  _ = session(() => {
+    press("/Data.List\rsn\r")
+    expect shows("Move sum_append and 2 others to Data.List.Base")
+    press(escape)
+    expect shows("enter preview") and screen().lines()[1].contains("Data.List.Base")
+    press(escape)
+    expect shows("Suggested splits")
+    press(escape)
+    expect shows("tab details") and not shows("Data.List.Base") and not shows("→")
+  })
+
+  expect not has_list()
+}
+
+test "a special key leaves a dialog open if it has a name, and otherwise closes it" {
+  run_as_written()
+  put_library(maths)
+  (f5, keypad_middle) = ("{escape}[15~", "{escape}[E")
+  _ = session(() => {
+    press("a")
+    press(f5)
+    expect shows("Better homes")
+    press(keypad_middle)
+    expect shows("tab details") and not shows("Better homes") and not shows("→")
+  })
+
+  expect not has_list()
+}

@@ -3,8 +3,8 @@ import io
 import ./driver { after }
 import ./library_file
 import ./main {
-  changed_by_another, destinations_in, has_written, move_small, move_to_z, press, put_library,
-  put_list, saved_moves, session, shows, wait_for_check, warning,
+  changed_by_another, destinations_in, has_written, move_small, move_to_z, offers_w, press,
+  put_library, put_list, saved_moves, session, shows, wait_for_check, warning,
 }
 import ./moves_file
 import ./samples { maths, sample }
@@ -264,4 +264,22 @@ test "w isn't offered if the list's folder is gone, or the list is no longer a t
   })
 
   expect exit_code == 0
+}
+
+test "w is offered once the list's folder is back, and saves the move that was resumed" {
+  run_as_written()
+  Env.arguments = ["library.txt", "lists/moves.txt"]
+  put_library(maths)
+  list = after(maths, move_to_z).list()
+  Fs.files["lists/moves.txt"] = copy list.bytes
+  _ = session(() => {
+    io.remove_tree("lists") catch e { panic("{e}") }
+    wait_for_check()
+    expect shows(changed_by_another) and not shows("Press w")
+    io.make_folders("lists") catch e { panic("{e}") }
+    wait_for_check()
+    expect shows(offers_w)
+    press("w")
+    expect shows("1 move saved") and Fs.files["lists/moves.txt"] == list.bytes
+  })
 }

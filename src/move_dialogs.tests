@@ -1,5 +1,5 @@
 import extra/term_ui as ui
-import ./driver { Driver, down, escape, home, to_small }
+import ./driver { Driver, after, down, escape, home, to_small }
 import ./samples { maths }
 
 test "a move is previewed with its helpers, its imports and its figures" {
@@ -39,6 +39,19 @@ test "a name that no file has makes a new one" {
   expect user.shows("Limits.Small new file")
   user.press("\r\r")
   expect user.shows("▾ Limits.Small ◆ 2.0s 3 1m02s")
+}
+
+test "the files that the result's own imports are listed first, and a new file last" {
+  user = after(maths, "/discriminant\rmAlgebra")
+  expect user.screen.lines()[3..10].map(line => copy line.replace("│", "").trim()) == [
+    "Algebra.Ring imported by its file",
+    "Algebra.Group",
+    "Algebra.Order",
+    "LinearAlgebra.Inner",
+    "LinearAlgebra.Matrix",
+    "Algebra new file",
+    "",
+  ]
 }
 
 test "the result's own file isn't offered, and nor is a name that couldn't be saved" {

@@ -1,18 +1,16 @@
 // Sessions of the real main that carry on from a list, which may be out of date.
 import random
-import ./driver { Driver, after, alone, down }
+import ./driver { Driver, after, alone, down, escape }
 import ./library_file
 import ./main {
-  changed_by_another, has_written, move_small, move_to_z, press, put_library, put_list, saved_moves,
-  session, shows, wait_for_check, warning,
+  changed_by_another, has_written, move_small, move_to_z, offers_w, press, put_library, put_list,
+  saved_moves, screen, session, shows, wait_for_check, warning,
 }
 import ./model { Model }
 import ./moves_file
 import ./samples { maths, sample }
 
 with main
-
-const offers_w = "The list on disk isn't the one that l shows. Press w"
 
 fn set_aside(list: Str) -> Text {
   list.lines()
@@ -182,4 +180,38 @@ test "whatever has changed since, a list is called saved just if it's the one fo
     var by_hand = Driver.new(plain.text()).read_outline()
     by_hand.follow(list, plain)
   }
+}
+
+test "a destination that the library has since renamed comes back as a new file" {
+  run_as_written()
+  put_library(maths)
+  expect session(() => press("{alone("merge_sort_stable", "Computing.Sorting")}q")) == 0
+  list = saved_moves()
+  put_library(maths.replace("Computing.Sorting", "Computing.Sorts"))
+  exit_code = session(() => {
+    expect shows("Computing.Sorting") and shows("Computing.Sorts") and shows("5m20s")
+    expect shows(offers_w)
+    press("l")
+    expect shows("move to Computing.Sorting  # a new file")
+    press("{escape}q")
+  })
+
+  expect exit_code == 0 and saved_moves() == list
+}
+
+test "a later session can't redo what was left undone, but can undo and redo the rest" {
+  run_as_written()
+  put_library(maths)
+  expect session(() => press("{move_to_z}{alone("galois_theorem", "Showcase")}uq")) == 0
+  _ = session(() => {
+    press("r")
+    expect screen().lines().any(line => {
+      line.starts_with("There's no move to redo.") and line.ends_with("1 move saved")
+    })
+
+    press("u")
+    expect shows("Undid the move of four_squares to Z.") and saved_moves() == "{warning}\n"
+    press("r")
+    expect shows("Moved four_squares to Z.") and saved_moves() == after(maths, move_to_z).list()
+  })
 }

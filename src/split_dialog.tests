@@ -10,6 +10,17 @@ test "the heavy file is found, previewed and split" {
   expect user.shows("▾ Limits.Extra 20.0s 0 20.0s") and user.shows("1m03s → 43.0s")
 }
 
+test "h has a row for each of the six heaviest files, the heaviest first" {
+  library = [1, 2, 3, 4, 5, 6, 7].map(at => "F{at}\n a{at} {at}0\n b{at} {at}0 a{at}\n")
+  user = after(library.join(""), "h")
+  expect user.screen.lines()
+      .filter(line => line.contains(": 1 result"))
+      .map(line => line.cut(':').0)
+    == ["│ F7", "│ F6", "│ F5", "│ F4", "│ F3", "│ F2"]
+  expect user.shows("Moves 1 result to F7.Extra") and user.previewed() == ["b7"]
+  expect user.shows("average 1m20s → 1m15s")
+}
+
 test "the new file can have another name" {
   var user = Driver.new()
   user.press("{down}{down}sn{escape}")

@@ -1,10 +1,10 @@
 import random { Rng }
 import ./app { Saving }
-import ./driver { Driver, down, end, escape, home, left, openers, right, to_small, up }
+import ./driver { Driver, after, down, end, escape, home, left, openers, right, to_small, up }
 import ./library_file
 import ./model { Model, Sketch, Small }
 import ./moves_file
-import ./samples { bounds, long_names, sample }
+import ./samples { bounds, long_names, maths, sample }
 
 test "the outline lists each file with its time, the files that it affects and their time" {
   user = Driver.new()
@@ -27,6 +27,13 @@ test "a file opens to show its results, and closes from any of them" {
   expect user.selection.starts_with("▸ Limits") and not user.shows("squeeze")
   user.press("\r")
   expect user.shows("squeeze")
+}
+
+test "Space opens a file, and closes it from one of its results" {
+  var user = after(maths, " ")
+  expect user.selection.starts_with("▾ Algebra.Group") and user.shows("mul_left_cancel 1.5s")
+  user.press("{down} ")
+  expect user.selection.starts_with("▸ Algebra.Group") and not user.shows("mul_left_cancel 1.5s")
 }
 
 test "a move can be undone, with the file that it made, and redone" {
