@@ -24,13 +24,13 @@ pub data Review {
 }
 
 // There's at least one split.
-pub data Suggestions { splits: List<Split>, position: Size = 0 }
+pub data SplitList { splits: List<Split>, position: Size = 0 }
 
 // There's at least one home.
 pub data HomeList { scope: Scope, homes: List<Home>, is_complete: Bool, position: Size = 0 }
 
 // The list of moves and pins, with the position of its chosen line.
-pub data Listing { lines: Frozen<List<ListLine>>, position: Size = 0 }
+pub data MoveList { lines: Frozen<List<ListLine>>, position: Size = 0 }
 
 // The preview of striking the move at a position in the plan.
 pub data Strike { struck: Size, outcome: strikes.Outcome }
@@ -71,14 +71,14 @@ pub type App {
   pub notice: Text = "",
   pub saving: Saving = :saved,
   // The open dialogs. Each can open on top of the one before it, which Escape goes back to.
-  pub readonly suggestions: Suggestions? = none,
+  pub readonly suggestions: SplitList? = none,
   pub picker: Picker? = none,
   pub readonly review: Review? = none,
   // These only open from the main screen.
   pub readonly home_list: HomeList? = none,
   pub chain_position: Size? = none,
   pub finder: Finder? = none,
-  pub listing: Listing? = none,
+  pub listing: MoveList? = none,
   // This opens on top of the listing.
   pub readonly strike: Strike? = none,
 }
@@ -205,7 +205,7 @@ fn App.suggest(edit self, take found: List<Split>, subject: Str) {
   if found.is_empty() {
     @notice = "No useful split of {subject} was found.\n{splits.caveat}"
   } else {
-    @suggestions = Suggestions { splits: found }
+    @suggestions = SplitList { splits: found }
   }
 }
 
@@ -313,7 +313,7 @@ pub fn App.list_moves(edit self) {
   if @has_nothing_to_list() {
     @notice = "There are no moves yet."
   } else {
-    @listing = Listing { lines: Frozen.of(moves_file.list_lines(@current.plan, @pins)) }
+    @listing = MoveList { lines: Frozen.of(moves_file.list_lines(@current.plan, @pins)) }
   }
 }
 
@@ -361,11 +361,11 @@ pub fn App.accept_strike(edit self) {
 }
 
 // The list, at the heading of the move with this position, or else of the last one.
-fn App.listing_at(self, move: Size) -> Listing {
+fn App.listing_at(self, move: Size) -> MoveList {
   lines = moves_file.list_lines(@current.plan, @pins)
   chosen = min(move, @current.plan.moves.size - 1)
   position = lines.find_where(line => line.move == chosen) else 0
-  Listing { lines: Frozen.of(lines), position }
+  MoveList { lines: Frozen.of(lines), position }
 }
 
 pub fn App.request_save(edit self) { @revision += 1 }

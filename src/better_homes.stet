@@ -26,9 +26,9 @@ const quick_helper_count = 200
 // All the homes of one lemma, or the best of each lemma in a file or in the whole library.
 pub type Scope = row(Row) | library
 
-pub data Suggestion { lemma: LemmaId, file: FileId, helpers: List<LemmaId> }
+pub data Proposal { lemma: LemmaId, file: FileId, helpers: List<LemmaId> }
 
-pub data Home { move: Suggestion, after: Frozen<MeasuredPlan> }
+pub data Home { move: Proposal, after: Frozen<MeasuredPlan> }
 
 // Whether the home comes of just its move from `current`, lowers the average recheck, and leaves
 // the pinned lemmas where they are.
@@ -52,12 +52,7 @@ pub fn find(current: MeasuredPlan, pins: Pins, scope: Scope, steps: Int = usual_
 }
 
 // Returns the best moves that are found within these steps, and whether all were tried.
-fn propose(
-  current: MeasuredPlan,
-  pins: Pins,
-  scope: Scope,
-  steps: Int,
-) -> (List<Suggestion>, Bool) {
+fn propose(current: MeasuredPlan, pins: Pins, scope: Scope, steps: Int) -> (List<Proposal>, Bool) {
   forecaster = Forecaster.of(current)
   layout = current.plan.layout
   ranked = rank(forecaster, pins, scope)
@@ -108,7 +103,7 @@ fn nearby_files(forecaster: Forecaster, lemma: LemmaId) -> List<FileId> {
 }
 
 // The search isn't proved, so this checks what it has proposed.
-fn measure(current: MeasuredPlan, move: Suggestion, pins: Pins) -> Home {
+fn measure(current: MeasuredPlan, move: Proposal, pins: Pins) -> Home {
   claim result.is_better(current, pins)
 
   moved = copy move.helpers + [move.lemma]
@@ -123,7 +118,7 @@ fn measure(current: MeasuredPlan, move: Suggestion, pins: Pins) -> Home {
 }
 
 // A better home, with the average recheck that's forecast for it.
-data Found { move: Suggestion, average: F64 }
+data Found { move: Proposal, average: F64 }
 
 data Search {
   forecaster: read Forecaster,
@@ -165,7 +160,7 @@ fn Search.try_home(edit self, lemma: LemmaId, file: FileId, helper_count: Size) 
   choice = trial.best_choice(helpers, edit @effort) else return
   if choice.average < @forecaster.costs.summary.average_recheck_time {
     @keep(Found {
-      move: Suggestion { lemma, file, helpers: choice.helpers },
+      move: Proposal { lemma, file, helpers: choice.helpers },
       average: choice.average,
     })
   }

@@ -2,7 +2,7 @@
 import extra/term_ui as ui
 import extra/tui { Style }
 import ./app { App, HomeList }
-import ./better_homes { Suggestion }
+import ./better_homes { Proposal }
 import ./frame
 import ./layout { Layout }
 import ./move_dialogs
@@ -48,7 +48,7 @@ pub fn show(edit app: App, list: HomeList) {
   })
 }
 
-fn title(move: Suggestion, layout: Layout) -> Text {
+fn title(move: Proposal, layout: Layout) -> Text {
   helpers = move.helpers.size.with_noun("helper", "helpers")
   "{layout.lemma(move.lemma).name} to {layout.file_names[move.file]}, with {helpers}"
 }

@@ -1,19 +1,19 @@
 // The dialog that shows the list of moves, just as a save writes it.
 import extra/term_ui as ui
 import extra/tui { Style }
-import ./app { App, Listing }
+import ./app { App, MoveList }
 import ./frame
 
 const keys = "up down choose  d strike the move  esc close"
 
-pub fn show(edit app: App, listing: Listing) {
+pub fn show(edit app: App, listing: MoveList) {
   frame.dialog("moves", "List of moves", keys, app.saving, () => {
     position = ui.list("lines", listing.lines.value.size, listing.position, at => {
       line = listing.lines.value[at].text
       ui.text(line, style: Style { dim: line.trim_start().starts_with("#") })
     })
 
-    app.listing = Listing { ..listing, position }
+    app.listing = MoveList { ..listing, position }
 
     // The dialog may cover the status line.
     if not app.notice.is_empty() { ui.text(app.notice, style: Style { color: :cyan }) }

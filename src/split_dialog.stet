@@ -1,7 +1,7 @@
 // The dialog that lists suggested splits, with a preview of the highlighted one.
 import extra/term_ui as ui
 import extra/tui { Style }
-import ./app { App, Suggestions }
+import ./app { App, SplitList }
 import ./frame
 import ./move_dialogs
 import ./splits { Split }
@@ -9,7 +9,7 @@ import ./words
 
 const keys = "up down choose  tab scroll  enter split  n name the new file  esc cancel"
 
-pub fn show(edit app: App, suggestions: Suggestions) {
+pub fn show(edit app: App, suggestions: SplitList) {
   frame.dialog("splits", "Suggested splits", keys, app.saving, () => {
     ui.label(splits.caveat, style: Style { color: :yellow })
     count = suggestions.splits.size
