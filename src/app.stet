@@ -1,39 +1,18 @@
 // The state of the interface, and what the user can do to it. It knows nothing about the screen.
-import ./better_homes { Home, Scope }
+import ./better_homes { Scope }
 import ./costs { Costs, Summary }
+import ./dialogs { Dialog, HomeList, MoveList, Review, SplitList, Strike }
 import ./finder { Finder }
 import ./layout { Layout }
 import ./library { LemmaId }
-import ./moves_file { ListLine }
-import ./offers { MeasuredPlan, Offer }
+import ./moves_file
+import ./offers { MeasuredPlan }
 import ./outline { Outline, Row }
 import ./picker { Picker }
 import ./pins { Pins }
 import ./plan { Move, Plan }
 import ./splits { Split }
 import ./strikes
-
-// The offers to move some lemmas to one destination, while the user chooses among them.
-pub data Review {
-  lemmas: List<LemmaId>,
-  destination: Text,
-  offers: List<Offer>,
-  position: Size,
-  // What would be among the helpers, but for the pins.
-  pinned: List<LemmaId>,
-}
-
-// There's at least one split.
-pub data SplitList { splits: List<Split>, position: Size = 0 }
-
-// There's at least one home.
-pub data HomeList { scope: Scope, homes: List<Home>, is_complete: Bool, position: Size = 0 }
-
-// The list of moves and pins, with the position of its chosen line.
-pub data MoveList { lines: Frozen<List<ListLine>>, position: Size = 0 }
-
-// The preview of striking the move at a position in the plan.
-pub data Strike { struck: Size, outcome: strikes.Outcome }
 
 // A move that can be redone, and the plan that it was undone from.
 pub data Undone { move: Frozen<Move>, plan: ProofOnly<Plan> }
@@ -70,32 +49,10 @@ pub type App {
   // A notice lasts until the next key. Its first line may be cut, but a second one is shown whole.
   pub notice: Text = "",
   pub saving: Saving = :saved,
-  // The open dialogs. Each can open on top of the one before it, which Escape goes back to.
-  pub readonly suggestions: SplitList? = none,
-  pub picker: Picker? = none,
-  pub readonly review: Review? = none,
-  // These only open from the main screen.
-  pub readonly home_list: HomeList? = none,
-  pub chain_position: Size? = none,
-  pub finder: Finder? = none,
-  pub listing: MoveList? = none,
-  // This opens on top of the listing.
-  pub readonly strike: Strike? = none,
+  pub readonly dialog: Dialog = :closed,
 }
   // What's on offer is one move from the current plan, and never from an earlier one.
-  claim if @review is some(review) {
-    every offer in review.offers {
-      offer.outcome.is_of(@current.plan, offer.helpers + review.lemmas, review.destination)
-        and every id in offer.helpers + review.lemmas { not @pins.has(id) }
-    }
-  }
-  claim if @home_list is some(list) {
-    every home in list.homes { home.is_better(@current.value, @pins) }
-  }
-  claim if @suggestions is some(suggestions) {
-    splits.all_follow(suggestions.splits, @current.plan, @pins)
-  }
-  claim if @strike is some(strike) { strike.outcome.is_of(@current.plan, strike.struck, @pins) }
+  claim @dialog.is_of(@current.value, @pins)
   claim lead_back(@undone, @current.plan)
   // Nothing else changes the plan.
   claim every method except [
@@ -144,17 +101,25 @@ pub fn App.layout(self) -> read Layout { @current.plan.layout }
 
 pub fn App.costs(self) -> read Costs { @current.costs }
 
+// Goes back to the dialog beneath, or else to the main screen.
+pub fn App.close_dialog(edit self) { @dialog = @dialog.beneath() }
+
+pub fn App.highlight(edit self, position: Size) { @dialog.highlight(position) }
+
 // Selects a row of the outline, and closes the dialog that led there.
 pub fn App.go_to(edit self, row: Row) {
   @outline.go_to(@current.plan.layout, row)
-  @chain_position = none
-  @finder = none
+  @close_dialog()
 }
+
+pub fn App.show_chain(edit self) { @dialog = :chain(0) }
+
+pub fn App.show_finder(edit self, take search: Finder) { @dialog = :find(search) }
 
 pub fn App.begin_move(edit self) {
   match @outline.selected() {
     :lemma(id) if @pins.has(id) => @notice = "{@layout().lemma(id).name} is pinned."
-    :lemma(id) => @picker = Picker { lemmas: [id] }
+    :lemma(id) => @dialog = :picker(Picker { lemmas: [id] }, none)
     :file(_) => @notice = "Open the file, and choose a result to move."
   }
 }
@@ -168,26 +133,34 @@ fn App.toggle_pins(edit self, ids: [LemmaId]) {
   }
 
   // What was on offer may not suit the new pins.
-  @close_offers()
+  @dialog = :closed
   @pins.toggle(ids)
   @revision += 1
   @notice = "{if @pins.has(ids[0]) { "Pinned" } else { "Unpinned" }} {@layout().describe(ids)}."
 }
 
-pub fn App.review_move(edit self, picker: Picker, destination: Str) {
-  require not @pins.has_any(picker.lemmas)
-  claim @review is some(review)
+pub fn App.update_picker(edit self, take picker: Picker) {
+  if edit @dialog is :picker(open, _) { open = picker }
+}
+
+pub fn App.review_move(edit self, destination: Str) {
+  require @dialog is :picker(picker, _) and not @pins.has_any(picker.lemmas)
+  claim old @dialog is :picker(picker, _)
+    and @dialog is :review(review, _, _)
     and review.lemmas == picker.lemmas
     and review.destination == destination
 
+  :picker(picker, beneath) = @dialog else panic("there's a destination to choose")
   found = @current.offers(picker.lemmas, destination, @pins)
-  @review = Review {
+  review = Review {
     lemmas: picker.lemmas,
     destination,
     position: offers.best(found),
     offers: found,
     pinned: @current.pinned_helpers(picker.lemmas, destination, @pins),
   }
+
+  @dialog = :review(review, picker, beneath)
 }
 
 pub fn App.suggest_for_selected_file(edit self) {
@@ -205,14 +178,15 @@ fn App.suggest(edit self, take found: List<Split>, subject: Str) {
   if found.is_empty() {
     @notice = "No useful split of {subject} was found.\n{splits.caveat}"
   } else {
-    @suggestions = SplitList { splits: found }
+    @dialog = :splits(SplitList { splits: found })
   }
 }
 
-// Turns a suggestion into an ordinary move, so that the user can choose where it goes.
-pub fn App.rename_split(edit self, split: Split) {
-  move = split.after.plan.last_move()
-  @picker = Picker { lemmas: move.lemmas(), typed: move.destination }
+// Turns the highlighted split into an ordinary move, so that the user can choose where it goes.
+pub fn App.rename_split(edit self) {
+  :splits(list) = @dialog else panic("there's a split to rename")
+  move = list.splits[list.position].after.plan.last_move()
+  @dialog = :picker(Picker { lemmas: move.lemmas(), typed: move.destination }, list)
 }
 
 pub fn App.suggest_homes(edit self, scope: Scope) {
@@ -223,7 +197,7 @@ pub fn App.suggest_homes(edit self, scope: Scope) {
 
   found = better_homes.find(@current.value, @pins, scope)
   if not found.homes.is_empty() {
-    @home_list = HomeList { scope, homes: found.homes, is_complete: found.is_complete }
+    @dialog = :homes(HomeList { scope, homes: found.homes, is_complete: found.is_complete })
   } else if found.is_complete {
     @notice = "No better home was found for {scope.describe(@layout())}."
   } else {
@@ -232,41 +206,16 @@ pub fn App.suggest_homes(edit self, scope: Scope) {
 }
 
 pub fn App.pin_highlighted_home(edit self) {
-  list = @home_list else panic("there's a home to refuse")
+  :homes(list) = @dialog else panic("there's a home to refuse")
   (scope, lemma) = (list.scope, list.homes[list.position].move.lemma)
   @toggle_pins([lemma])
   @suggest_homes(scope)
 }
 
-pub fn App.highlight_home(edit self, position: Size) {
-  if edit @home_list is some(list) { list.position = position }
-}
-
-pub fn App.highlight_offer(edit self, position: Size) {
-  if edit @review is some(review) { review.position = position }
-}
-
-pub fn App.highlight_split(edit self, position: Size) {
-  if edit @suggestions is some(suggestions) { suggestions.position = position }
-}
-
-pub fn App.close_review(edit self) { @review = none }
-
-pub fn App.close_suggestions(edit self) { @suggestions = none }
-
-pub fn App.close_home_list(edit self) { @home_list = none }
-
-fn App.close_offers(edit self) {
-  @suggestions = none
-  @picker = none
-  @review = none
-  @home_list = none
-  @strike = none
-}
-
 // Makes the highlighted move. One that's refused changes nothing.
 pub fn App.accept_offer(edit self) {
-  claim if old @review is some(review) and review.offers.get(review.position) is some(offer) {
+  claim if old @dialog is :review(review, _, _)
+      and review.offers.get(review.position) is some(offer) {
     match offer.outcome {
       :allowed(after) => identical(@current, after)
         and @current.plan.follows_by(
@@ -278,26 +227,25 @@ pub fn App.accept_offer(edit self) {
     }
   }
 
-  review = copy @review else panic("there's a review to accept")
+  :review(review, _, _) = copy @dialog else panic("there's a review to accept")
   if review.offers[review.position].outcome is :allowed(after) { @accept(after) }
 }
 
 pub fn App.accept_split(edit self) {
-  claim if old @suggestions is some(suggestions)
-      and suggestions.splits.get(suggestions.position) is some(split) {
+  claim if old @dialog is :splits(list) and list.splits.get(list.position) is some(split) {
     identical(@current, split.after) and @current.plan.follows(old @current.plan)
   }
 
-  suggestions = copy @suggestions else panic("there's a split to accept")
-  @accept(suggestions.splits[suggestions.position].after)
+  :splits(list) = copy @dialog else panic("there's a split to accept")
+  @accept(list.splits[list.position].after)
 }
 
 pub fn App.accept_home(edit self) {
-  claim if old @home_list is some(list) and list.homes.get(list.position) is some(home) {
+  claim if old @dialog is :homes(list) and list.homes.get(list.position) is some(home) {
     identical(@current, home.after) and home.is_better(old @current.value, @pins)
   }
 
-  list = copy @home_list else panic("there's a home to accept")
+  :homes(list) = copy @dialog else panic("there's a home to accept")
   @accept(list.homes[list.position].after)
 }
 
@@ -313,25 +261,24 @@ pub fn App.list_moves(edit self) {
   if @has_nothing_to_list() {
     @notice = "There are no moves yet."
   } else {
-    @listing = MoveList { lines: Frozen.of(moves_file.list_lines(@current.plan, @pins)) }
+    @dialog = :moves(MoveList { lines: Frozen.of(moves_file.list_lines(@current.plan, @pins)) })
   }
 }
 
 pub fn App.review_strike(edit self) {
-  listing = @listing else panic("there's a line to strike")
-  struck = listing.lines.value[listing.position].move else {
+  :moves(list) = @dialog else panic("there's a line to strike")
+  struck = list.lines.value[list.position].move else {
     @notice = "Choose a move to strike."
     return
   }
 
-  @strike = Strike { struck, outcome: strikes.try_strike(@current.plan, struck, @pins) }
+  outcome = strikes.try_strike(@current.plan, struck, @pins)
+  @dialog = :strike(Strike { struck, outcome }, list)
 }
-
-pub fn App.close_strike(edit self) { @strike = none }
 
 // Strikes the move that's previewed, and goes back to the list. One that's refused changes nothing.
 pub fn App.accept_strike(edit self) {
-  claim if old @strike is some(strike) {
+  claim if old @dialog is :strike(strike, _) {
     if strike.outcome is :allowed(effect) {
       identical(@current, effect.after)
         and effect.is_of(old @current.plan, strike.struck)
@@ -342,7 +289,7 @@ pub fn App.accept_strike(edit self) {
   }
 
   // It changes the file of no lemma but those that the struck move listed, and its preview too.
-  claim if old @strike is some(strike) {
+  claim if old @dialog is :strike(strike, _) {
     every id, name in @current.plan.layout.home_names() {
       (old @current.plan.layout).home_names().get(id) == name
         or ((old @current.plan).moves.get(strike.struck) is some(move)
@@ -352,16 +299,16 @@ pub fn App.accept_strike(edit self) {
     }
   }
 
-  strike = copy @strike else panic("there's a strike to accept")
+  :strike(strike, _) = copy @dialog else panic("there's a strike to accept")
   :allowed(effect) = strike.outcome else return
   before = copy @current
   @outline.renumber_files(before.plan.layout, effect.after.plan.layout)
   @switch_to(effect.after, [], before.plan.moves[strike.struck].value, "Struck the move of")
-  @listing = if @has_nothing_to_list() { none } else { @listing_at(strike.struck) }
+  if not @has_nothing_to_list() { @dialog = :moves(@list_at(strike.struck)) }
 }
 
 // The list, at the heading of the move with this position, or else of the last one.
-fn App.listing_at(self, move: Size) -> MoveList {
+fn App.list_at(self, move: Size) -> MoveList {
   lines = moves_file.list_lines(@current.plan, @pins)
   chosen = min(move, @current.plan.moves.size - 1)
   position = lines.find_where(line => line.move == chosen) else 0
@@ -436,7 +383,7 @@ fn App.is_held_by_pins(edit self, move: Move, verb: Str) -> Bool {
   true
 }
 
-// Shows another plan, with the selection on the lemmas that `move` names.
+// Shows another plan on the main screen, with the selection on the lemmas that `move` names.
 fn App.switch_to(
   edit self,
   next: Frozen<MeasuredPlan>,
@@ -448,7 +395,7 @@ fn App.switch_to(
   proved require @pins.are_kept(@current.plan.layout, next.plan.layout)
 
   moved = move.lemmas()
-  @close_offers()
+  @dialog = :closed
   @current = next
   @undone = undone
   @revision += 1

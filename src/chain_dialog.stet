@@ -17,12 +17,12 @@ pub fn show(edit app: App, position: Size) {
       step(chain, at).draw(app.layout(), at == position)
     }))
 
-    app.chain_position = selected
+    app.highlight(selected)
     if ui.is_pressed(:enter) {
       app.go_to(step(chain, selected).target(app.layout()) else panic("a step isn't a heading"))
     }
 
-    if frame.is_escape_pressed() { app.chain_position = none }
+    if frame.is_escape_pressed() { app.close_dialog() }
   })
 }
 

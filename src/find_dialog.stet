@@ -22,8 +22,8 @@ pub fn show(edit app: App, take search: Finder) {
         Detail.row(matches.value[at]).draw(app.layout(), at == search.position)
       },
     )
-    app.finder = search
+    app.show_finder(search)
     if is_chosen and matches.value.get(search.position) is some(row) { app.go_to(row) }
-    if frame.is_escape_pressed() { app.finder = none }
+    if frame.is_escape_pressed() { app.close_dialog() }
   })
 }

@@ -19,7 +19,7 @@ test "an exact match comes first, and files are found too" {
 test "Enter does nothing when there's no match" {
   var user = Driver.new()
   user.press("/nothing\r")
-  expect user.app.finder is not none
+  expect user.app.dialog is :find(_)
   user.press(escape)
   expect user.selection.starts_with("▸ Base")
 }

@@ -1,8 +1,9 @@
 // The dialog that lists better homes, with a preview of the highlighted one.
 import extra/term_ui as ui
 import extra/tui { Style }
-import ./app { App, HomeList }
+import ./app { App }
 import ./better_homes { Proposal }
+import ./dialogs { HomeList }
 import ./frame
 import ./layout { Layout }
 import ./move_dialogs
@@ -36,7 +37,7 @@ pub fn show(edit app: App, list: HomeList) {
       },
     )
 
-    app.highlight_home(position)
+    app.highlight(position)
     ui.separator()
     ui.component(
       "{app.revision} {position}",
@@ -44,7 +45,7 @@ pub fn show(edit app: App, list: HomeList) {
     )
     if ui.is_pressed(:enter) { app.accept_home() }
     if ui.is_pressed(:char('p')) { app.pin_highlighted_home() }
-    if frame.is_escape_pressed() { app.close_home_list() }
+    if frame.is_escape_pressed() { app.close_dialog() }
   })
 }
 

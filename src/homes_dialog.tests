@@ -6,7 +6,8 @@ import ./samples { maths }
 // Goes down the open list, and reads each row's title and figures.
 fn Driver.rows(self) -> List<Text> {
   var reader = copy self, found = List<Text>()
-  for _ in 0..(@app.home_list?.homes.size else 0) {
+  :homes(list) = @app.dialog else return found
+  for _ in list.homes {
     found.push("{reader.selection.cut_last(' ').0}: {reader.figures()}")
     reader.press(down)
   }
@@ -128,7 +129,7 @@ test "Enter gives just the layout and the figures that were shown, which are low
   var user = Driver.new(plain.text())
   for _ in 0..3 {
     user.press("a")
-    if user.app.home_list is none { return }
+    if user.app.dialog is :closed { return }
     user.press(down.repeat(rng.below(3)))
     shown = user.figures()
     destination = user.selection.cut(',').0.split(' ').list()[2]

@@ -1,23 +1,24 @@
 // The dialog that shows the list of moves, just as a save writes it.
 import extra/term_ui as ui
 import extra/tui { Style }
-import ./app { App, MoveList }
+import ./app { App }
+import ./dialogs { MoveList }
 import ./frame
 
 const keys = "up down choose  d strike the move  esc close"
 
-pub fn show(edit app: App, listing: MoveList) {
+pub fn show(edit app: App, list: MoveList) {
   frame.dialog("moves", "List of moves", keys, app.saving, () => {
-    position = ui.list("lines", listing.lines.value.size, listing.position, at => {
-      line = listing.lines.value[at].text
+    position = ui.list("lines", list.lines.value.size, list.position, at => {
+      line = list.lines.value[at].text
       ui.text(line, style: Style { dim: line.trim_start().starts_with("#") })
     })
 
-    app.listing = MoveList { ..listing, position }
+    app.highlight(position)
 
     // The dialog may cover the status line.
     if not app.notice.is_empty() { ui.text(app.notice, style: Style { color: :cyan }) }
     if ui.is_pressed(:char('d')) { app.review_strike() }
-    if frame.is_escape_pressed() { app.listing = none }
+    if frame.is_escape_pressed() { app.close_dialog() }
   })
 }

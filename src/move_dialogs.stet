@@ -1,7 +1,8 @@
 // The dialogs of a move: where to, and then what would come of it.
 import extra/term_ui as ui
 import extra/tui { Run, Style }
-import ./app { App, Review }
+import ./app { App }
+import ./dialogs { Review }
 import ./figures
 import ./frame
 import ./imports { Circle }
@@ -13,15 +14,7 @@ import ./plan { Import, Move }
 import ./rows
 import ./words
 
-pub fn show(edit app: App, picker: Picker) {
-  if app.review is some(review) {
-    review_dialog(edit app, review)
-  } else {
-    picker_dialog(edit app, picker)
-  }
-}
-
-fn picker_dialog(edit app: App, take picker: Picker) {
+pub fn show_picker(edit app: App, take picker: Picker) {
   title = "Move {app.layout().describe(picker.lemmas)} to"
   frame.dialog("picker", title, "up down choose  enter preview  esc cancel", app.saving, () => {
     is_chosen = ui.text_input(
@@ -36,13 +29,13 @@ fn picker_dialog(edit app: App, take picker: Picker) {
       draw_destination(found[at], at == picker.position)
     })
 
-    app.picker = picker
+    app.update_picker(picker)
     if is_chosen and found.get(picker.position) is some(chosen) {
       // allow(slow-guard): it looks at each moved lemma once, and the preview then does far more.
-      app.review_move(picker, chosen.name)
+      app.review_move(chosen.name)
     }
 
-    if frame.is_escape_pressed() { app.picker = none }
+    if frame.is_escape_pressed() { app.close_dialog() }
   })
 }
 
@@ -64,7 +57,7 @@ fn draw_destination(destination: Destination, is_chosen: Bool) {
 
 const review_keys = "up down choose  tab scroll  enter move  esc back"
 
-fn review_dialog(edit app: App, review: Review) {
+pub fn show_review(edit app: App, review: Review) {
   title = "Move {app.layout().describe(review.lemmas)} to {review.destination}"
   frame.dialog("review", title, review_keys, app.saving, () => {
     count = review.offers.size
@@ -77,12 +70,12 @@ fn review_dialog(edit app: App, review: Review) {
       )
     })
 
-    app.highlight_offer(position)
+    app.highlight(position)
     outcome = review.offers[position].outcome
     ui.separator()
     ui.component("{position}", () => preview(app, outcome, review.pinned))
     if ui.is_pressed(:enter) { app.accept_offer() }
-    if frame.is_escape_pressed() { app.close_review() }
+    if frame.is_escape_pressed() { app.close_dialog() }
   })
 }
 

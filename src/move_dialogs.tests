@@ -57,7 +57,7 @@ test "the files that the result's own imports are listed first, and a new file l
 test "the result's own file isn't offered, and nor is a name that couldn't be saved" {
   var user = Driver.new()
   user.press("{to_small}m{each("Limits", "two words", "#note")}\r")
-  expect user.app.picker is not none and user.app.review is none
+  expect user.app.dialog is :picker(_, _)
 }
 
 test "Escape goes back a step at a time" {
@@ -65,7 +65,7 @@ test "Escape goes back a step at a time" {
   user.press("{to_small}mbase\r{escape}")
   expect user.shows("Base imported by its file")
   user.press(escape)
-  expect user.app.picker is none and user.app.current.plan.moves.is_empty()
+  expect user.app.dialog is :closed and user.app.current.plan.moves.is_empty()
 }
 
 test "a whole file can't be moved" {
@@ -88,7 +88,8 @@ fn Driver.choices(self) -> List<Text> {
   var reader = Driver { app: @app, session: ui.Session.new((80, 30)) }, found = List<Text>()
   reader.press("")
   reader.press(home)
-  for _ in 0..(@app.review?.offers.size else 0) {
+  :review(review, _, _) = @app.dialog else panic("no preview is open")
+  for _ in review.offers {
     title = reader.selection.trim_suffix(" no change").trim_suffix(" refused")
     figures = if reader.shows("Refused") { "refused" } else { reader.figures() }
     found.push("{if title.ends_with("%") { title.cut_last(' ').0 } else { title }}: {figures}")

@@ -36,7 +36,7 @@ test "a file with pins receives a result, which isn't pinned" {
 test "m on a pinned result only says that it's pinned" {
   var user = Driver.new()
   user.press("{to_small}pm")
-  expect user.shows("small is pinned.") and user.app.picker is none
+  expect user.shows("small is pinned.") and user.app.dialog is :closed
 }
 
 test "undo and redo won't move a pinned result, and name it" {

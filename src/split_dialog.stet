@@ -1,7 +1,8 @@
 // The dialog that lists suggested splits, with a preview of the highlighted one.
 import extra/term_ui as ui
 import extra/tui { Style }
-import ./app { App, SplitList }
+import ./app { App }
+import ./dialogs { SplitList }
 import ./frame
 import ./move_dialogs
 import ./splits { Split }
@@ -9,22 +10,22 @@ import ./words
 
 const keys = "up down choose  tab scroll  enter split  n name the new file  esc cancel"
 
-pub fn show(edit app: App, suggestions: SplitList) {
+pub fn show(edit app: App, list: SplitList) {
   frame.dialog("splits", "Suggested splits", keys, app.saving, () => {
     ui.label(splits.caveat, style: Style { color: :yellow })
-    count = suggestions.splits.size
-    position = ui.list("splits", count, suggestions.position, height: :fit, at => {
-      split = suggestions.splits[at]
-      move_dialogs.draw_choice(app, title(split), :allowed(split.after), at == suggestions.position)
+    count = list.splits.size
+    position = ui.list("splits", count, list.position, height: :fit, at => {
+      split = list.splits[at]
+      move_dialogs.draw_choice(app, title(split), :allowed(split.after), at == list.position)
     })
 
-    app.highlight_split(position)
-    chosen = suggestions.splits[position]
+    app.highlight(position)
+    chosen = list.splits[position]
     ui.separator()
     ui.component("{position}", () => move_dialogs.preview(app, :allowed(chosen.after)))
     if ui.is_pressed(:enter) { app.accept_split() }
-    if ui.is_pressed(:char('n')) { app.rename_split(chosen) }
-    if frame.is_escape_pressed() { app.close_suggestions() }
+    if ui.is_pressed(:char('n')) { app.rename_split() }
+    if frame.is_escape_pressed() { app.close_dialog() }
   })
 }
 

@@ -47,7 +47,7 @@ test "a pinned result stays, so the other part moves, unless that has one too" {
     and user.shows("19.0s → 17.0s")
   user.press(escape)
   user.press("/small\rp{key}")
-  expect user.shows("No useful split") and user.app.suggestions is none
+  expect user.shows("No useful split") and user.app.dialog is :closed
 }
 
 test "a result that's between two pinned ones can be split off" {
@@ -64,7 +64,8 @@ test "a result that's between another and its user can be split off" {
 
 test "with both ends of Data.List pinned, sum_append is split off, until that's pinned too" {
   var user = after(maths, "/list_induction\rp/merge_sort_stable\rps")
-  expect user.app.suggestions?.splits.size == 1 and user.previewed() == ["sum_append"]
+  expect user.app.dialog is :splits(list) and list.splits.size == 1
+  expect user.previewed() == ["sum_append"]
   expect user.shows("1 result to Data.List.Extra") and user.shows("5m29s → 5m28s")
   user.press("{escape}/sum_append\rps")
   expect user.shows("No useful split of Data.List was found.")

@@ -1,7 +1,8 @@
 // The dialog that shows what would come of striking a move, or why that's refused.
 import extra/term_ui as ui
 import extra/tui { Run }
-import ./app { App, Strike }
+import ./app { App }
+import ./dialogs { Strike }
 import ./figures
 import ./frame
 import ./layout { Layout }
@@ -35,7 +36,7 @@ pub fn show(edit app: App, strike: Strike) {
 
     ui.scroll_list("preview", lines.size, at => ui.styled_text([lines[at]]))
     if ui.is_pressed(:enter) { app.accept_strike() }
-    if frame.is_escape_pressed() { app.close_strike() }
+    if frame.is_escape_pressed() { app.close_dialog() }
   })
 }
 

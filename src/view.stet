@@ -43,8 +43,8 @@ pub fn show(edit app: App) {
   if ui.is_pressed(:char('m'), help: "move") { app.begin_move() }
   if ui.is_pressed(:char('s'), help: "split") { app.suggest_for_selected_file() }
   if ui.is_pressed(:char('h'), help: "heavy") { app.suggest_for_heavy_files() }
-  if ui.is_pressed(:char('c'), help: "chain") { app.chain_position = 0 }
-  if ui.is_pressed(:char('/'), help: "find") { app.finder = Finder.new() }
+  if ui.is_pressed(:char('c'), help: "chain") { app.show_chain() }
+  if ui.is_pressed(:char('/'), help: "find") { app.show_finder(Finder.new()) }
   if ui.is_pressed(:char('l'), help: "list") { app.list_moves() }
   if ui.is_pressed(:char('u'), help: "undo") { app.undo() }
   if ui.is_pressed(:char('r'), help: if app.undone.is_empty() { "" } else { "redo" }) { app.redo() }
@@ -71,20 +71,16 @@ fn more_key_help() {
 }
 
 fn top_dialog(edit app: App) {
-  if app.picker is some(picker) {
-    move_dialogs.show(edit app, picker)
-  } else if app.suggestions is some(suggestions) {
-    split_dialog.show(edit app, suggestions)
-  } else if app.home_list is some(list) {
-    homes_dialog.show(edit app, list)
-  } else if app.chain_position is some(position) {
-    chain_dialog.show(edit app, position)
-  } else if app.finder is some(search) {
-    find_dialog.show(edit app, search)
-  } else if app.strike is some(strike) {
-    strike_dialog.show(edit app, strike)
-  } else if app.listing is some(listing) {
-    list_dialog.show(edit app, listing)
+  match app.dialog {
+    :closed => {}
+    :splits(list) => split_dialog.show(edit app, list)
+    :picker(picker, _) => move_dialogs.show_picker(edit app, picker)
+    :review(review, _, _) => move_dialogs.show_review(edit app, review)
+    :homes(list) => homes_dialog.show(edit app, list)
+    :chain(position) => chain_dialog.show(edit app, position)
+    :find(search) => find_dialog.show(edit app, search)
+    :moves(list) => list_dialog.show(edit app, list)
+    :strike(strike, _) => strike_dialog.show(edit app, strike)
   }
 }
 

@@ -70,7 +70,8 @@ test "the keys fit in 80 columns, and the hint follows the focus" {
 fn Driver.preview_move(edit self, plain: Model, edit rng: Rng) -> Model {
   (name, typed) = plain.draw_move(edit rng)
   @press("/{name}\rm{typed}\r")
-  destination = copy @app.review?.destination else panic("no preview opened")
+  :review(review, _, _) = @app.dialog else panic("no preview opened")
+  destination = copy review.destination
   is_carrying = rng.chance(0.7)
   @press(if is_carrying { home } else { end })
   moved = if is_carrying { plain.helpers([name], destination) + [name] } else { [name] }
