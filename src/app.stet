@@ -40,8 +40,10 @@ pub type App {
   pub readonly start: Summary,
   pub readonly current: Frozen<MeasuredPlan>,
   pub readonly pins: Pins,
-  // Goes up whenever the plan or the pins change, or the user asks for a save.
-  pub readonly revision: Int = 0,
+  // How many times this session has changed the plan or the pins.
+  pub readonly change_count: Size = 0,
+  // Whether the user has asked for the list to be saved, even if nothing changes.
+  pub readonly is_save_requested: Bool = false,
   // The moves that can be redone, the next one last.
   pub readonly undone: List<Undone> = [],
   pub outline: Outline,
@@ -75,13 +77,14 @@ pub type App {
   claim every method except [toggle_selected_pins, pin_highlighted_home, toggle_pins] {
     identical(@pins, old @pins)
   }
-  // The list is saved when the revision has changed, so no change is missed.
+  // The list is saved when the count has changed, so no change is missed.
   claim every method {
-    @revision > old @revision
-      or (@revision == old @revision
+    @change_count > old @change_count
+      or (@change_count == old @change_count
         and identical(@current, old @current)
         and identical(@pins, old @pins))
   }
+  claim every method except [request_save] { @is_save_requested == old @is_save_requested }
 
 // `resumed` has the moves from earlier sessions, made from `loaded`.
 pub fn App.new(loaded: Layout, resumed: Plan, pins: Pins) -> App {
@@ -135,7 +138,7 @@ fn App.toggle_pins(edit self, ids: [LemmaId]) {
   // What was on offer may not suit the new pins.
   @dialog = :closed
   @pins.toggle(ids)
-  @revision += 1
+  @change_count += 1
   @notice = "{if @pins.has(ids[0]) { "Pinned" } else { "Unpinned" }} {@layout().describe(ids)}."
 }
 
@@ -315,7 +318,19 @@ fn App.list_at(self, move: Size) -> MoveList {
   MoveList { lines: Frozen.of(lines), position }
 }
 
-pub fn App.request_save(edit self) { @revision += 1 }
+pub fn App.request_save(edit self) {
+  claim @is_save_requested
+
+  @is_save_requested = true
+}
+
+// A user who has only come to look keeps the list on disk as it is, with any comments.
+pub fn App.is_only_looking(self) -> Bool {
+  // The claims of main about saving go by this.
+  claim result == (@change_count == 0 and not @is_save_requested)
+
+  @change_count == 0 and not @is_save_requested
+}
 
 pub fn App.undo(edit self) {
   claim if old @current.plan.moves.is_empty() or has_pinned(old @current.plan.last_move(), @pins) {
@@ -398,7 +413,7 @@ fn App.switch_to(
   @dialog = :closed
   @current = next
   @undone = undone
-  @revision += 1
+  @change_count += 1
   @outline.go_to(next.plan.layout, :lemma(moved[moved.size - 1]))
   @notice = "{verb} {@layout().describe(moved)} to {move.destination}."
 }

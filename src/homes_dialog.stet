@@ -39,10 +39,11 @@ pub fn show(edit app: App, list: HomeList) {
 
     app.highlight(position)
     ui.separator()
-    ui.component(
-      "{app.revision} {position}",
-      () => move_dialogs.preview(app, :allowed(list.homes[position].after)),
-    )
+    chosen = list.homes[position]
+    ui.component(title(chosen.move, app.layout()), () => {
+      move_dialogs.preview(app, :allowed(chosen.after))
+    })
+
     if ui.is_pressed(:enter) { app.accept_home() }
     if ui.is_pressed(:char('p')) { app.pin_highlighted_home() }
     if frame.is_escape_pressed() { app.close_dialog() }

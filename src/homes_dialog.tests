@@ -46,7 +46,7 @@ test "Escape closes the better homes, and changes nothing" {
   var user = after(maths, "")
   before = copy user.screen
   user.press("a{down}{escape}")
-  expect user.screen == before and user.app.revision == 0
+  expect user.screen == before and user.app.is_only_looking()
 }
 
 test "b on a result lists all its better homes" {
@@ -90,6 +90,13 @@ test "p pins the chosen row's result, and the new list starts from its top" {
   user = after(maths, "/Algebra.Polynomial\rb{down}p")
   expect user.list().ends_with("pinned\n  factor_theorem  # in Algebra.Polynomial\n")
   expect user.selection.starts_with("discriminant") and user.rows().size == 2
+}
+
+test "after p, the new first row's preview is shown from its top" {
+  var user = after(maths, "a\t{end}")
+  expect not user.shows("Moves ")
+  user.press("p")
+  expect user.screen == after(maths, "ap").screen and user.selection.starts_with("discriminant")
 }
 
 test "the list closes if the pin leaves nothing in it" {

@@ -35,8 +35,8 @@ const time_to_stop = 5s
 // How often the list on disk is looked at, and a save that failed is tried again.
 const check_interval = 2s
 
-// `tried_revision` is the app's revision when a save was last tried.
-type State { app: App, saver: Saver, tried_revision: Int = 0 }
+// `tried_count` is the app's count of changes when a save was last tried, if one has been.
+type State { app: App, saver: Saver, tried_count: Size? = none }
 
 fn load(library_path: Path, moves_path: Path) -> State {
   (library_text, (saver, moves_text)) = (
@@ -59,42 +59,43 @@ fn load(library_path: Path, moves_path: Path) -> State {
   state
 }
 
-fn State.is_save_due(self) -> Bool { @tried_revision != @app.revision }
+fn State.is_save_due(self) -> Bool {
+  not @app.is_only_looking() and @tried_count != @app.change_count
+}
 
-// Once the plan or the pins have changed, this saves them, unless their list is still on disk.
-// Another program may have removed or replaced that since the last save. Before any change it only
-// compares the two, since a save would replace the comments of a user who just came to look.
+// Saves the plan and the pins, unless their list is still on disk. Another program may have removed
+// or replaced that since the last save. While the user is only looking, it just compares the two.
 fn State.keep_saved(edit self) {
   // The moves only count as saved if those of the current plan were just written, or found there.
-  claim if @app.saving is :saved and @app.revision != 0 {
+  claim if @app.saving is :saved and not @app.is_only_looking() {
     (any Saver.save(_, text) returned _ { text == moves_file.write(@app.current.plan, @app.pins) })
       or any Saver.holds(_, text) returned true {
         text == moves_file.write(@app.current.plan, @app.pins)
       }
   }
 
-  claim if @app.saving is :saved and @app.revision == 0 {
+  claim if @app.saving is :saved and @app.is_only_looking() {
     any Saver.compare(_, text, is_blank) returned :same {
       text == moves_file.write(@app.current.plan, @app.pins)
         and is_blank == (@app.current.plan.moves.is_empty() and @app.pins.is_empty())
     }
   }
 
-  claim if @app.revision == 0 {
+  claim if @app.is_only_looking() {
     Saver.save never called
   } else {
     @app.saving is :saved | :failed(_)
   }
 
   list = moves_file.write(@app.current.plan, @app.pins)
-  if @app.revision == 0 {
+  if @app.is_only_looking() {
     @app.saving = match @saver.compare(list, is_blank: @app.has_nothing_to_list()) {
       :same => :saved
       :replaceable => :differs
       :changed_by_another => :changed_by_another
     }
   } else if @is_save_due() or @app.saving is not :saved or not @saver.holds(list) {
-    @tried_revision = @app.revision
+    @tried_count = @app.change_count
     @app.saving = :saved
     @saver.save(list) catch e { @app.saving = :failed("{e}") }
   }
@@ -108,7 +109,7 @@ fn State.autosave(edit self) {
 // The last chance to keep the user's work, once the screen has closed.
 fn State.save_or_print(edit self) {
   // A session that has changed the plan only ends well if its list is on disk at the end.
-  claim if succeeds and @app.revision != 0 {
+  claim if succeeds and not @app.is_only_looking() {
     (any Saver.save(_, text) returned _ { text == moves_file.write(@app.current.plan, @app.pins) })
       or any Saver.holds(_, text) returned true {
         text == moves_file.write(@app.current.plan, @app.pins)

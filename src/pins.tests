@@ -24,7 +24,7 @@ test "p on a file pins all its results, unless all are pinned" {
 test "p on an empty file isn't a change" {
   var user = Driver.new("A\n a 1\nEmpty")
   user.press("{down}p")
-  expect user.shows("This file has no results to pin.") and user.app.revision == 0
+  expect user.shows("This file has no results to pin.") and user.app.is_only_looking()
 }
 
 test "a file with pins receives a result, which isn't pinned" {

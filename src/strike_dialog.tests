@@ -44,7 +44,7 @@ test "d previews striking a move, and Escape goes back to the list and changes n
   expect user.shows("Drops 0 imports") and user.shows("Adds 0 imports")
   user.press("ur{escape}")
   expect user.screen == before.screen and user.selection == before.selection
-  expect user.list() == before.list() and user.app.revision == before.app.revision
+  expect user.list() == before.list() and user.app.change_count == before.app.change_count
 }
 
 test "d previews a move from any of its lines, and on other lines only says to choose one" {
@@ -66,7 +66,7 @@ fn Driver.expect_enter_to_do_nothing(edit self) {
   before = copy self
   @press("\r")
   expect @screen == before.screen and @app.current == before.app.current
-  expect @app.revision == before.app.revision
+  expect @app.change_count == before.app.change_count
 }
 
 test "a strike that would make a circle is refused, even if a later move would break it" {
