@@ -11,6 +11,7 @@ import ./outline { Outline, Row }
 import ./picker { Picker }
 import ./pins { Pins }
 import ./plan { Move, Plan }
+import ./saver { Saving }
 import ./splits { Split }
 import ./strikes
 
@@ -28,11 +29,6 @@ pub spec fn lead_back(undone: [Undone], from: Plan) -> Bool {
 pub spec fn has_pinned(move: Move, pins: Pins) -> Bool {
   any placement in move.placements { pins.has(placement.lemma) }
 }
-
-// Whether the list on disk is the current plan's. It's only left to differ before the first change,
-// as when it was saved for an earlier version of the library. A save could then replace it, unless
-// it was changed by another program.
-pub type Saving = saved | differs | changed_by_another | failed(Text)
 
 // The large parts are frozen because an App is copied for every key.
 pub type App {

@@ -1,7 +1,7 @@
 // The box that every dialog is drawn in, which covers a small screen whole, and what screens share.
 import extra/term_ui as ui
 import extra/tui { Style }
-import ./app { Saving }
+import ./saver { Saving }
 
 // Inside its border. A dialog is only wider if its title or the rows in view need that.
 const usual_width = 96

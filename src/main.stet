@@ -75,7 +75,7 @@ fn State.keep_saved(edit self) {
   }
 
   claim if @app.saving is :saved and @app.is_only_looking() {
-    any Saver.compare(_, text, is_blank) returned :same {
+    any Saver.compare(_, text, is_blank) returned :saved {
       text == moves_file.write(@app.current.plan, @app.pins)
         and is_blank == (@app.current.plan.moves.is_empty() and @app.pins.is_empty())
     }
@@ -89,11 +89,7 @@ fn State.keep_saved(edit self) {
 
   list = moves_file.write(@app.current.plan, @app.pins)
   if @app.is_only_looking() {
-    @app.saving = match @saver.compare(list, is_blank: @app.has_nothing_to_list()) {
-      :same => :saved
-      :replaceable => :differs
-      :changed_by_another => :changed_by_another
-    }
+    @app.saving = @saver.compare(list, is_blank: @app.has_nothing_to_list())
   } else if @is_save_due() or @app.saving is not :saved or not @saver.holds(list) {
     @tried_count = @app.change_count
     @app.saving = :saved

@@ -36,34 +36,39 @@ pub fn Saver.holds(self, text: Str) -> Bool {
   found == text.bytes
 }
 
-// Whether the file has a text already, or else whether a save could put it there.
-pub type Comparison = same | replaceable | changed_by_another
+// Whether the list on disk is the session's. It's only left to differ before the first change, as
+// when it was saved for an earlier version of the library. A save could then replace it, unless it
+// was changed by another program.
+pub type Saving = saved | differs | changed_by_another | failed(Text)
 
+// Says whether the file has this text already, or else whether a save could put it there.
+//
 // If `is_blank`, the text says nothing, so a file that's missing or empty counts as the same. One
 // that's the same has nothing of anybody else's in it, so from then on a save may replace it.
-pub fn Saver.compare(edit self, text: Str, is_blank: Bool) -> Comparison {
+pub fn Saver.compare(edit self, text: Str, is_blank: Bool) -> Saving {
+  claim result is not :failed(_)
   claim every each in @known {
     (old @known).has(each)
       or ((each == text or (is_blank and each.is_empty()))
         and any io.read(_, _) returned found { found == each.bytes })
   }
 
-  claim if result is :same and not is_blank {
+  claim if result is :saved and not is_blank {
     any io.read(_, _) returned found { found == text.bytes }
   }
 
   found = io.read(@path) catch e {
     if e.reason is not :missing { return :changed_by_another }
-    if is_blank { return :same }
-    return if @has_folder() { :replaceable } else { :changed_by_another }
+    if is_blank { return :saved }
+    return if @has_folder() { :differs } else { :changed_by_another }
   }
 
   if found == text.bytes or (is_blank and found.is_empty()) {
     @known.push_unique(if found.is_empty() { "" } else { text })
-    return :same
+    return :saved
   }
 
-  if @known.any(each => each == found) { :replaceable } else { :changed_by_another }
+  if @known.any(each => each == found) { :differs } else { :changed_by_another }
 }
 
 fn Saver.has_folder(self) -> Bool {

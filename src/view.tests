@@ -1,10 +1,10 @@
 import random { Rng }
-import ./app { Saving }
 import ./driver { Driver, after, down, end, escape, home, left, openers, right, to_small, up }
 import ./library_file
 import ./model { Model, Sketch, Small }
 import ./moves_file
 import ./samples { bounds, long_names, maths, sample }
+import ./saver { Saving }
 
 test "the outline lists each file with its time, the files that it affects and their time" {
   user = Driver.new()
