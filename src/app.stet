@@ -30,6 +30,9 @@ pub spec fn has_pinned(move: Move, pins: Pins) -> Bool {
   any placement in move.placements { pins.has(placement.lemma) }
 }
 
+// A message that lasts until the next key. A footnote goes below it, and is never cut.
+pub data Notice { text: Text, may_be_cut: Bool, footnote: Text? }
+
 // The large parts are frozen because an App is copied for every key.
 pub type App {
   // The figures of the library as it was loaded, before any move.
@@ -44,8 +47,7 @@ pub type App {
   pub readonly undone: List<Undone> = [],
   pub outline: Outline,
   pub detail_position: Size = 0,
-  // A notice lasts until the next key. Its first line may be cut, but a second one is shown whole.
-  pub notice: Text = "",
+  pub notice: Notice? = none,
   pub saving: Saving = :saved,
   pub readonly dialog: Dialog = :closed,
 }
@@ -100,6 +102,12 @@ pub fn App.layout(self) -> read Layout { @current.plan.layout }
 
 pub fn App.costs(self) -> read Costs { @current.costs }
 
+// A pinned result's name has to be read whole to be found, so no notice is cut while there are
+// pins.
+fn App.notify(edit self, take text: Text, take footnote: Text? = none) {
+  @notice = Notice { text, may_be_cut: @pins.is_empty(), footnote }
+}
+
 // Goes back to the dialog beneath, or else to the main screen.
 pub fn App.close_dialog(edit self) { @dialog = @dialog.beneath() }
 
@@ -117,9 +125,9 @@ pub fn App.show_finder(edit self, take search: Finder) { @dialog = :find(search)
 
 pub fn App.begin_move(edit self) {
   match @outline.selected() {
-    :lemma(id) if @pins.has(id) => @notice = "{@layout().lemma(id).name} is pinned."
+    :lemma(id) if @pins.has(id) => @notify("{@layout().lemma(id).name} is pinned.")
     :lemma(id) => @dialog = :picker(Picker { lemmas: [id] }, none)
-    :file(_) => @notice = "Open the file, and choose a result to move."
+    :file(_) => @notify("Open the file, and choose a result to move.")
   }
 }
 
@@ -127,7 +135,7 @@ pub fn App.toggle_selected_pins(edit self) { @toggle_pins(@outline.selected().le
 
 fn App.toggle_pins(edit self, ids: [LemmaId]) {
   if ids.is_empty() {
-    @notice = "This file has no results to pin."
+    @notify("This file has no results to pin.")
     return
   }
 
@@ -135,7 +143,7 @@ fn App.toggle_pins(edit self, ids: [LemmaId]) {
   @dialog = :closed
   @pins.toggle(ids)
   @change_count += 1
-  @notice = "{if @pins.has(ids[0]) { "Pinned" } else { "Unpinned" }} {@layout().describe(ids)}."
+  @notify("{if @pins.has(ids[0]) { "Pinned" } else { "Unpinned" }} {@layout().describe(ids)}.")
 }
 
 pub fn App.update_picker(edit self, take picker: Picker) {
@@ -175,7 +183,7 @@ fn App.suggest(edit self, take found: List<Split>, subject: Str) {
   proved require splits.all_follow(found, @current.plan, @pins)
 
   if found.is_empty() {
-    @notice = "No useful split of {subject} was found.\n{splits.caveat}"
+    @notify("No useful split of {subject} was found.", footnote: splits.caveat)
   } else {
     @dialog = :splits(SplitList { splits: found })
   }
@@ -190,7 +198,7 @@ pub fn App.rename_split(edit self) {
 
 pub fn App.suggest_homes(edit self, scope: Scope) {
   if scope is :row(:lemma(id)) and @pins.has(id) {
-    @notice = "{@layout().lemma(id).name} is pinned, so it has no better homes."
+    @notify("{@layout().lemma(id).name} is pinned, so it has no better homes.")
     return
   }
 
@@ -198,9 +206,9 @@ pub fn App.suggest_homes(edit self, scope: Scope) {
   if not found.homes.is_empty() {
     @dialog = :homes(HomeList { scope, homes: found.homes, is_complete: found.is_complete })
   } else if found.is_complete {
-    @notice = "No better home was found for {scope.describe(@layout())}."
+    @notify("No better home was found for {scope.describe(@layout())}.")
   } else {
-    @notice = "No better home was found, but it may have missed some."
+    @notify("No better home was found, but it may have missed some.")
   }
 }
 
@@ -258,7 +266,7 @@ pub fn App.has_nothing_to_list(self) -> Bool { @current.plan.moves.is_empty() an
 
 pub fn App.list_moves(edit self) {
   if @has_nothing_to_list() {
-    @notice = "There are no moves yet."
+    @notify("There are no moves yet.")
   } else {
     @dialog = :moves(MoveList { lines: Frozen.of(moves_file.list_lines(@current.plan, @pins)) })
   }
@@ -267,7 +275,7 @@ pub fn App.list_moves(edit self) {
 pub fn App.review_strike(edit self) {
   :moves(list) = @dialog else panic("there's a line to strike")
   struck = list.lines.value[list.position].move else {
-    @notice = "Choose a move to strike."
+    @notify("Choose a move to strike.")
     return
   }
 
@@ -340,7 +348,7 @@ pub fn App.undo(edit self) {
 
   before = copy @current
   move = before.plan.moves.last() else {
-    @notice = "There's no move to undo."
+    @notify("There's no move to undo.")
     return
   }
 
@@ -359,7 +367,7 @@ pub fn App.redo(edit self) {
 
   var undone = copy @undone
   last = undone.pop() else {
-    @notice = "There's no move to redo."
+    @notify("There's no move to redo.")
     return
   }
 
@@ -390,7 +398,9 @@ fn App.is_held_by_pins(edit self, move: Move, verb: Str) -> Bool {
 
   pinned = @pins.among(move.lemmas())
   if pinned.is_empty() { return false }
-  @notice = "Can't {verb}: {@layout().describe(pinned)} {if pinned.size == 1 { "is" } else { "are" }} pinned."
+  @notify(
+    "Can't {verb}: {@layout().describe(pinned)} {if pinned.size == 1 { "is" } else { "are" }} pinned."
+  )
   true
 }
 
@@ -411,5 +421,5 @@ fn App.switch_to(
   @undone = undone
   @change_count += 1
   @outline.go_to(next.plan.layout, :lemma(moved[moved.size - 1]))
-  @notice = "{verb} {@layout().describe(moved)} to {move.destination}."
+  @notify("{verb} {@layout().describe(moved)} to {move.destination}.")
 }

@@ -1,7 +1,8 @@
-// The box that every dialog is drawn in, which covers a small screen whole, and what screens share.
+// The box that every dialog is drawn in, which covers a small screen whole.
 import extra/term_ui as ui
-import extra/tui { Style }
+import extra/tui
 import ./saver { Saving }
+import ./status
 
 // Inside its border. A dialog is only wider if its title or the rows in view need that.
 const usual_width = 96
@@ -12,7 +13,7 @@ pub fn dialog(name: Str, title: Str, keys: Str, take saving: Saving, children: f
     // This takes no room, and holds the dialog open.
     ui.row(width: :fixed(max(usual_width, tui.display_width(title))), height: :fixed(0), () => {})
     children()
-    if saving is :failed(reason) { save_failure(reason) }
+    if saving is :failed(reason) { status.draw_failure(reason) }
     ui.label(keys, style: ui.theme().muted)
   })
 }
@@ -33,13 +34,4 @@ pub fn is_escape_pressed() -> Bool {
   })
 
   ui.is_pressed(:escape) or is_swallowed
-}
-
-// A reason begins with the list's path. One that's too wide loses its start, to leave room for the
-// rest of the screen. If `is_brief`, it takes just one row of 80 columns.
-pub fn save_failure(reason: Str, is_brief: Bool = false) {
-  max_width = if is_brief { 68 } else { 160 }
-  is_cut = tui.display_width(reason) > max_width
-  shown: Text = if is_cut { "…{reason.last_bytes(max_width)}" } else { reason }
-  ui.text("Not saved: {shown}", style: Style { color: :red, bold: true })
 }

@@ -4,6 +4,7 @@ import extra/tui { Style }
 import ./app { App }
 import ./dialogs { MoveList }
 import ./frame
+import ./status
 
 const keys = "up down choose  d strike the move  esc close"
 
@@ -17,7 +18,7 @@ pub fn show(edit app: App, list: MoveList) {
     app.highlight(position)
 
     // The dialog may cover the status line.
-    if not app.notice.is_empty() { ui.text(app.notice, style: Style { color: :cyan }) }
+    if app.notice is some(notice) { status.draw_notice(notice.text) }
     if ui.is_pressed(:char('d')) { app.review_strike() }
     if frame.is_escape_pressed() { app.close_dialog() }
   })

@@ -14,6 +14,7 @@ import ./move_dialogs
 import ./outline { Row }
 import ./rows
 import ./split_dialog
+import ./status
 import ./strike_dialog
 import ./words
 
@@ -27,19 +28,16 @@ const outline_columns = [
 // On a screen this wide, the details go beside the outline and not below it.
 const wide_screen = 120
 
-// In 80 columns, a notice of this width fits beside the count of what's saved.
-const short_notice = 44
-
 // This runs again after every key, so it changes the state only inside a handler.
 pub fn show(edit app: App) {
   ui.intercept_keys(_ => {
-    app.notice.clear()
+    app.notice = none
     false
   })
 
   ui.column(padding: (1, 0), () => figures.compare(app.start, app.costs().summary))
   panels(edit app)
-  status_line(app)
+  status.draw(app)
   if ui.is_pressed(:char('m'), help: "move") { app.begin_move() }
   if ui.is_pressed(:char('s'), help: "split") { app.suggest_for_selected_file() }
   if ui.is_pressed(:char('h'), help: "heavy") { app.suggest_for_heavy_files() }
@@ -82,54 +80,6 @@ fn top_dialog(edit app: App) {
     :moves(list) => list_dialog.show(edit app, list)
     :strike(strike, _) => strike_dialog.show(edit app, strike)
   }
-}
-
-fn status_line(app: App) {
-  match app.saving {
-    :saved => {}
-    :differs => warn("The list on disk isn't the one that l shows. Press w to save this one.")
-    :changed_by_another =>
-      warn("Changes here can't be saved: another program has changed the list of moves.")
-    :failed(reason) => frame.save_failure(reason, is_brief: tui.display_width(app.notice) > 80)
-  }
-
-  (notice, more) = app.notice.cut('\n')
-  notice_row(app, notice)
-  if more is some(line) { ui.text(line, style: Style { color: :cyan }) }
-}
-
-fn warn(text: Str) { ui.text(text, style: Style { color: :yellow, bold: true }) }
-
-fn notice_row(app: App, notice: Str) {
-  // It may name a pinned result, which has to be read whole to be found.
-  if not app.pins.is_empty() and tui.display_width(notice) > short_notice {
-    return ui.text(notice, style: Style { color: :cyan })
-  }
-
-  ui.row(gap: 2, () => {
-    if notice.is_empty() {
-      hint = if ui.has_focus("details") {
-        "enter go to it  tab outline"
-      } else {
-        "enter open or close  tab details"
-      }
-
-      ui.label(hint, style: ui.theme().muted, width: :fill)
-    } else {
-      ui.label(notice, style: Style { color: :cyan }, width: :fill)
-    }
-
-    if not app.has_nothing_to_list() and app.saving is :saved {
-      ui.label("{listed_counts(app)} saved", style: ui.theme().muted)
-    }
-  })
-}
-
-fn listed_counts(app: App) -> Text {
-  moves = app.current.plan.moves.size.with_noun("move", "moves")
-  if app.pins.is_empty() { return moves }
-  pins = app.pins.list().size.with_noun("pin", "pins")
-  if app.current.plan.moves.is_empty() { pins } else { "{pins} and {moves}" }
 }
 
 fn panels(edit app: App) {

@@ -297,7 +297,7 @@ test "whatever has become of the list on disk, each notice is shown as it is whe
 
       // Less of a long one may be cut, as there's no count of what's saved beside it.
       expect user.notice.split_text("…").all(part => troubled.notice.contains(part))
-      if saving is :failed(_) and not user.app.notice.is_empty() {
+      if saving is :failed(_) and user.app.notice is not none {
         expect troubled.shows("Not saved") and troubled.notice != ""
       }
     }
