@@ -6,12 +6,12 @@ import ./better_homes { Proposal }
 import ./dialogs { HomeList }
 import ./frame
 import ./layout { Layout }
-import ./move_dialogs
+import ./preview { Candidate }
 
 const keys = "up down choose  tab scroll  enter move  p pin the result  esc cancel"
 
 // A list that's any taller scrolls, so that a long chosen row leaves room for its preview.
-const max_list_height = 12
+const list_height = ui.Length.at_most(12)
 
 pub fn show(edit app: App, list: HomeList) {
   frame.dialog("homes", "Better homes", keys, app.saving, () => {
@@ -21,29 +21,11 @@ pub fn show(edit app: App, list: HomeList) {
       })
     }
 
-    position = ui.list(
-      "homes",
-      list.homes.size,
-      list.position,
-      height: :at_most(max_list_height),
-      at => {
-        home = list.homes[at]
-        move_dialogs.draw_choice(
-          app,
-          title(home.move, app.layout()),
-          :allowed(home.after),
-          at == list.position,
-        )
-      },
-    )
-
-    app.highlight(position)
-    ui.separator()
-    chosen = list.homes[position]
-    ui.component(title(chosen.move, app.layout()), () => {
-      move_dialogs.preview(app, :allowed(chosen.after))
+    candidates = list.homes.map(home => {
+      Candidate { title: title(home.move, app.layout()), outcome: :allowed(home.after) }
     })
 
+    app.highlight(preview.choose(app.current.value, candidates, list.position, list_height))
     if ui.is_pressed(:enter) { app.accept_home() }
     if ui.is_pressed(:char('p')) { app.pin_highlighted_home() }
     if frame.is_escape_pressed() { app.close_dialog() }

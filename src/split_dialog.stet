@@ -4,7 +4,7 @@ import extra/tui { Style }
 import ./app { App }
 import ./dialogs { SplitList }
 import ./frame
-import ./move_dialogs
+import ./preview { Candidate }
 import ./splits { Split }
 import ./words
 
@@ -13,16 +13,9 @@ const keys = "up down choose  tab scroll  enter split  n name the new file  esc 
 pub fn show(edit app: App, list: SplitList) {
   frame.dialog("splits", "Suggested splits", keys, app.saving, () => {
     ui.label(splits.caveat, style: Style { color: :yellow })
-    count = list.splits.size
-    position = ui.list("splits", count, list.position, height: :fit, at => {
-      split = list.splits[at]
-      move_dialogs.draw_choice(app, title(split), :allowed(split.after), at == list.position)
-    })
-
-    app.highlight(position)
-    chosen = list.splits[position]
-    ui.separator()
-    ui.component("{position}", () => move_dialogs.preview(app, :allowed(chosen.after)))
+    candidates =
+      list.splits.map(split => Candidate { title: title(split), outcome: :allowed(split.after) })
+    app.highlight(preview.choose(app.current.value, candidates, list.position))
     if ui.is_pressed(:enter) { app.accept_split() }
     if ui.is_pressed(:char('n')) { app.rename_split() }
     if frame.is_escape_pressed() { app.close_dialog() }

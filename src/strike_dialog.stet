@@ -3,11 +3,10 @@ import extra/term_ui as ui
 import extra/tui { Run }
 import ./app { App }
 import ./dialogs { Strike }
-import ./figures
 import ./frame
 import ./layout { Layout }
-import ./move_dialogs
 import ./plan { Plan }
+import ./preview
 import ./strikes { Effect }
 import ./words
 
@@ -16,13 +15,12 @@ pub fn show(edit app: App, strike: Strike) {
   frame.dialog("strike", title, "up down scroll  enter strike  esc back", app.saving, () => {
     lines = match strike.outcome {
       :allowed(effect) => {
-        figures.compare(app.costs().summary, effect.after.costs.summary)
-        ui.separator()
+        preview.draw_figures(app.current.value, effect.after.value)
         effect_lines(effect, app.layout())
       }
       :circle(later) => {
         cause = "Without it, {move_name(app.current.plan, later.position)} can't be made."
-        [Run { text: cause }] + move_dialogs.circle_lines(later.circle)
+        [Run { text: cause }] + preview.circle_lines(later.circle)
       }
       :pinned(ids) => {
         heading = Run {
@@ -34,7 +32,7 @@ pub fn show(edit app: App, strike: Strike) {
       }
     }
 
-    ui.scroll_list("preview", lines.size, at => ui.styled_text([lines[at]]))
+    preview.draw_lines(lines)
     if ui.is_pressed(:enter) { app.accept_strike() }
     if frame.is_escape_pressed() { app.close_dialog() }
   })
@@ -57,7 +55,7 @@ fn effect_lines(effect: Effect, before: Layout) -> List<Run> {
     "Moves {words.results(moved.size)}"
   }
 
-  move_dialogs.section(title, moved)
-    + move_dialogs.dropped_lines(effect.dropped_imports, before)
-    + move_dialogs.added_lines(effect.added_imports, after)
+  preview.section(title, moved)
+    + preview.dropped_lines(effect.dropped_imports, before)
+    + preview.added_lines(effect.added_imports, after)
 }
