@@ -180,7 +180,7 @@ pub fn App.suggest_for_heavy_files(edit self) {
 }
 
 fn App.suggest(edit self, take found: List<Split>, subject: Str) {
-  proved require splits.all_follow(found, @current.plan, @pins)
+  proved require splits.are_useful(found, @current.value, @pins)
 
   if found.is_empty() {
     @notify("No useful split of {subject} was found.", footnote: splits.caveat)

@@ -23,6 +23,8 @@ pub data Costs {
   impacts: List<Impact>,
   // The chain that takes longest to check. Each of its files imports the next.
   chain: List<FileId>,
+  // The time to recheck after one edit to each lemma.
+  total_recheck_time: i128,
   summary: Summary,
 }
 
@@ -43,6 +45,8 @@ pub fn measure(layout: Layout) -> Costs {
   }
 
   claim are_affected(result.affected, layout)
+  claim result.total_recheck_time
+    == layout.homes.sum(home => result.impacts.get(home)?.recheck_time else 0)
   claim is_mean(
     result.summary.average_recheck_time,
     layout.homes.sum(home => result.impacts.get(home)?.recheck_time else 0),
@@ -64,13 +68,15 @@ pub fn measure(layout: Layout) -> Costs {
   affected = affected_files(layout)
   impacts = List.filled_by(times.size, file => impact_of(file, affected[file], times))
   chain = layout.imports.heaviest_path(times)
+  total_recheck_time = total(layout, file => impacts[file].recheck_time)
+  total_affected_count = total(layout, file => impacts[file].affected_count)
   summary = Summary {
     chain_time: chain.sum(file => times[file]),
-    average_recheck_time: average(layout, file => impacts[file].recheck_time),
-    average_affected_count: average(layout, file => impacts[file].affected_count),
+    average_recheck_time: F64(total_recheck_time) / F64(layout.homes.size),
+    average_affected_count: F64(total_affected_count) / F64(layout.homes.size),
   }
 
-  Costs { times, affected, impacts, chain, summary }
+  Costs { times, affected, impacts, chain, total_recheck_time, summary }
 }
 
 // Whether `mean` is the exact `total` over `count`, as floats divide.
@@ -132,9 +138,10 @@ fn impact_of(file: FileId, affected: BitSet, times: [Micros]) -> Impact {
   Impact { affected_count: others.size, recheck_time }
 }
 
-// The total is exact, so that layouts which cost the same have equal averages.
-fn average(layout: Layout, of_file: fn(FileId) -> Weight) -> F64 {
-  var total: i128 = 0
-  for home in layout.homes { total += of_file(home) }
-  F64(total) / F64(layout.homes.size)
+// The total over one edit to each lemma. It's exact, so that layouts which cost the same have equal
+// averages.
+fn total(layout: Layout, of_file: fn(FileId) -> Weight) -> i128 {
+  var sum: i128 = 0
+  for home in layout.homes { sum += of_file(home) }
+  sum
 }

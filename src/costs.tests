@@ -34,6 +34,7 @@ test "the costs agree with the model's" (sketches: List<Sketch>) {
     expect costs.impacts[file].recheck_time == plain.recheck_seconds(name) * 1_000_000
   }
 
+  expect costs.total_recheck_time == plain.total_recheck_seconds() * 1_000_000
   edits = F64(plain.entries.size)
   expect costs.summary == Summary {
     chain_time: plain.chain_seconds() * 1_000_000,

@@ -70,9 +70,9 @@ pub fn Dialog.highlight(edit self, position: Size) {
 // lemmas where they are.
 pub spec fn Dialog.is_of(self, current: MeasuredPlan, pins: Pins) -> Bool {
   match self {
-    :splits(list) | :picker(_, some(list)) => splits.all_follow(list.splits, current.plan, pins)
+    :splits(list) | :picker(_, some(list)) => splits.are_useful(list.splits, current, pins)
     :review(review, _, beneath) => review.is_of(current, pins)
-      and if beneath is some(list) { splits.all_follow(list.splits, current.plan, pins) }
+      and if beneath is some(list) { splits.are_useful(list.splits, current, pins) }
     :homes(list) => every home in list.homes { home.is_better(current, pins) }
     :strike(strike, _) => strike.outcome.is_of(current.plan, strike.struck, pins)
     :closed | :picker(_, none) | :chain(_) | :find(_) | :moves(_) => true

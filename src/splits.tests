@@ -66,7 +66,7 @@ test "files that pins hold together don't crowd out a lighter one" {
 
 // The splits that the estimate finds, which are all that a large library has.
 fn estimated(library: MeasuredPlan, file: FileId, pins: Pins) -> List<Split> {
-  measure(library, Survey.of(library, pins).cuts(file), pins)
+  measure(library, Survey.of(library, pins).likeliest_cuts(file), pins)
 }
 
 test "with pins, the estimate moves its usual part, or else the other, or else neither" (
