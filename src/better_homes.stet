@@ -23,6 +23,9 @@ const usual_steps = 1_000_000_000
 const quick_file_count = 4
 const quick_helper_count = 200
 
+// For steps, files or helpers, of which there are never this many.
+const no_limit = Int.max_value()
+
 // All the homes of one lemma, or the best of each lemma in a file or in the whole library.
 pub type Scope = row(Row) | library
 
@@ -46,19 +49,18 @@ pub fn find(current: MeasuredPlan, pins: Pins, scope: Scope, steps: Int = usual_
   claim every home in result.homes { home.is_better(current, pins) }
 
   is_small = current.plan.layout.library.is_small()
-  (moves, is_complete) =
-    propose(current, pins, scope, if is_small { Int.max_value() } else { steps })
+  (moves, is_complete) = propose(current, pins, scope, if is_small { no_limit } else { steps })
   Findings { homes: moves.map(move => measure(current, move, pins)), is_complete }
 }
 
 // Returns the best moves that are found within these steps, and whether all were tried.
 fn propose(current: MeasuredPlan, pins: Pins, scope: Scope, steps: Int) -> (List<Proposal>, Bool) {
   forecaster = Forecaster.of(current)
-  layout = current.plan.layout
   ranked = rank(forecaster, pins, scope)
   var search = Search { forecaster, pins, is_one_each: scope is not :row(:lemma(_)) }
   _ = search.try_round(ranked, quick_file_count, quick_helper_count, steps / 3 * 2)
-  is_complete = search.try_round(ranked, layout.contents.size, layout.homes.size, steps)
+  is_complete =
+    search.try_round(ranked, file_count: no_limit, helper_count: no_limit, max_steps: steps)
   (search.best.map(found => found.move), is_complete)
 }
 
@@ -135,8 +137,8 @@ data Search {
 fn Search.try_round(
   edit self,
   ranked: [Prospect],
-  file_count: Size,
-  helper_count: Size,
+  file_count: Int,
+  helper_count: Int,
   max_steps: Int,
 ) -> Bool {
   for prospect in ranked {
@@ -153,7 +155,7 @@ fn Search.try_round(
 }
 
 // It isn't tried if it has more than `helper_count` helpers.
-fn Search.try_home(edit self, lemma: LemmaId, file: FileId, helper_count: Size) {
+fn Search.try_home(edit self, lemma: LemmaId, file: FileId, helper_count: Int) {
   trial = Trial { forecaster: @forecaster, lemma, file }
   helpers = trial.helpers(@pins, helper_count, edit @effort) else return
   @tried.add((lemma, file))
