@@ -23,7 +23,7 @@ pub type Forecaster {
   imported: List<List<Tally>>,
   importers: List<List<FileId>>,
   // For each file, itself and those that it waits for.
-  pub readonly upstream: List<BitSet>,
+  pub readonly self_and_upstream: List<BitSet>,
   // Weighs files by how many lemmas they have.
   pub readonly sizes: Scale,
   // For each file, how many lemmas it's rechecked for an edit to.
@@ -56,18 +56,18 @@ pub fn Forecaster.of(current: MeasuredPlan) -> Forecaster {
     imported.push(tallies)
   }
 
-  var upstream = List.filled(imported.size, BitSet.new())
+  var self_and_upstream = List.filled(imported.size, BitSet.new())
   for file in layout.imports.order {
     var files = BitSet.of([file])
     for tally in imported[file] {
-      if not files.has(tally.file) { files.add_all(upstream[tally.file]) }
+      if not files.has(tally.file) { files.add_all(self_and_upstream[tally.file]) }
     }
 
-    upstream[file] = files
+    self_and_upstream[file] = files
   }
 
   sizes = Scale.of(layout.contents.map(ids => ids.size))
-  edit_counts = upstream.map(files => sizes.weigh(files))
+  edit_counts = self_and_upstream.map(files => sizes.weigh(files))
   importers = layout.imports.reversed().edges
   Forecaster {
     layout,
@@ -75,7 +75,7 @@ pub fn Forecaster.of(current: MeasuredPlan) -> Forecaster {
     users,
     imported,
     importers,
-    upstream,
+    self_and_upstream,
     sizes,
     edit_counts,
   }
@@ -107,11 +107,11 @@ pub fn Forecaster.average_after(
     if time == 0 { continue }
     var edits = @edit_counts[file]
     if changed.get(file) is some(after) {
-      before = @upstream[file]
+      before = @self_and_upstream[file]
       edits += @sizes.weigh_outside(after, before) - @sizes.weigh_outside(before, after)
     }
 
-    files = changed.get(file) else @upstream[file]
+    files = changed.get(file) else @self_and_upstream[file]
     for other, count in growth {
       if files.has(other) { edits += count }
     }
@@ -170,7 +170,7 @@ fn Forecaster.uses_behind(self, each: Import) -> Int {
   if tallies.get(at) is some(tally) and tally.file == each.imported { tally.uses } else { 0 }
 }
 
-// Returns the new `upstream` of each file that would wait for less without these imports.
+// Returns the new `self_and_upstream` of each file that would wait for less without these imports.
 fn Forecaster.upstream_without(
   self,
   dropped: Set<Import>,
@@ -188,12 +188,12 @@ fn Forecaster.upstream_without(
         continue
       }
 
-      files.add_all(changed.get(tally.file) else @upstream[tally.file])
+      files.add_all(changed.get(tally.file) else @self_and_upstream[tally.file])
       effort.steps += 2 * use_steps
     }
 
     effort.steps += file_steps + 2 * @imported[file].size
-    if files == @upstream[file] { continue }
+    if files == @self_and_upstream[file] { continue }
     changed[file] = files
     for importer in @importers[file] { due_ranks.add(ranks[importer]) }
     effort.steps += 2 * @importers[file].size
@@ -211,18 +211,19 @@ fn Forecaster.add_imports(
   destination: FileId,
   edit effort: Effort,
 ) -> Bool {
-  var awaited = copy (changed.get(destination) else @upstream[destination])
+  var awaited = copy (changed.get(destination) else @self_and_upstream[destination])
   var waiting = BitSet.new()
   for each in added {
     if each.importer == destination {
-      files = changed.get(each.imported) else @upstream[each.imported]
+      files = changed.get(each.imported) else @self_and_upstream[each.imported]
       if files.has(destination) { return false }
       if not awaited.has(each.imported) {
         awaited.add_all(files)
         waiting.add(destination)
       }
-    } else if not (changed.get(each.importer) else @upstream[each.importer]).has(destination) {
-      waiting.add(each.importer)
+    } else {
+      files = changed.get(each.importer) else @self_and_upstream[each.importer]
+      if not files.has(destination) { waiting.add(each.importer) }
     }
   }
 
@@ -230,7 +231,7 @@ fn Forecaster.add_imports(
 
   // Whatever waits for one of those now waits for all that the destination does.
   if waiting.is_empty() { return true }
-  for file, before in @upstream {
+  for file, before in @self_and_upstream {
     files = changed.get(file) else before
     if files.has_any(waiting) and not files.has_all(awaited) {
       changed.get_or_insert(file, before).add_all(awaited)
@@ -238,6 +239,6 @@ fn Forecaster.add_imports(
     }
   }
 
-  effort.steps += use_steps * @upstream.size
+  effort.steps += use_steps * @self_and_upstream.size
   true
 }

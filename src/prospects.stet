@@ -90,7 +90,7 @@ fn needed_files(id: LemmaId, forecaster: Forecaster) -> BitSet {
   var files = BitSet.new()
   for used in forecaster.layout.lemma(id).needs {
     if homes[used] != homes[id] and not files.has(homes[used]) {
-      files.add_all(forecaster.upstream[homes[used]])
+      files.add_all(forecaster.self_and_upstream[homes[used]])
     }
   }
 

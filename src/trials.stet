@@ -58,7 +58,7 @@ fn Trial.choice(self, helpers: [LemmaId], edit effort: Effort) -> Choice? {
 fn Trial.fewest_helpers(self, helpers: [LemmaId], edit effort: Effort) -> List<LemmaId> {
   layout = @forecaster.layout
   source = layout.homes[@lemma]
-  var between = copy @forecaster.upstream[source]
+  var between = copy @forecaster.self_and_upstream[source]
   between.retain_all(@forecaster.costs.affected[@file])
   between.add(source)
   may_move = BitSet.of(helpers + [@lemma])
