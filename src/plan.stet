@@ -3,6 +3,8 @@ import ./imports { Circle, FileId }
 import ./layout { Layout }
 import ./library { LemmaId }
 
+part proofs/plan
+
 // Where a moved lemma came from, and the lemma that's now just above it, if there is one.
 pub data Placement { lemma: LemmaId, from: FileId, below: LemmaId? }
 
@@ -26,6 +28,10 @@ pub data Move {
 }
 
 pub fn Move.lemmas(self) -> List<LemmaId> { @placements.map(placement => placement.lemma) }
+
+pub spec fn Move.lists(self, id: Int) -> Bool {
+  any placement in @placements { placement.lemma == id }
+}
 
 // Whether this move is all that happened between two layouts, and says what to do to get there.
 pub spec fn Move.leads(self, before: Layout, after: Layout) -> Bool {
@@ -228,9 +234,9 @@ pub fn Plan.without_last_move(self) -> Plan {
 pub spec fn Plan.layout_after(self, count: Int) -> Layout { @earlier.get(count) else @layout }
 
 // Returns the plan as it was after `count` moves. It derives the imports just once.
-fn Plan.first_moves(self, count: Size) -> Plan {
+pub fn Plan.first_moves(self, count: Size) -> Plan {
   require count < @moves.size
-  claim result.layout == @earlier[count]
+  claim result.layout == @layout_after(count)
   claim result.moves == @moves[..count] and result.earlier == @earlier[..count]
 
   var file_names = @layout.file_names, homes = @layout.homes
@@ -275,139 +281,4 @@ fn Move.take_back(
   }
 
   if @makes_file { _ = file_names.pop() }
-}
-
-pub spec fn Move.lists(self, id: Int) -> Bool {
-  any placement in @placements { placement.lemma == id }
-}
-
-// The name of each lemma's file after `count` moves, had the one at `struck` never been made. Each
-// is where it really was then, unless that was the last move to list it.
-pub spec fn Plan.home_names_without(self, struck: Int, count: Int) -> [Text] {
-  range_list(0, @layout.homes.size).map(id => {
-    layout = @layout_after(if @was_last_to_list(struck, id, count) { struck } else { count })
-    layout.home_names().get(id) else ""
-  })
-}
-
-// Whether, of the first `count` moves, the one at `position` is the last that lists this lemma.
-pub spec fn Plan.was_last_to_list(self, position: Int, id: Int, count: Int) -> Bool {
-  @moves.get(position) is some(move) and move.value.lists(id) and every at, later in @moves {
-    if position < at < count { not later.value.lists(id) }
-  }
-}
-
-// The move at this position would make a circle, if an earlier one were struck.
-pub data LaterCircle { position: Size, circle: Circle }
-
-pub spec fn LaterCircle.is_real(self, plan: Plan, struck: Int) -> Bool {
-  struck < @position < plan.moves.size
-    and @circle.is_real(plan.layout.library.lemmas, plan.home_names_without(struck, @position + 1))
-}
-
-// Returns the plan as if the move at `struck` had never been made. It fails with a LaterCircle if
-// one of the others then can't be, even if a move after that would break the circle again.
-pub fn Plan.without_move(self, struck: Size) -> Plan {
-  require struck < @moves.size
-  claim if succeeds {
-    result.layout.library == @layout.library
-      and result.layout.home_names() == @home_names_without(struck, @moves.size)
-  }
-
-  claim if succeeds {
-    @moves[..struck].is_prefix_of(result.moves) and result.moves.size < @moves.size
-  }
-
-  claim if fails LaterCircle(later) { later.is_real(self, struck) }
-
-  var replayed = @first_moves(struck)
-  proof a_struck_move_does_nothing(self, struck)
-  for position in struck + 1..@moves.size {
-    invariant replayed.layout.library == @layout.library
-    invariant replayed.layout.home_names() == @home_names_without(struck, position)
-    invariant @moves[..struck].is_prefix_of(replayed.moves) and replayed.moves.size < position
-
-    move = @moves[position].value
-    target = replayed.layout.find_file(move.destination)
-    lemmas = move.lemmas().filter(id => replayed.layout.homes[id] != target)
-    proof a_later_move_does_the_same(self, struck, position, replayed.layout, lemmas)
-    if lemmas.is_empty() { continue }
-    replayed = replayed.with_move(lemmas, move.destination) catch circle {
-      fail LaterCircle { position, circle }
-    }
-  }
-
-  replayed
-}
-
-proof fn a_struck_move_does_nothing(plan: Plan, struck: Size) {
-  require struck < plan.moves.size
-  claim plan.home_names_without(struck, struck + 1) == plan.earlier[struck].home_names()
-
-  prove every id in 0..plan.layout.homes.size {
-    plan.home_names_without(struck, struck + 1)[id] == plan.earlier[struck].home_names()[id]
-  }
-}
-
-// It needn't be given the lemmas that are already in its destination.
-proof fn a_later_move_does_the_same(
-  plan: Plan,
-  struck: Size,
-  position: Size,
-  before: Layout,
-  lemmas: [LemmaId],
-) {
-  require struck < position < plan.moves.size and before.library == plan.layout.library
-  require before.home_names() == plan.home_names_without(struck, position)
-  require every id, name in before.home_names() {
-    lemmas.has(id)
-      == (plan.moves[position].value.lists(id) and name != plan.moves[position].destination)
-  }
-
-  claim before.home_names_after(lemmas, plan.moves[position].destination)
-    == plan.home_names_without(struck, position + 1)
-
-  prove every id in 0..plan.layout.homes.size {
-    before.home_names_after(lemmas, plan.moves[position].destination)[id]
-      == plan.home_names_without(struck, position + 1)[id]
-  } by {
-    a_move_takes_what_it_lists(plan, position, id)
-    prove plan.was_last_to_list(struck, id, position + 1)
-      == (plan.was_last_to_list(struck, id, position) and not plan.moves[position].value.lists(id))
-  }
-}
-
-proof fn a_move_takes_what_it_lists(plan: Plan, position: Size, id: LemmaId) {
-  require position < plan.moves.size and id < plan.layout.homes.size
-  claim plan.layout_after(position + 1).home_names().get(id)
-    == if plan.moves[position].value.lists(id) {
-      some(plan.moves[position].destination)
-    } else {
-      plan.layout_after(position).home_names().get(id)
-    }
-}
-
-// So a move can be made again from its record.
-pub proof fn a_move_lists_its_lemmas(before: Plan, after: Plan, lemmas: [LemmaId]) {
-  require after.follows(before)
-  require lemmas == after.moves[before.moves.size].placements.map(placement => placement.lemma)
-  claim after.follows_by(before, lemmas, after.moves[before.moves.size].destination)
-  claim after.layout.library == before.layout.library
-
-  move = after.moves[before.moves.size].value
-  prove move.leads(before.layout, after.layout)
-}
-
-// So a move that is made again leads to the very plan that it led to before.
-pub proof fn a_move_has_one_result(
-  before: Plan,
-  one: Plan,
-  other: Plan,
-  lemmas: [LemmaId],
-  destination: Text,
-) {
-  require one.follows_by(before, lemmas, destination), other.follows_by(before, lemmas, destination)
-  claim identical(one, other)
-
-  prove one.layout.file_names == other.layout.file_names
 }

@@ -1,8 +1,8 @@
 import random
-import ./fixtures { ids_of, plan_of }
+import ./fixtures { ids_of }
 import ./imports { Circle }
 import ./library_file
-import ./model { Listed, Model, Sketch, Step }
+import ./model { Model, Sketch, Step }
 import ./samples { sample }
 
 test "a move records where its lemmas go, and which imports change" {
@@ -22,7 +22,7 @@ test "a move records where its lemmas go, and which imports change" {
   }
 }
 
-fn expect_same(actual: Layout, plain: Model) {
+pub fn expect_same(actual: Layout, plain: Model) {
   for file, name in actual.file_names {
     listed = actual.contents[file].map(id => actual.lemma(id).name)
     expect listed.sorted()
@@ -36,7 +36,7 @@ fn expect_same(actual: Layout, plain: Model) {
   }
 }
 
-fn expect_real(circle: Circle, plain: Model) {
+pub fn expect_real(circle: Circle, plain: Model) {
   expect circle.links.size >= 2
   for at, link in circle.links {
     expect link.imported == circle.links[(at + 1) % circle.links.size].importer
@@ -92,34 +92,4 @@ test "in a larger library, a refused move shows a shortest circle" (seed: u64) {
   }
 
   expect_same(current.layout, plain)
-}
-
-test "without a move, a plan is the one that the model's shorter list gives" (seed: u64) {
-  var rng = random.new(seed)
-  plain = Model.tangled(edit rng)
-  start = library_file.parse(plain.text())
-  list = plain.draw_list(edit rng)
-  whole = plan_of(list, start)
-  for struck in 0..list.size {
-    wanted = plain.follow_without(list, struck)
-    shorter = whole.without_move(struck) catch later {
-      expect later.position == wanted.circle_at
-      expect_real(later.circle, wanted.model)
-      expect later.circle.links.size == wanted.model.shortest_circle()
-      continue
-    }
-
-    expect wanted.circle_at is none and shorter == plan_of(wanted.made, start)
-    expect_same(shorter.layout, wanted.model)
-  }
-}
-
-test "a move can't be left out if a later one needs it, even for a while" {
-  list: List<Listed> = [
-    Listed { names: ["tiny"], file: "Base" },
-    Listed { names: ["small"], file: "Base" },
-    Listed { names: ["small"], file: "Limits" },
-  ]
-  whole = plan_of(list[..each(2, 3)], library_file.parse(sample))
-  expect whole.without_move(0) fails LaterCircle { position: 1, .. }
 }

@@ -1,9 +1,12 @@
 // What would come of striking one move from the list.
+import ./imports { Circle }
 import ./layout { Layout }
 import ./library { LemmaId }
 import ./offers { MeasuredPlan }
 import ./pins { Pins }
-import ./plan { Import, LaterCircle, Plan }
+import ./plan { Import, Plan }
+
+part proofs/strikes
 
 pub data Effect {
   after: Frozen<MeasuredPlan>,
@@ -13,6 +16,17 @@ pub data Effect {
   // layout's ids, and the added ones by those of `after`.
   dropped_imports: List<Import>,
   added_imports: List<Import>,
+}
+
+// The move at this position would make a circle, if an earlier one were struck.
+pub data LaterCircle { position: Size, circle: Circle }
+
+pub spec fn LaterCircle.is_real(self, current: Plan, struck: Int) -> Bool {
+  struck < @position < current.moves.size
+    and @circle.is_real(
+      current.layout.library.lemmas,
+      home_names_without(current, struck, @position + 1),
+    )
 }
 
 pub type Outcome = allowed(Effect) | circle(LaterCircle) | pinned(List<LemmaId>)
@@ -32,15 +46,35 @@ pub spec fn Outcome.is_of(self, current: Plan, struck: Int, pins: Pins) -> Bool 
 pub spec fn Effect.is_of(self, current: Plan, struck: Int) -> Bool {
   after = @after.plan.layout
   after.library == current.layout.library
-    and after.home_names() == current.home_names_without(struck, current.moves.size)
+    and after.home_names() == home_names_without(current, struck, current.moves.size)
     and (every id: LemmaId { @moved.has(id) == ends_elsewhere(id, current, struck) })
     and are_only_in(@dropped_imports, current.layout, after)
     and are_only_in(@added_imports, after, current.layout)
 }
 
 pub spec fn ends_elsewhere(id: Int, current: Plan, struck: Int) -> Bool {
-  current.home_names_without(struck, current.moves.size).get(id)
+  home_names_without(current, struck, current.moves.size).get(id)
     != current.layout.home_names().get(id)
+}
+
+// The name of each lemma's file after `count` moves, had the one at `struck` never been made. Each
+// is where it really was then, unless that was the last move to list it.
+pub spec fn home_names_without(current: Plan, struck: Int, count: Int) -> [Text] {
+  range_list(0, current.layout.homes.size).map(id => {
+    layout = current.layout_after(
+      if was_last_to_list(current, struck, id, count) { struck } else { count }
+    )
+    layout.home_names().get(id) else ""
+  })
+}
+
+// Whether, of the first `count` moves, the one at `position` is the last that lists this lemma.
+pub spec fn was_last_to_list(current: Plan, position: Int, id: Int, count: Int) -> Bool {
+  current.moves.get(position) is some(move)
+    and move.value.lists(id)
+    and every at, later in current.moves {
+      if position < at < count { not later.value.lists(id) }
+    }
 }
 
 // Whether these are just the imports that `this` has and `other` doesn't, going by their names.
@@ -60,7 +94,7 @@ pub fn try_strike(current: Plan, struck: Size, pins: Pins) -> Outcome {
   require struck < current.moves.size
   claim result.is_of(current, struck, pins)
 
-  shorter = current.without_move(struck) catch later { return :circle(later) }
+  shorter = without_move(current, struck) catch later { return :circle(later) }
   (before, after) = (current.layout, shorter.layout)
   moved =
     current.moves[struck].value.lemmas().filter(id => after.home_name(id) != before.home_name(id))
@@ -73,6 +107,42 @@ pub fn try_strike(current: Plan, struck: Size, pins: Pins) -> Outcome {
     dropped_imports,
     added_imports,
   })
+}
+
+// Returns the plan as if the move at `struck` had never been made. It fails with a LaterCircle if
+// one of the others then can't be, even if a move after that would break the circle again.
+fn without_move(current: Plan, struck: Size) -> Plan {
+  require struck < current.moves.size
+  claim if succeeds {
+    result.layout.library == current.layout.library
+      and result.layout.home_names() == home_names_without(current, struck, current.moves.size)
+  }
+
+  claim if succeeds {
+    current.moves[..struck].is_prefix_of(result.moves) and result.moves.size < current.moves.size
+  }
+
+  claim if fails LaterCircle(later) { later.is_real(current, struck) }
+
+  var replayed = current.first_moves(struck)
+  proof a_struck_move_does_nothing(current, struck)
+  for position in struck + 1..current.moves.size {
+    invariant replayed.layout.library == current.layout.library
+    invariant replayed.layout.home_names() == home_names_without(current, struck, position)
+    invariant current.moves[..struck].is_prefix_of(replayed.moves)
+      and replayed.moves.size < position
+
+    move = current.moves[position].value
+    target = replayed.layout.find_file(move.destination)
+    lemmas = move.lemmas().filter(id => replayed.layout.homes[id] != target)
+    proof a_later_move_does_the_same(current, struck, position, replayed.layout, lemmas)
+    if lemmas.is_empty() { continue }
+    replayed = replayed.with_move(lemmas, move.destination) catch circle {
+      fail LaterCircle { position, circle }
+    }
+  }
+
+  replayed
 }
 
 fn named_imports_only_in(this: Layout, other: Layout) -> List<Import> {

@@ -1,7 +1,9 @@
 import random
 import ./fixtures { pins_of, plan_of }
 import ./library_file
-import ./model { Model }
+import ./model { Listed, Model }
+import ./plan { expect_real, expect_same }
+import ./samples { sample }
 
 fn imports_of(plain: Model) -> Set<Text> {
   Set.of(plain.files().flat_map(file => plain.imports(file).map(other => "{file} imports {other}")))
@@ -39,4 +41,34 @@ test "a strike has the model's changes, or is refused for its circle or its pins
       }
     }
   }
+}
+
+test "without a move, a plan is the one that the model's shorter list gives" (seed: u64) {
+  var rng = random.new(seed)
+  plain = Model.tangled(edit rng)
+  start = library_file.parse(plain.text())
+  list = plain.draw_list(edit rng)
+  whole = plan_of(list, start)
+  for struck in 0..list.size {
+    wanted = plain.follow_without(list, struck)
+    shorter = without_move(whole, struck) catch later {
+      expect later.position == wanted.circle_at
+      expect_real(later.circle, wanted.model)
+      expect later.circle.links.size == wanted.model.shortest_circle()
+      continue
+    }
+
+    expect wanted.circle_at is none and shorter == plan_of(wanted.made, start)
+    expect_same(shorter.layout, wanted.model)
+  }
+}
+
+test "a move can't be left out if a later one needs it, even for a while" {
+  list: List<Listed> = [
+    Listed { names: ["tiny"], file: "Base" },
+    Listed { names: ["small"], file: "Base" },
+    Listed { names: ["small"], file: "Limits" },
+  ]
+  whole = plan_of(list[..each(2, 3)], library_file.parse(sample))
+  expect without_move(whole, 0) fails LaterCircle { position: 1, .. }
 }
