@@ -40,8 +40,8 @@ pub spec fn Move.leads(self, before: Layout, after: Layout) -> Bool {
     and after.file_names
       == (if @makes_file { before.file_names + [@destination] } else { before.file_names })
     and @has_placements(before, after)
-    and are_only_in(@added_imports, after, before)
-    and are_only_in(@dropped_imports, before, after)
+    and are_only_in_by_id(@added_imports, after, before)
+    and are_only_in_by_id(@dropped_imports, before, after)
 }
 
 // Whether it places just the lemmas whose file changed, once each and from the top down.
@@ -65,8 +65,9 @@ pub spec fn Placement.is_right(self, before: Layout, after: Layout, destination:
     }
 }
 
-// Whether these are just the imports that `this` has and `other` doesn't.
-pub spec fn are_only_in(listed: [Import], this: Layout, other: Layout) -> Bool {
+// Whether these are just the imports that `this` has and `other` doesn't, going by their files'
+// ids. A move never changes those.
+pub spec fn are_only_in_by_id(listed: [Import], this: Layout, other: Layout) -> Bool {
   every each: Import {
     listed.has(each) == (each.is_in(this) and not each.is_in(other))
   }
@@ -154,8 +155,8 @@ fn describe(before: Layout, after: Layout, destination: Str) -> Move {
     destination,
     makes_file: before.find_file(destination) is none,
     placements: arrivals(before, after, target),
-    added_imports: imports_only_in(after, before),
-    dropped_imports: imports_only_in(before, after),
+    added_imports: imports_only_in_by_id(after, before),
+    dropped_imports: imports_only_in_by_id(before, after),
   }
 }
 
@@ -197,8 +198,8 @@ fn arrivals(before: Layout, after: Layout, target: FileId) -> List<Placement> {
   placements
 }
 
-fn imports_only_in(this: Layout, other: Layout) -> List<Import> {
-  claim are_only_in(result, this, other)
+fn imports_only_in_by_id(this: Layout, other: Layout) -> List<Import> {
+  claim are_only_in_by_id(result, this, other)
 
   var found = List<Import>()
   for importer, files in this.imports.edges {

@@ -48,8 +48,8 @@ pub spec fn Effect.is_of(self, current: Plan, struck: Int) -> Bool {
   after.library == current.layout.library
     and after.home_names() == home_names_without(current, struck, current.moves.size)
     and (every id: LemmaId { @moved.has(id) == ends_elsewhere(id, current, struck) })
-    and are_only_in(@dropped_imports, current.layout, after)
-    and are_only_in(@added_imports, after, current.layout)
+    and are_only_in_by_name(@dropped_imports, current.layout, after)
+    and are_only_in_by_name(@added_imports, after, current.layout)
 }
 
 pub spec fn ends_elsewhere(id: Int, current: Plan, struck: Int) -> Bool {
@@ -78,11 +78,11 @@ pub spec fn was_last_to_list(current: Plan, position: Int, id: Int, count: Int) 
 }
 
 // Whether these are just the imports that `this` has and `other` doesn't, going by their names.
-pub spec fn are_only_in(listed: [Import], this: Layout, other: Layout) -> Bool {
-  every each: Import { listed.has(each) == is_only_in(each, this, other) }
+pub spec fn are_only_in_by_name(listed: [Import], this: Layout, other: Layout) -> Bool {
+  every each: Import { listed.has(each) == is_only_in_by_name(each, this, other) }
 }
 
-pub spec fn is_only_in(each: Import, this: Layout, other: Layout) -> Bool {
+pub spec fn is_only_in_by_name(each: Import, this: Layout, other: Layout) -> Bool {
   each.is_in(this) and not any importer, files in other.imports.edges {
     other.file_names.get(importer) == this.file_names.get(each.importer) and any imported in files {
       other.file_names.get(imported) == this.file_names.get(each.imported)
@@ -99,8 +99,8 @@ pub fn try_strike(current: Plan, struck: Size, pins: Pins) -> Outcome {
   moved =
     current.moves[struck].value.lemmas().filter(id => after.home_name(id) != before.home_name(id))
   if pins.has_any(moved) { return :pinned(pins.among(moved)) }
-  dropped_imports = named_imports_only_in(before, after)
-  added_imports = named_imports_only_in(after, before)
+  dropped_imports = imports_only_in_by_name(before, after)
+  added_imports = imports_only_in_by_name(after, before)
   :allowed(Effect {
     after: Frozen.of(MeasuredPlan.of(shorter)),
     moved,
@@ -145,8 +145,8 @@ fn without_move(current: Plan, struck: Size) -> Plan {
   replayed
 }
 
-fn named_imports_only_in(this: Layout, other: Layout) -> List<Import> {
-  claim are_only_in(result, this, other)
+fn imports_only_in_by_name(this: Layout, other: Layout) -> List<Import> {
+  claim are_only_in_by_name(result, this, other)
 
   other_ids = List.filled_by(this.file_names.size, file => other.same_file(file, this))
   var found = List<Import>()
@@ -162,7 +162,7 @@ fn named_imports_only_in(this: Layout, other: Layout) -> List<Import> {
         found.has(each)
           == ((each.importer < importer
               or (each.importer == importer and files[..at].has(each.imported)))
-            and is_only_in(each, this, other))
+            and is_only_in_by_name(each, this, other))
       }
 
       if not (other_ids[imported] is some(same) and shared.has(same)) {
