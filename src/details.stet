@@ -81,7 +81,7 @@ fn Detail.runs(self, layout: Layout) -> List<Run> {
     :heading(title) => [Run { text: title, style: Style { bold: true } }]
     :row(:file(file)) => [Run { text: layout.file_names[file] }]
     :row(:lemma(id)) => {
-      noted(layout.lemma(id).name, "in {layout.file_names[layout.homes[id]]}", Style { dim: true })
+      noted(layout.lemma(id).name, "in {layout.home_name(id)}", Style { dim: true })
     }
     :link(shown, importer, imported) => {
       used = layout.used_from(importer, imported)

@@ -71,7 +71,7 @@ test "a library in any order is loaded with its files, times and uses" (seed: u6
     == plain.entries.map(entry => entry.name).sorted()
   for id, lemma in loaded.library.lemmas {
     entry = plain.entry(lemma.name)
-    expect loaded.file_names[loaded.homes[id]] == entry.file
+    expect loaded.home_name(id) == entry.file
     expect lemma.time == entry.seconds * 1_000_000
     expect lemma.needs.map(used => loaded.lemma(used).name) == Set.of(entry.needs).keys()
   }

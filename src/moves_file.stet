@@ -37,7 +37,7 @@ fn add_section(edit listed: List<ListLine>, take texts: List<Text>, move: Size?)
 fn pin_lines(pins: Pins, layout: Layout) -> List<Text> {
   var texts: List<Text> = [pins_heading]
   for id in pins.list() {
-    texts.push("  {layout.lemma(id).name}  # in {layout.file_names[layout.homes[id]]}")
+    texts.push("  {layout.lemma(id).name}  # in {layout.home_name(id)}")
   }
 
   texts
@@ -126,7 +126,7 @@ fn read_item(
   [name, "from", source] = line.words else fail line.mistake("expected `RESULT from FILE`")
   id = find_lemma(line, name, ids)
   if pins.has(id) { fail line.mistake("{name} is pinned above this line") }
-  home = layout.file_names[layout.homes[id]]
+  home = layout.home_name(id)
   if home == destination { fail line.mistake("{name} is already in {destination}") }
   if home != source {
     fail line.mistake("{name} is in {home}, and not in {source}")

@@ -74,7 +74,7 @@ fn Driver.files(self) -> Map<Text, Text> {
   layout = @app.layout()
   Map.of(
     layout.contents.flat_map(ids => copy ids),
-    id => (layout.lemma(id).name, layout.file_names[layout.homes[id]]),
+    id => (layout.lemma(id).name, layout.home_name(id)),
   )
 }
 
