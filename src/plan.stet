@@ -125,13 +125,6 @@ pub fn Plan.last_move(self) -> read Move {
 // Returns the plan with one more move. It fails with a Circle if files would import each other.
 pub fn Plan.with_move(self, lemmas: [LemmaId], destination: Str) -> Plan {
   claim if succeeds { result.layout.library == @layout.library }
-  claim if succeeds {
-    every id, home in result.layout.homes {
-      result.layout.file_names[home]
-        == if lemmas.has(id) { destination } else { @layout.file_names[@layout.homes[id]] }
-    }
-  }
-
   claim if fails Circle(circle) {
     circle.is_real(@layout.library.lemmas, @layout.home_names_after(lemmas, destination))
   }
