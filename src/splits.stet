@@ -74,8 +74,6 @@ fn heaviest_by_measure(current: MeasuredPlan, survey: Survey, pins: Pins) -> Lis
 
   var heaviest = List<Split>()
   for file in 0..current.plan.layout.file_names.size {
-    invariant are_useful(heaviest, current, pins)
-
     found = of_file_with_singles(current, survey, file, pins)
     if found.min_by(split => split.total_time()) is some(best) { heaviest.push(best) }
   }

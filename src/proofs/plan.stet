@@ -32,6 +32,4 @@ pub proof fn a_move_has_one_result(
 ) {
   require one.follows_by(before, lemmas, destination), other.follows_by(before, lemmas, destination)
   claim identical(one, other)
-
-  prove one.layout.file_names == other.layout.file_names
 }

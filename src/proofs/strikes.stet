@@ -4,11 +4,6 @@ part of strikes
 proof fn a_struck_move_does_nothing(current: Plan, struck: Size) {
   require struck < current.moves.size
   claim home_names_without(current, struck, struck + 1) == current.layout_after(struck).home_names()
-
-  prove every id in 0..current.layout.homes.size {
-    home_names_without(current, struck, struck + 1)[id]
-      == current.layout_after(struck).home_names()[id]
-  }
 }
 
 // It needn't be given the lemmas that are already in its destination.
