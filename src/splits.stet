@@ -60,10 +60,15 @@ fn of_file_with_singles(
   claim are_useful(result, current, pins)
 
   var found = measure(current, survey.likeliest_cuts(file), pins)
-  singles = measure(current, survey.single_cuts(file), pins)
-  if singles.min_by(split => split.total_time()) is some(best)
-      and found.all(split => best.total_time() < split.total_time()) {
-    found.push(best)
+  likeliest_count = found.size
+
+  // Each split holds a whole layout, so only the best so far is kept.
+  for cut in survey.single_cuts(file) {
+    [single] = measure(current, [cut], pins) else continue
+    if found.all(split => single.total_time() < split.total_time()) {
+      found.truncate(likeliest_count)
+      found.push(single)
+    }
   }
 
   best_first(found)
@@ -75,11 +80,11 @@ fn heaviest_by_measure(current: MeasuredPlan, survey: Survey, pins: Pins) -> Lis
   var heaviest = List<Split>()
   for file in 0..current.plan.layout.file_names.size {
     found = of_file_with_singles(current, survey, file, pins)
-    if found.min_by(split => split.total_time()) is some(best) { heaviest.push(best) }
+    heaviest.push(found.min_by(split => split.total_time()) else continue)
+    heaviest.sort_by(split => split.total_time())
+    heaviest.truncate(heavy_file_count)
   }
 
-  heaviest.sort_by(split => split.total_time())
-  heaviest.truncate(heavy_file_count)
   heaviest
 }
 
