@@ -58,5 +58,5 @@ None.
 **The screen**
 - While anything is pinned, a notice that's wider than 44 columns is shown whole, in place of the count of what's saved.
 - A failed save is shown in every dialog too. If its reason is wider than 160 columns, as with a very long path, the screen has just its end. Beside a notice of several lines, it's cut to one.
-- On a terminal of 80 by 24 or more, the chosen row of any list can be read whole with no further key, for names of up to 100 characters. Other rows may be cut, and then end in "…". A dialog only grows past 100 columns if its rows don't fit.
+- On a terminal of 80 by 24 or more, the chosen row of any list can be read whole with no further key, for names of up to 100 characters, and runs on over several lines if it has to. Other rows may be cut, and then end in "…". A dialog whose rows don't fit grows with the terminal, past 100 columns.
 - A special key that the program can't name, such as the keypad's middle one, closes a dialog as Escape does. It can't be told from Escape and some typing.
