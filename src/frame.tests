@@ -1,5 +1,5 @@
 import extra/tui
-import ./driver { Driver, escape, openers }
+import ./driver { Driver, after, escape, openers }
 import ./samples { basic, long_names, of_le, sample }
 
 // The open dialog's lines, without what's beside it. It's as tall as a screen of 24 rows.
@@ -56,10 +56,12 @@ fn expect_escape_to_count(opened: Driver, next_keys: [Text]) {
   var quick = copy opened
   quick.press("{escape}{next_keys.join("")}\r")
 
-  // The keys may rightly have opened another dialog, and accepted that.
+  // The keys may rightly have reached another dialog, and accepted that. As README.md says, those
+  // that are read as a terminal's code along with Escape are lost.
+  kept_keys: List<Text> = if next_keys[0] is "[" | "O" { [] } else { next_keys }
   var slow = copy opened
   if quick.list() != opened.list() {
-    for key in [copy escape] + next_keys + ["\r"] { slow.press(key) }
+    for key in [copy escape] + kept_keys + ["\r"] { slow.press(key) }
   }
 
   expect quick.list() == slow.list()
@@ -71,6 +73,10 @@ test "whatever key comes with Escape, Enter doesn't then accept the dialog" {
   var opened = Driver.new(size: (80, 24))
   opened.press(each(sample_openers))
   for key in 32..127 { expect_escape_to_count(opened, ["{Char(u8(key))}"]) }
+}
+
+test "if a key is lost with Escape, Enter goes to the dialog beneath" {
+  expect after(sample, "hn{escape}[n\r").list() == after(sample, "h\r").list()
 }
 
 test "Escape still counts if a terminal's code begins with it, unless that spells a key" (
